@@ -2,6 +2,9 @@
 //
 // A pointer holds an address, as a real one does, so moving an object means rewriting the pointers
 // to it. An object's name is its identity, and stays with it wherever it goes.
+part paths
+
+import arrays
 
 pub const root_count = 4
 pub const field_count = 2
@@ -129,5 +132,62 @@ pub fn Heap.point(edit self, slot: Slot, target: Address?) {
       edit object = @cells[holder] else panic("only an object has fields")
       object.fields[field] = target
     }
+  }
+}
+
+// Every slot, with the roots first and then the fields in the order of their addresses.
+pub fn all_slots() -> List<Slot> {
+  var slots = List<Slot>()
+  for root in 0..root_count { slots.push(:root(root)) }
+  for holder in 0..heap_size {
+    for field in 0..field_count { slots.push(:field(holder, field)) }
+  }
+
+  slots
+}
+
+pub fn Heap.pointers_to(self, address: Address) -> List<Slot> {
+  all_slots().filter(slot => @target(slot) == address)
+}
+
+fn redirected(pointer: Address?, from: Address, to: Address?) -> Address? {
+  if pointer == from { to } else { pointer }
+}
+
+fn Object.redirected(self, from: Address, to: Address?) -> Object {
+  Object { ..self, fields: arrays.map(@fields, pointer => redirected(pointer, from, to)) }
+}
+
+// Empties a cell. Any pointers to it are in other garbage, and are cleared so that none dangles.
+pub fn Heap.free(edit self, address: Address) {
+  proved require not is_reachable(self, address)
+  claim is_freed(old self, self, address)
+  claim every path: Path {
+    follow(self, path.root, path.fields) == follow(old self, path.root, path.fields)
+  }
+
+  spec before = self
+  @cells[address] = none
+  @roots = arrays.map(@roots, pointer => redirected(pointer, address, none))
+  @cells = arrays.map(@cells, cell => cell.map(object => object.redirected(address, none)))
+  prove every path: Path {
+    follow(self, path.root, path.fields) == follow(before, path.root, path.fields)
+  } by {
+    paths_after_freeing(before, self, address, path.root, path.fields)
+  }
+}
+
+// Moves an object to an empty cell, and rewrites every pointer to it.
+pub fn Heap.move(edit self, from: Address, to: Address) {
+  require @is_used(from) and not @is_used(to)
+  claim is_moved(old self, self, from, to)
+  claim looks_the_same(old self, self)
+
+  spec before = self
+  @cells.swap(from, to)
+  @roots = arrays.map(@roots, pointer => redirected(pointer, from, to))
+  @cells = arrays.map(@cells, cell => cell.map(object => object.redirected(from, to)))
+  prove every path: Path { name_at_end(self, path) == name_at_end(before, path) } by {
+    paths_after_moving(before, self, from, to, path.root, path.fields)
   }
 }

@@ -23,3 +23,42 @@ test "a link can be made and cut" {
   heap.point(slot, none)
   expect heap == unlinked
 }
+
+// Root 1 points to A, and A and B point to each other. B also points to itself.
+fn linked_pair() -> Heap {
+  var heap = Heap.new()
+  _ = heap.allocate(:young)
+  _ = heap.allocate(:young)
+  heap.point(:root(0), 0)
+  heap.point(:field(0, 0), 1)
+  heap.point(:field(1, 0), 0)
+  heap.point(:field(1, 1), 1)
+  heap
+}
+
+test "a move rewrites the pointers in roots, in other objects and in the object itself" {
+  var heap = linked_pair()
+  heap.move(0, 9)
+  heap.move(1, 0)
+  expect heap.addresses() == [0, 9] and heap.name(9) == 'A' and heap.name(0) == 'B'
+  expect heap.pointers_to(9) == [:root(0), :field(0, 0)]
+  expect heap.pointers_to(0) == [:field(0, 1), :field(9, 0)]
+}
+
+test "freeing half of a dead cycle leaves no dangling pointer" {
+  var heap = linked_pair()
+  heap.point(:root(0), none)
+  heap.free(0)
+  expect heap.addresses() == [1] and heap.object(1).fields == [none, 1]
+}
+
+test "names go round the alphabet, and skip those in use" {
+  var heap = linked_pair(), names = ""
+  for _ in 0..26 {
+    expect heap.allocate(:young) == 2
+    names.push_char(heap.name(2))
+    heap.free(2)
+  }
+
+  expect names == "CDEFGHIJKLMNOPQRSTUVWXYZCD"
+}
