@@ -101,6 +101,10 @@ pub fn Heap.target(self, slot: Slot) -> Address? {
   }
 }
 
+pub fn Heap.empty_field(self, holder: Address) -> Slot? {
+  :field(holder, try @object(holder).fields.find(none))
+}
+
 // Names go round the alphabet, so that a new object isn't mistaken for one that has just died.
 fn Heap.fresh_name(self) -> Name {
   claim @find(result) is none
@@ -137,6 +141,8 @@ pub fn Heap.point(edit self, slot: Slot, target: Address?) {
 
 // Every slot, with the roots first and then the fields in the order of their addresses.
 pub fn all_slots() -> List<Slot> {
+  claim every slot: Slot { result.has(slot) }
+
   var slots = List<Slot>()
   for root in 0..root_count { slots.push(:root(root)) }
   for holder in 0..heap_size {
