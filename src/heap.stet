@@ -188,6 +188,7 @@ pub fn Heap.move(edit self, from: Address, to: Address) {
   require @is_used(from) and not @is_used(to)
   claim is_moved(old self, self, from, to)
   claim looks_the_same(old self, self)
+  claim every name: Name { has_object(self, name) == has_object(old self, name) }
 
   spec before = self
   @cells.swap(from, to)
@@ -195,5 +196,18 @@ pub fn Heap.move(edit self, from: Address, to: Address) {
   @cells = arrays.map(@cells, cell => cell.map(object => object.redirected(from, to)))
   prove every path: Path { name_at_end(self, path) == name_at_end(before, path) } by {
     paths_after_moving(before, self, from, to, path.root, path.fields)
+  }
+}
+
+// Counts one more collection that an object has survived. Nothing needs a count past promotion.
+pub fn Heap.grow_older(edit self, address: Address) {
+  claim looks_the_same(old self, self)
+  claim every name: Name { has_object(self, name) == has_object(old self, name) }
+
+  spec before = self
+  edit object = @cells[address] else panic("only an object has an age")
+  if object.age < promotion_age { object.age += 1 }
+  prove every path: Path { name_at_end(self, path) == name_at_end(before, path) } by {
+    paths_ignore_ages(before, self, path.root, path.fields)
   }
 }

@@ -21,6 +21,10 @@ pub spec fn name_at(heap: Heap, pointer: Address?) -> Name? {
   heap.cells[address]?.name
 }
 
+pub spec fn has_object(heap: Heap, name: Name) -> Bool {
+  any address: Address { name_at(heap, address) == name }
+}
+
 pub spec fn name_at_end(heap: Heap, path: Path) -> Name? {
   name_at(heap, follow(heap, path.root, path.fields))
 }
@@ -94,5 +98,15 @@ proof fn paths_after_moving(
 
   if fields.size > 0 {
     paths_after_moving(before, after, from, to, root, fields[..fields.size - 1])
+  }
+}
+
+proof fn paths_ignore_ages(before: Heap, after: Heap, root: Root, fields: [Field]) {
+  require after.roots == before.roots
+  require every slot: Slot { after.target(slot) == before.target(slot) }
+  claim follow(after, root, fields) == follow(before, root, fields)
+
+  if fields.size > 0 {
+    paths_ignore_ages(before, after, root, fields[..fields.size - 1])
   }
 }
