@@ -1,0 +1,194 @@
+// Explains each step of a collection. The narrator knows more than the collector does: it knows
+// what's really reachable, so it can say when a minor collection keeps garbage.
+import ./collector { Collection }
+import ./heap { Address, Heap, Slot, field_count, is_young, label, promotion_age }
+import ./marking { Marking, Visit, is_remembered, mark, remembered_links }
+import ./words { agreeing, capitalized, holder_name, holder_names, links, names }
+
+// `warning` is empty unless a dead old object is keeping a young one alive.
+pub data Explanation { text: Text, warning: Text = "" }
+
+pub fn explain(collection: Collection, step: Size) -> Explanation {
+  reachable = mark(collection.before, :full)
+  match collection.steps[step].event {
+    :began => Explanation { text: beginning(collection) }
+    :visited(visit) => Explanation {
+      text: visiting(collection, reachable, visit),
+      warning: if visit.outcome is :marked {
+        floating_warning(collection, reachable, visit.target)
+      } else {
+        ""
+      },
+    }
+    :freed(address) => Explanation { text: freeing(collection.before, address) }
+    :kept(from, to) => Explanation {
+      text: keeping(collection.steps[step - 1].heap, collection.steps[step].heap, from, to),
+      // Each object moves only once, so `from` is also where it was when it was marked.
+      warning: floating_warning(collection, reachable, from),
+    }
+    :ended => Explanation {
+      text: ending(collection, reachable),
+      warning: final_warning(collection, reachable),
+    }
+  }
+}
+
+fn beginning(collection: Collection) -> Text {
+  if collection.kind is :full {
+    return "A full collection looks at both spaces. It starts from the roots alone, so a link out of old space counts only if its holder is reached."
+  }
+
+  remembered = remembered_links(collection.before)
+  listing = if remembered.is_empty() {
+    ", of which there are none"
+  } else {
+    ": {links(collection.before, remembered)}"
+  }
+
+  "A minor collection looks only at young space. It starts from the roots and the remembered links out of old space{listing}."
+}
+
+fn visiting(collection: Collection, reachable: Marking, visit: Visit) -> Text {
+  heap = collection.before
+  holder = holder_name(heap, visit.slot)
+  name = heap.name(visit.target)
+  uses_remembered = collection.kind is :minor and is_remembered(heap, visit.slot)
+  lead = if uses_remembered {
+    "The remembered link from old {holder} leads to {name}"
+  } else {
+    "{capitalized(holder)} points to {name}"
+  }
+
+  match visit.outcome {
+    :not_followed => "{lead}, which is old. A minor collection assumes that old objects are alive, so it goes no further this way."
+    :already_marked => "{lead}, which is already marked, so it isn't traced again."
+    :marked if visit.slot is :root(_) => "{lead}, so {name} is marked, and will survive."
+    :marked if not uses_remembered => "{lead}, so {name} is marked too. The path here is {route(heap, collection.marking, visit.target)}."
+    :marked if reachable.is_marked(visit.target) => "{lead}, so {name} is marked. Without remembered links, the collector would miss {name} and free it, though it's in use: {route(heap, reachable, visit.target)}."
+    :marked => "{lead}, so {name} is marked."
+  }
+}
+
+// Returns the pointers that marking followed to get to an object, from the first to the last.
+fn trail(marking: Marking, address: Address) -> List<Slot> {
+  var slots = List<Slot>(), next = marking.marked_through[address]
+  while next is some(slot) {
+    slots.push(slot)
+    next = if slot is :field(holder, _) { marking.marked_through[holder] } else { none }
+  }
+
+  slots.reversed()
+}
+
+fn route(heap: Heap, marking: Marking, address: Address) -> Text {
+  holders = trail(marking, address).map(slot => holder_name(heap, slot))
+  "{holders.join(" → ")} → {heap.name(address)}"
+}
+
+// Floating garbage is marked although no root can reach it.
+fn is_floating(collection: Collection, reachable: Marking, address: Address) -> Bool {
+  collection.marking.is_marked(address) and not reachable.is_marked(address)
+}
+
+fn floating_warning(collection: Collection, reachable: Marking, address: Address) -> Text {
+  if not is_floating(collection, reachable, address) { return "" }
+  keeper = holder_name(collection.before, trail(collection.marking, address)[0])
+  name = collection.before.name(address)
+  "The dead old object {keeper} keeps {name} alive: no root reaches either, but a minor collection can't tell."
+}
+
+// `heap` is the heap before the sweep, which still has the links among the garbage.
+fn freeing(heap: Heap, address: Address) -> Text {
+  lead = "{heap.name(address)} was never marked, so it's freed."
+  pointers = heap.pointers_to(address)
+  if pointers.is_empty() { return "{lead} Nothing pointed to it." }
+  if cycle_through(heap, address) is some(cycle) {
+    stops = cycle.map(stop => "{heap.name(stop)}").join(" → ")
+    return "{lead} It was in a cycle, {stops}, but a cycle that no root reaches is still garbage."
+  }
+
+  "{lead} Only {holder_names(heap, pointers)} pointed to it, and a pointer from unmarked garbage doesn't count."
+}
+
+// Returns a shortest walk from an object back to itself, which is at both ends of it.
+fn cycle_through(heap: Heap, start: Address) -> List<Address>? {
+  var walks = Deque<List<Address>>(), seen = Set<Address>()
+  walks.push_back([start])
+  while walks.pop_front() is some(walk) {
+    for pointer in heap.object(walk[walk.size - 1]).fields {
+      target = pointer else continue
+      if target == start { return walk + [target] }
+      if seen.add(target) { walks.push_back(walk + [target]) }
+    }
+  }
+
+  none
+}
+
+fn keeping(before: Heap, after: Heap, from: Address, to: Address) -> Text {
+  object = after.object(to)
+  motion = if from == to {
+    "stays at {label(from)}, since there's no gap before it"
+  } else {
+    "slides from {label(from)} to {label(to)} to close a gap"
+  }
+
+  lead = if not is_young(from) {
+    "Old {object.name} {motion}."
+  } else if not is_young(to) {
+    "{object.name} has reached age {promotion_age}, so it's promoted from {label(from)} to {label(to)} in old space."
+  } else if object.age == promotion_age {
+    "{object.name} is due for promotion, but old space is full. It {motion}."
+  } else {
+    "{object.name} survives, and is now age {object.age}. It {motion}."
+  }
+
+  if from == to { return lead }
+  pointers = after.pointers_to(to)
+  rewritten = "The {agreeing(pointers.size, "pointer", "pointers")} in {holder_names(after, pointers)} now {agreeing(pointers.size, "holds", "hold")} {label(to)}."
+  "{lead} {rewritten}{remembered_changes(before, after, from, to)}"
+}
+
+// A promotion can add links to the remembered set, and take others out.
+fn remembered_changes(before: Heap, after: Heap, from: Address, to: Address) -> Text {
+  if not is_young(from) or is_young(to) { return "" }
+  added = remembered_links(after).filter(slot => slot is :field(holder, _) and holder == to)
+  dropped = before.pointers_to(from).filter(slot => is_remembered(before, slot))
+  var text = ""
+  if not added.is_empty() {
+    text.add(" Now remembered, as old to young: {links(after, added)}.")
+  }
+
+  if not dropped.is_empty() { text.add(" No longer remembered: {links(before, dropped)}.") }
+  text
+}
+
+fn ending(collection: Collection, reachable: Marking) -> Text {
+  heap = collection.before
+  var freed = List<Address>(), promoted = List<Address>()
+  for step in collection.steps {
+    if step.event is :freed(address) { freed.push(address) }
+    if step.event is :kept(from, to) and is_young(from) and not is_young(to) { promoted.push(from) }
+  }
+
+  var text = "The {collection.kind.name} collection freed {if freed.is_empty() { "nothing" } else { names(heap, freed) }}"
+  text.add(if promoted.is_empty() { "." } else { ", and promoted {names(heap, promoted)}." })
+  dead_old = heap.addresses()
+    .filter(address => not collection.kind.collects(address) and not reachable.is_marked(address))
+  if not dead_old.is_empty() {
+    text.add(" Only a full collection can free {names(heap, dead_old)}, dead in old space.")
+  }
+
+  text
+}
+
+fn final_warning(collection: Collection, reachable: Marking) -> Text {
+  heap = collection.before
+  floating = heap.addresses().filter(address => is_floating(collection, reachable, address))
+  if floating.is_empty() { return "" }
+  keepers = heap.addresses().filter(
+    holder => not is_young(holder)
+      and floating.any(address => heap.object(holder).fields.has(address))
+  )
+  "The dead old {agreeing(keepers.size, "object", "objects")} {names(heap, keepers)} kept {names(heap, floating)} alive."
+}
