@@ -7,7 +7,7 @@ import screen_io { ScreenIo }
 import terminal
 import extra/term_ui as ui
 import ./app { App }
-import ./view
+import ./view { Screen }
 
 // Steps a generational garbage collector through a toy heap.
 data Options is cli.Cli {}
@@ -16,11 +16,14 @@ data Options is cli.Cli {}
 const time_to_stop = 5s
 
 // Takes over the terminal, runs the view until it ends, and then puts the terminal back.
-fn run_on_screen(edit app: App) -> ui.Ending {
+fn run_on_screen() -> ui.Ending {
+  var state = Screen { app: App.new() }
   (ending, received) = terminal.full_screen(time_to_stop, screen => with ScreenIo = screen.io() {
-    ui.run(edit app, (edit draft, edit provider) => with ui.View = edit provider {
-      view.show(edit draft)
-    })
+    ui.run(
+      edit state,
+      ui.Options { uses_mouse: false, uses_alt: false },
+      (edit draft, edit provider) => with ui.View = edit provider { view.show(edit draft) },
+    )
   })
 
   // If a signal stopped the program, it exits by that signal once main has returned.
@@ -30,10 +33,7 @@ fn run_on_screen(edit app: App) -> ui.Ending {
 
 fn main() -> u8 {
   _ = cli.read<Options>("gcstep") catch e { return cli.report(e) }
-  var app = App.new()
-  ending = run_on_screen(edit app) catch e {
-    return io.report(1, "gcstep: can't use the terminal: {e}")
-  }
+  ending = run_on_screen() catch e { return io.report(1, "gcstep: can't use the terminal: {e}") }
 
   match ending {
     :quit => 0

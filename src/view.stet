@@ -1,15 +1,67 @@
-// What the screen shows, and what each key does.
+// What the screen shows: the board, a few lines of explanation, and the keys.
 import extra/term_ui as ui
+import extra/tui { Run, Style }
 import ./app { App }
-import ./heap { label }
+import ./board { Picture }
+import ./keys
+import ./layout { min_columns }
 
-// This runs again after every key, so it changes the state only inside a handler.
-pub fn show(edit app: App) {
-  ui.panel("YOUNG SPACE", height: :fill, () => {
-    for address in app.heap.addresses() { ui.label("{app.heap.name(address)} at {label(address)}") }
+const min_rows = 24
+
+// The board would jump about if it grew and shrank with each sentence.
+const explanation_rows = 4
+
+const refused = Style { color: :red, bold: true }
+const key_style = Style { color: :cyan, bold: true }
+
+pub data Screen {
+  app: App,
+  // Why the last key was refused. It's empty if it wasn't.
+  notice: Text = "",
+}
+
+// This runs again after every key, so it changes the state only inside the handler.
+pub fn show(edit screen: Screen) {
+  ui.intercept_keys(event => {
+    :key(key, :plain) = event else return false
+    if key is :char('q') { ui.quit() }
+    screen.notice.clear()
+    keys.press(edit screen.app, key) catch refusal { screen.notice = refusal.reason }
+    true
   })
 
-  if ui.is_pressed(:char('n'), help: "new") { app.create() }
-  if ui.is_pressed(:char('q'), help: "quit") { ui.quit() }
-  ui.key_help()
+  ui.with_size((columns, rows) => {
+    if columns < min_columns or rows < min_rows {
+      return ui.text(
+        "The heap needs a terminal of at least {min_columns}×{min_rows}. Enlarge this one, or press q to quit."
+      )
+    }
+
+    ui.canvas((edit frame) => board.draw(edit frame, picture(screen.app)))
+    ui.separator()
+    show_explanation(screen)
+    show_keys([("←↑↓→", "select"), ("n", "new"), ("q", "quit")])
+  })
+}
+
+fn picture(app: App) -> Picture { Picture { heap: app.heap, focus: app.cursor } }
+
+fn show_explanation(screen: Screen) {
+  run = if screen.notice.is_empty() {
+    Run { text: screen.app.caption }
+  } else {
+    Run { text: screen.notice, style: refused }
+  }
+
+  ui.column(height: :fixed(explanation_rows), padding: (1, 0), () => ui.styled_text([run]))
+}
+
+fn show_keys(hints: [(Str, Str)]) {
+  var runs = List<Run>()
+  for (key, action) in hints {
+    runs.push(Run { text: " {key}", style: key_style })
+    runs.push(Run { text: " {action} " })
+  }
+
+  ui.styled_text(runs, wraps: false)
 }

@@ -1,11 +1,40 @@
 // A Session runs the view with no terminal.
 
-// Returns the text on the screen after these keys are typed.
-fn screen_after(keys: Str) -> Text {
-  var app = App.new(), session = ui.Session.new((40, 10))
-  session.send_keys(keys)
-  frame = session.render((edit provider) => with ui.View = edit provider { show(edit app) })
-  frame.text()
+const down = "\x1b[B"
+
+fn render(edit session: ui.Session, edit screen: Screen) -> tui.Frame {
+  session.render((edit provider) => with ui.View = edit provider { show(edit screen) })
 }
 
-test "n makes an object" { expect screen_after("nn").contains("B at y2") }
+// Returns the text on the screen after these keys are typed.
+fn screen_after(typed: Str, size: (Int, Int) = (80, 24)) -> Text {
+  var screen = Screen { app: App.new() }, session = ui.Session.new(size)
+  session.send_keys(typed)
+  render(edit session, edit screen).text()
+}
+
+test "n makes an object, and puts the cursor on it" {
+  text = screen_after("nn")
+  expect text.contains("│A age 0│ ┃B age 0┃") and text.contains("B is born at y2")
+}
+
+test "arrows, names and numbers move the cursor" {
+  expect screen_after("nnA").contains("┃A age 0┃ │B age 0│")
+  expect screen_after("n3").contains("│2 │┃3 ┃│4 │")
+  expect screen_after("n{down}").contains("┗o3━")
+}
+
+test "a refusal is shown until the next key" {
+  expect screen_after("nnnnnnn").contains("Young space is full.")
+  expect screen_after("Q").contains("There's no object Q.")
+  expect screen_after("5").contains("There's no root 5.")
+  expect not screen_after("Q1").contains("There's no")
+}
+
+test "a small terminal is told what size it needs" {
+  expect screen_after("", each((79, 24), (80, 23))).contains("at least 80×24")
+}
+
+test "a screen of any size can be drawn" (columns: u8, rows: u8) {
+  _ = screen_after("n", (Int(columns), Int(rows)))
+}
