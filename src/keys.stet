@@ -1,16 +1,86 @@
-// What each key does.
+// What each key does, and the hints that say so.
 import extra/tui { Key }
 import ./app { App }
+import ./cursor { Direction }
+import ./editing
+import ./words { holder_name }
+
+pub type Next = carry_on | quit
 
 // Fails with a Refusal if the key's action can't be done now.
-pub fn press(edit app: App, key: Key) {
+pub fn press(edit app: App, key: Key) -> Next {
+  match (app.mode, key) {
+    (_, :escape) => app.cancel()
+    (:command, :char('q')) => return :quit
+    (:command, _) => command(edit app, key)
+    (:link_target(from), :enter) => app.finish_link(from, app.cursor)
+    (:link_target(from), :char(name)) if is_name(name) =>
+      app.finish_link(from, app.place_named(name))
+    (:link_target(_), _) => if direction_of(key) is some(direction) { app.move_cursor(direction) }
+    (:link_to_cut, :char(name)) if is_name(name) => app.finish_cut(app.place_named(name))
+    (:link_to_cut, _) => {}
+  }
+
+  :carry_on
+}
+
+fn command(edit app: App, key: Key) {
+  if direction_of(key) is some(direction) { return app.move_cursor(direction) }
   match key {
-    :left => app.move_cursor(:left)
-    :right => app.move_cursor(:right)
-    :up => app.move_cursor(:up)
-    :down => app.move_cursor(:down)
     :char(name) if name is 'A'..='Z' | '0'..='9' => app.jump_to(name)
     :char('n') => app.create()
+    :char('l') => app.begin_link()
+    :char('x') => app.begin_cut()
     else => {}
+  }
+}
+
+fn is_name(key: Char) -> Bool { key is 'A'..='Z' | 'a'..='z' | '0'..='9' }
+
+table direction_of(key: Key) -> Direction? {
+  :left  => :left
+  :right => :right
+  :up    => :up
+  :down  => :down
+  else   => none
+}
+
+// The question that the program is waiting for an answer to.
+pub fn question(app: App) -> Text? {
+  heap = app.heap
+  match app.mode {
+    :command => none
+    :link_target(from) => {
+      slot = editing.slot_for_link(heap, from) catch _ { panic("begin_link found a slot") }
+      "What should {holder_name(heap, slot)} point to? Type an object's letter, or move to it and press Enter."
+    }
+    :link_to_cut => {
+      targets = editing.links_from(heap, app.cursor)
+        .filter_map(slot => "{heap.name(try heap.target(slot))}")
+      "Cut which link? Type {targets.join(" or ")}."
+    }
+  }
+}
+
+pub data Hint { key: Text, action: Text }
+
+fn hint(key: Str, action: Str) -> Hint { Hint { key, action } }
+
+pub fn hints(app: App) -> List<Hint> {
+  match app.mode {
+    :command => [
+      hint("←↑↓→", "select"),
+      hint("n", "new"),
+      hint("l", "link"),
+      hint("x", "cut"),
+      hint("q", "quit"),
+    ]
+    :link_target(_) => [
+      hint("a-z", "link to that object"),
+      hint("←↑↓→", "select"),
+      hint("Enter", "link"),
+      hint("Esc", "cancel"),
+    ]
+    :link_to_cut => [hint("a-z", "cut the link to that object"), hint("Esc", "cancel")]
   }
 }

@@ -24,9 +24,13 @@ pub data Screen {
 pub fn show(edit screen: Screen) {
   ui.intercept_keys(event => {
     :key(key, :plain) = event else return false
-    if key is :char('q') { ui.quit() }
     screen.notice.clear()
-    keys.press(edit screen.app, key) catch refusal { screen.notice = refusal.reason }
+    next = keys.press(edit screen.app, key) catch refusal {
+      screen.notice = refusal.reason
+      return true
+    }
+
+    if next is :quit { ui.quit() }
     true
   })
 
@@ -40,27 +44,28 @@ pub fn show(edit screen: Screen) {
     ui.canvas((edit frame) => board.draw(edit frame, picture(screen.app)))
     ui.separator()
     show_explanation(screen)
-    show_keys([("←↑↓→", "select"), ("n", "new"), ("q", "quit")])
+    show_keys(keys.hints(screen.app))
   })
 }
 
 fn picture(app: App) -> Picture { Picture { heap: app.heap, focus: app.cursor } }
 
 fn show_explanation(screen: Screen) {
-  run = if screen.notice.is_empty() {
-    Run { text: screen.app.caption }
-  } else {
-    Run { text: screen.notice, style: refused }
-  }
-
-  ui.column(height: :fixed(explanation_rows), padding: (1, 0), () => ui.styled_text([run]))
+  ui.column(height: :fixed(explanation_rows), padding: (1, 0), () => {
+    if not screen.notice.is_empty() { ui.text(screen.notice, style: refused) }
+    if keys.question(screen.app) is some(question) {
+      ui.text(question, style: key_style)
+    } else if screen.notice.is_empty() {
+      ui.text(screen.app.caption)
+    }
+  })
 }
 
-fn show_keys(hints: [(Str, Str)]) {
+fn show_keys(hints: [keys.Hint]) {
   var runs = List<Run>()
-  for (key, action) in hints {
-    runs.push(Run { text: " {key}", style: key_style })
-    runs.push(Run { text: " {action} " })
+  for hint in hints {
+    runs.push(Run { text: " {hint.key}", style: key_style })
+    runs.push(Run { text: " {hint.action} " })
   }
 
   ui.styled_text(runs, wraps: false)
