@@ -1,16 +1,22 @@
-// Draws the heap: a box for each root and each cell.
+// Draws the heap: a box for each root and each cell, and a wire for each pointer.
 import extra/tui { Frame, Style }
 import ./cursor { Place }
-import ./heap { Address, Heap, Object, Root, heap_size, is_young, label, root_count, young_size }
+import ./heap {
+  Address, Heap, Object, Root, Slot, all_slots, heap_size, is_young, label, root_count, young_size,
+}
 import ./layout { Bounds, Layout, box_rows }
+import ./marking { is_remembered, remembered_links }
+import ./wires { Wire }
+import ./words
 
 // The heap, and all that's shown on top of it.
-pub data Picture { heap: Heap, focus: Place? = none }
+pub data Picture { heap: Heap, focus: Place? = none, highlighted: List<Slot> = [] }
 
 const plain = Style {}
 const faint = Style { dim: true }
 const heading = Style { bold: true }
 const focused = Style { color: :cyan, bold: true }
+const remembered = Style { color: :magenta }
 
 table Border | top: (Str, Str) | bottom: (Str, Str) | across: Str | side: Str {
   thin       | ("╭", "╮")      | ("╰", "╯")         | "─"         | "│"
@@ -23,6 +29,8 @@ pub fn draw(edit frame: Frame, picture: Picture) {
   draw_heading(edit frame, layout.bounds(:root(0)), "ROOTS")
   draw_heading(edit frame, layout.bounds(:cell(0)), "YOUNG SPACE")
   draw_heading(edit frame, layout.bounds(:cell(young_size)), "OLD SPACE")
+  links = words.links(picture.heap, remembered_links(picture.heap))
+  frame.append("  remembered: {if links.is_empty() { "none" } else { links }}", remembered)
   for root in 0..root_count {
     draw_root(edit frame, layout.bounds(:root(root)), picture, root)
   }
@@ -30,6 +38,27 @@ pub fn draw(edit frame: Frame, picture: Picture) {
   for address in 0..heap_size {
     draw_cell(edit frame, layout.bounds(:cell(address)), picture, address)
   }
+
+  hidden = wires.draw(edit frame, layout, all_slots().filter_map(slot => wire(picture, slot)))
+  if hidden > 0 {
+    note = "no room for {hidden.with_noun("arrow", "arrows")}: select to see them"
+    first = layout.bounds(:cell(0))
+    frame.put(first.left + 12, first.row(-1), note, faint)
+  }
+}
+
+fn wire(picture: Picture, slot: Slot) -> Wire? {
+  target = try picture.heap.target(slot)
+  is_heavy = picture.highlighted.has(slot)
+  style = if is_heavy {
+    focused
+  } else if is_remembered(picture.heap, slot) {
+    remembered
+  } else {
+    plain
+  }
+
+  Wire { slot, target, style, is_heavy }
 }
 
 fn draw_heading(edit frame: Frame, first: Bounds, text: Str) {

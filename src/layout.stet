@@ -1,7 +1,7 @@
 // Where things go on the board. The roots and young space are along the top, old space is along
 // the bottom, and the pointers run through the channel between them.
 import ./cursor { Place, first_young_column }
-import ./heap { is_young, old_size, young_size }
+import ./heap { Address, Slot, all_slots, heap_size, is_young, old_size, young_size }
 
 pub const box_rows = 4
 
@@ -19,8 +19,13 @@ pub type Layout { left: Int, top: Int, pitch: Int, pub readonly channel_rows: Si
 
 pub data Bounds { left: Int, top: Int, width: Size, is_in_top_row: Bool }
 
+// Where a wire meets a box. No two pins share a column, so wires can only meet by crossing.
+pub data Pin { column: Int, is_in_top_row: Bool }
+
 // Centers the board in a space of this size.
 pub fn Layout.new(columns: Size, rows: Size) -> Layout {
+  // The pitch is even and the bottom row is one column to the right, so that the pins of one row
+  // have even columns and those of the other have odd ones.
   pitch = (columns / old_size / 2 * 2).clamp(min_pitch, max_pitch)
   channel_rows = (rows - fixed_rows).clamp(0, max_channel_rows)
   Layout {
@@ -34,7 +39,7 @@ pub fn Layout.new(columns: Size, rows: Size) -> Layout {
 pub fn Layout.channel_top(self) -> Int { @top + 1 + box_rows }
 
 pub fn Layout.bounds(self, place: Place) -> Bounds {
-  width = if @pitch < 14 { 9 } else { 11 }
+  width = if @pitch < 16 { 9 } else { 13 }
   match place {
     :root(root) => Bounds {
       left: @left + 1 + root * (@pitch / 4 * 2),
@@ -57,9 +62,32 @@ pub fn Layout.bounds(self, place: Place) -> Bounds {
   }
 }
 
+// Where the pointer in a slot leaves its box.
+pub fn Layout.source_pin(self, slot: Slot) -> Pin {
+  match slot {
+    :root(root) => Pin { column: @bounds(:root(root)).left + 1, is_in_top_row: true }
+    :field(holder, field) => {
+      middle = @target_pin(holder)
+      Pin { ..middle, column: middle.column - 2 + 4 * field }
+    }
+  }
+}
+
+// Where pointers arrive at a cell.
+pub fn Layout.target_pin(self, address: Address) -> Pin {
+  Pin { column: @bounds(:cell(address)).middle(), is_in_top_row: is_young(address) }
+}
+
 pub fn Bounds.middle(self) -> Int { @left + @width / 2 }
 
 // The boxes in the bottom row are upside down, so this counts from the side away from the channel.
 pub fn Bounds.row(self, depth: Int) -> Int {
   @top + if @is_in_top_row { depth } else { box_rows - 1 - depth }
+}
+
+test "no two pins share a column, at any width" {
+  layout = Layout.new(each(min_columns..200), 24)
+  var columns = all_slots().map(slot => layout.source_pin(slot).column)
+  for address in 0..heap_size { columns.push(layout.target_pin(address).column) }
+  expect Set.of(columns).size == columns.size
 }

@@ -3,6 +3,7 @@ import extra/term_ui as ui
 import extra/tui { Run, Style }
 import ./app { App }
 import ./board { Picture }
+import ./editing
 import ./keys
 import ./layout { min_columns }
 
@@ -48,7 +49,11 @@ pub fn show(edit screen: Screen) {
   })
 }
 
-fn picture(app: App) -> Picture { Picture { heap: app.heap, focus: app.cursor } }
+fn picture(app: App) -> Picture {
+  var highlighted = editing.links_from(app.heap, app.cursor)
+  if app.cursor is :cell(address) { highlighted.append(app.heap.pointers_to(address)) }
+  Picture { heap: app.heap, focus: app.cursor, highlighted }
+}
 
 fn show_explanation(screen: Screen) {
   ui.column(height: :fixed(explanation_rows), padding: (1, 0), () => {
