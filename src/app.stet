@@ -1,8 +1,11 @@
 // The state of the interface, and what the student can do to it. This module knows nothing about
 // the screen or the keys.
+import ./collector { Collection, collect }
 import ./cursor { Direction, Place }
 import ./editing { Refusal }
-import ./heap { Heap, Root }
+import ./heap { Heap, Root, Slot }
+import ./marking { Kind }
+import ./timeline { Timeline }
 
 // What the program is waiting for.
 pub type Mode =
@@ -11,15 +14,47 @@ pub type Mode =
   // The cursor is on an object that has two links.
   | link_to_cut
 
+// What has just happened.
+pub type Story = edited(caption: Text) | collecting(Frozen<Collection>, step: Size)
+
+pub data Snapshot { heap: Heap, story: Story }
+
+// Edits and the steps of collections are on one timeline, so stepping back also undoes edits.
 pub type App {
-  pub readonly heap: Heap,
+  timeline: Timeline<Snapshot>,
   pub readonly cursor: Place = :root(0),
   pub readonly mode: Mode = :command,
-  // Says what the last edit did.
-  pub readonly caption: Text = "The heap is empty. Press n to make an object.",
 }
 
-pub fn App.new() -> App { App { heap: Heap.new() } }
+pub fn App.new() -> App {
+  story = Story.edited("The heap is empty. Press n to make an object.")
+  App { timeline: Timeline.new(Snapshot { heap: Heap.new(), story }) }
+}
+
+pub fn App.present(self) -> read Snapshot { @timeline.present() }
+
+pub fn App.heap(self) -> read Heap { @present().heap }
+
+pub fn App.has_future(self) -> Bool { @timeline.has_future() }
+
+// A collection's last step only sums it up, so by then the heap can be edited again.
+pub fn App.is_collecting(self) -> Bool {
+  @present().story is :collecting(collection, step) and step + 1 < collection.steps.size
+}
+
+// Refuses whatever the student can't do in the middle of a collection.
+pub fn App.require_idle(self) {
+  if @is_collecting() {
+    fail Refusal {
+      reason: "The program is paused while the collector runs. Press Space to step on, b to step back, Enter to finish, or r to rewind.",
+    }
+  }
+}
+
+fn App.record_edit(edit self, heap: Heap, caption: Str) {
+  @timeline.record([Frozen.of(Snapshot { heap, story: :edited(caption) })])
+  @mode = :command
+}
 
 pub fn App.move_cursor(edit self, direction: Direction) { @cursor = @cursor.moved(direction) }
 
@@ -30,7 +65,7 @@ pub fn App.place_named(self, key: Char) -> Place {
   }
 
   name = key.upper_ascii()
-  :cell(@heap.find(name) else fail Refusal { reason: "There's no object {name}." })
+  :cell(@heap().find(name) else fail Refusal { reason: "There's no object {name}." })
 }
 
 pub fn App.jump_to(edit self, key: Char) { @cursor = @place_named(key) }
@@ -41,14 +76,15 @@ pub fn App.cancel(edit self) {
 }
 
 pub fn App.create(edit self) {
-  (address, caption) = editing.create(edit @heap)
+  var heap = copy @heap()
+  (address, caption) = editing.create(edit heap)
+  @record_edit(heap, caption)
   @cursor = :cell(address)
-  @caption = caption
 }
 
 pub fn App.begin_link(edit self) {
-  _ = editing.slot_for_link(@heap, @cursor)
-  if @heap.addresses().is_empty() {
+  _ = editing.slot_for_link(@heap(), @cursor)
+  if @heap().addresses().is_empty() {
     fail Refusal { reason: "There's nothing to link to. Press n to make an object." }
   }
 
@@ -57,25 +93,66 @@ pub fn App.begin_link(edit self) {
 
 // The cursor ends on the target, so that a chain can be linked in one go.
 pub fn App.finish_link(edit self, from: Place, to: Place) {
-  @caption = editing.link(edit @heap, from, to)
+  var heap = copy @heap()
+  caption = editing.link(edit heap, from, to)
+  @record_edit(heap, caption)
   @cursor = to
-  @mode = :command
 }
 
 pub fn App.begin_cut(edit self) {
-  match editing.links_from(@heap, @cursor) {
+  match editing.links_from(@heap(), @cursor) {
     [] => fail Refusal {
       reason: "There's no link to cut here. Select the root or object that the link starts from.",
     }
-    [only] => @caption = editing.cut(edit @heap, only)
+    [only] => @cut(only)
     else => @mode = :link_to_cut
   }
 }
 
 pub fn App.finish_cut(edit self, to: Place) {
-  target = editing.object_at(@heap, to)
-  slot = editing.links_from(@heap, @cursor).first_where(slot => @heap.target(slot) == target)
-    else fail Refusal { reason: "Neither link leads to {@heap.name(target)}." }
-  @caption = editing.cut(edit @heap, slot)
-  @mode = :command
+  heap = @heap()
+  target = editing.object_at(heap, to)
+  slot = editing.links_from(heap, @cursor).first_where(slot => heap.target(slot) == target)
+    else fail Refusal { reason: "Neither link leads to {heap.name(target)}." }
+  @cut(slot)
+}
+
+fn App.cut(edit self, slot: Slot) {
+  var heap = copy @heap()
+  caption = editing.cut(edit heap, slot)
+  @record_edit(heap, caption)
+}
+
+// Puts all of a collection's steps on the timeline, and goes to the first.
+pub fn App.start_collection(edit self, kind: Kind) {
+  collection = Frozen.of(collect(@heap(), kind))
+  @timeline.record(List.filled_by(collection.steps.size, step => {
+    Frozen.of(Snapshot { heap: collection.steps[step].heap, story: :collecting(collection, step) })
+  }))
+}
+
+pub fn App.step_forward(edit self) {
+  if not @timeline.has_future() {
+    fail Refusal {
+      reason: "There's no next step. Press m for a minor collection, or f for a full one.",
+    }
+  }
+
+  @timeline.step_forward()
+}
+
+pub fn App.step_back(edit self) {
+  if not @timeline.has_past() { fail Refusal { reason: "There's no earlier step." } }
+  @timeline.step_back()
+}
+
+pub fn App.finish_collection(edit self) {
+  while @is_collecting() { @timeline.step_forward() }
+}
+
+// Goes back to just before the collection that's on the screen.
+pub fn App.rewind(edit self) {
+  :collecting(_, step) = @present().story
+    else fail Refusal { reason: "There's no collection to rewind here. Press b to step back." }
+  for _ in 0..=step { @timeline.step_back() }
 }

@@ -25,12 +25,27 @@ pub fn press(edit app: App, key: Key) -> Next {
 }
 
 fn command(edit app: App, key: Key) {
+  match key {
+    :char(' ' | '.') => app.step_forward()
+    :char('b' | ',') | :backspace => app.step_back()
+    :enter => app.finish_collection()
+    :char('r') => app.rewind()
+    else => {
+      app.require_idle()
+      idle_command(edit app, key)
+    }
+  }
+}
+
+fn idle_command(edit app: App, key: Key) {
   if direction_of(key) is some(direction) { return app.move_cursor(direction) }
   match key {
     :char(name) if name is 'A'..='Z' | '0'..='9' => app.jump_to(name)
     :char('n') => app.create()
     :char('l') => app.begin_link()
     :char('x') => app.begin_cut()
+    :char('m') => app.start_collection(:minor)
+    :char('f') => app.start_collection(:full)
     else => {}
   }
 }
@@ -47,7 +62,7 @@ table direction_of(key: Key) -> Direction? {
 
 // The question that the program is waiting for an answer to.
 pub fn question(app: App) -> Text? {
-  heap = app.heap
+  heap = app.heap()
   match app.mode {
     :command => none
     :link_target(from) => {
@@ -66,21 +81,32 @@ pub data Hint { key: Text, action: Text }
 
 fn hint(key: Str, action: Str) -> Hint { Hint { key, action } }
 
-pub fn hints(app: App) -> List<Hint> {
+// Returns two rows of hints.
+pub fn hints(app: App) -> [List<Hint>; 2] {
   match app.mode {
+    :command if app.is_collecting() => [
+      [
+        hint("Space", "step forward"),
+        hint("b", "step back"),
+        hint("Enter", "finish"),
+        hint("r", "rewind"),
+      ],
+      [hint("q", "quit")],
+    ]
     :command => [
-      hint("←↑↓→", "select"),
-      hint("n", "new"),
-      hint("l", "link"),
-      hint("x", "cut"),
-      hint("q", "quit"),
+      [hint("←↑↓→", "select"), hint("n", "new object"), hint("l", "link"), hint("x", "cut")],
+      [hint("m", "minor GC"), hint("f", "full GC")] + history_hints(app) + [hint("q", "quit")],
     ]
     :link_target(_) => [
-      hint("a-z", "link to that object"),
-      hint("←↑↓→", "select"),
-      hint("Enter", "link"),
-      hint("Esc", "cancel"),
+      [hint("a-z", "link to that object"), hint("←↑↓→", "select"), hint("Enter", "link")],
+      [hint("Esc", "cancel")],
     ]
-    :link_to_cut => [hint("a-z", "cut the link to that object"), hint("Esc", "cancel")]
+    :link_to_cut => [[hint("a-z", "cut the link to that object")], [hint("Esc", "cancel")]]
   }
+}
+
+fn history_hints(app: App) -> List<Hint> {
+  var shown: List<Hint> = [hint("b", "back")]
+  if app.has_future() { shown.push(hint("Space", "forward")) }
+  shown
 }

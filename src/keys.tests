@@ -1,3 +1,4 @@
+import ./app { Snapshot }
 import ./sketch { sketch }
 
 table key_for(char: Char) -> Key {
@@ -32,21 +33,21 @@ fn refusal(typed: Str, last: Char) -> Text {
 }
 
 test "a link's target is chosen by its letter, or with the cursor" {
-  expect after(each("nn1lalb", "nn1lAlB", "nn1l→→→→⏎l→⏎")).heap == sketch([0, 0], 0, "1>A A>B")
+  expect after(each("nn1lalb", "nn1lAlB", "nn1l→→→→⏎l→⏎")).heap() == sketch([0, 0], 0, "1>A A>B")
 }
 
-test "an object can point to itself" { expect after("nl⏎").heap == sketch([0], 0, "A>A") }
+test "an object can point to itself" { expect after("nl⏎").heap() == sketch([0], 0, "A>A") }
 
 test "a root that's linked again is overwritten" {
   app = after("nn1la1lb")
-  expect app.heap == sketch([0, 0], 0, "1>B")
-    and app.caption == "Root 1 now points to B instead of A."
+  expect app.heap() == sketch([0, 0], 0, "1>B")
+    and app.present().story == :edited("Root 1 now points to B instead of A.")
 }
 
 test "x cuts an only link at once, and asks which of two" {
-  expect after("n1la1x").heap == sketch([0], 0, "")
+  expect after("n1la1x").heap() == sketch([0], 0, "")
   expect question(after("nnnAlbAlcAx")) == "Cut which link? Type B or C."
-  expect after("nnnAlbAlcAxc").heap == sketch([0, 0, 0], 0, "A>B")
+  expect after("nnnAlbAlcAxc").heap() == sketch([0, 0, 0], 0, "A>B")
 }
 
 test "Esc takes back a question" {
@@ -69,4 +70,59 @@ test "an edit that makes no sense is refused" {
   expect refusal("nnlaBlb", 'l').starts_with("Both of B's fields are in use.")
   expect refusal("n", 'x').starts_with("There's no link to cut here.")
   expect refusal("nnnAlbAlcAx", 'a') == "Neither link leads to A."
+}
+
+test "a collection is stepped through, finished and rewound" {
+  expect after("nn1lbm").is_collecting() and after("nn1lbm ").heap() == after("nn1lb").heap()
+  expect after("nn1lbm  ").heap().find('A') is none
+  expect after("nn1lbm    ") == after("nn1lbm⏎") and not after("nn1lbm⏎").is_collecting()
+  expect after(each("nn1lbmr", "nn1lbm  r", "nn1lbm⏎r")).present() == after("nn1lb").present()
+}
+
+test "a rewind goes back one collection only" {
+  expect after("n1lam⏎f⏎r").present() == after("n1lam⏎").present()
+}
+
+test "stepping back undoes edits too, and an edit replaces what was ahead" {
+  expect after("nnb").heap() == after("n").heap() and after("nnb ").heap() == after("nn").heap()
+  expect not after("nm⏎rn").has_future()
+}
+
+test "the heap can't be edited in the middle of a collection" {
+  expect refusal("n1lam ", each('n', 'l', 'x', 'm', 'f')).starts_with("The program is paused")
+}
+
+test "stepping past either end is refused" {
+  expect refusal("", 'b') == "There's no earlier step."
+  expect refusal("n", ' ').starts_with("There's no next step.")
+  expect refusal("n", 'r').starts_with("There's no collection to rewind")
+}
+
+const session_keys = "nnnlllxxmf   ⏎⏎⎋←→↓12ABCabc".char_list()
+
+test "after any session, stepping back shows every heap again, exactly" (choices: List<u8>) {
+  var app = App.new(), seen: List<Snapshot> = [app.present()]
+  for choice in choices {
+    // Going back, or skipping ahead, would leave `seen` out of step.
+    key = session_keys[choice % session_keys.size]
+    if (app.mode is :command and key == 'b') or (app.is_collecting() and key == '⏎') { continue }
+    before = app
+    _ = press(edit app, key_for(key)) catch _ {
+      expect app == before
+      continue
+    }
+
+    if app.present() != before.present() { seen.push(app.present()) }
+  }
+
+  type_into(edit app, "⎋")
+  for at in reverse 0..seen.size - 1 {
+    type_into(edit app, "b")
+    expect app.present() == seen[at]
+  }
+
+  for snapshot in seen[1..] {
+    type_into(edit app, " ")
+    expect app.present() == snapshot
+  }
 }

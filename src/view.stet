@@ -6,6 +6,7 @@ import ./board { Picture }
 import ./editing
 import ./keys
 import ./layout { min_columns }
+import ./narration { Explanation, explain }
 
 const min_rows = 24
 
@@ -13,6 +14,7 @@ const min_rows = 24
 const explanation_rows = 4
 
 const refused = Style { color: :red, bold: true }
+const warned = Style { color: :yellow }
 const key_style = Style { color: :cyan, bold: true }
 
 pub data Screen {
@@ -44,26 +46,40 @@ pub fn show(edit screen: Screen) {
 
     ui.canvas((edit frame) => board.draw(edit frame, picture(screen.app)))
     ui.separator()
-    show_explanation(screen)
-    show_keys(keys.hints(screen.app))
+    show_explanation(explanation(screen), columns)
+    for row in keys.hints(screen.app) { show_keys(row) }
   })
 }
 
 fn picture(app: App) -> Picture {
-  var highlighted = editing.links_from(app.heap, app.cursor)
-  if app.cursor is :cell(address) { highlighted.append(app.heap.pointers_to(address)) }
-  Picture { heap: app.heap, focus: app.cursor, highlighted }
+  heap = app.heap()
+  var highlighted = editing.links_from(heap, app.cursor)
+  if app.cursor is :cell(address) { highlighted.append(heap.pointers_to(address)) }
+  Picture { heap, focus: app.cursor, highlighted }
 }
 
-fn show_explanation(screen: Screen) {
-  ui.column(height: :fixed(explanation_rows), padding: (1, 0), () => {
-    if not screen.notice.is_empty() { ui.text(screen.notice, style: refused) }
-    if keys.question(screen.app) is some(question) {
-      ui.text(question, style: key_style)
-    } else if screen.notice.is_empty() {
-      ui.text(screen.app.caption)
+fn explanation(screen: Screen) -> List<Run> {
+  var runs = List<Run>()
+  if not screen.notice.is_empty() { runs.push(Run { text: "{screen.notice} ", style: refused }) }
+  if keys.question(screen.app) is some(question) {
+    runs.push(Run { text: question, style: key_style })
+  }
+
+  if not runs.is_empty() { return runs }
+
+  match screen.app.present().story {
+    :edited(caption) => [Run { text: caption }]
+    :collecting(collection, step) => {
+      Explanation { text, warning } = explain(collection.value, step)
+      [Run { text }, Run { text: " {warning}", style: warned }]
     }
-  })
+  }
+}
+
+// A long explanation takes rows from the board, so that it's never cut short.
+fn show_explanation(runs: List<Run>, columns: Size) {
+  rows = max(tui.wrap(runs, columns - 2).size, explanation_rows)
+  ui.column(height: :fixed(rows), padding: (1, 0), () => ui.styled_text(runs))
 }
 
 fn show_keys(hints: [keys.Hint]) {

@@ -38,3 +38,9 @@ test "a small terminal is told what size it needs" {
 test "a screen of any size can be drawn" (columns: u8, rows: u8) {
   _ = screen_after("n", (Int(columns), Int(rows)))
 }
+
+test "each step of a collection is explained" {
+  expect screen_after("nn1lbm").contains("A minor collection looks only at young space.")
+  expect screen_after("nn1lbm ").contains("Root 1 points to B, so B is marked")
+  expect screen_after("nn1lbf\r").contains("The full collection freed A.")
+}
