@@ -1,5 +1,6 @@
 // These tests read the picture as a student would, by following each wire with a finger.
 import ./helpers { Recipe }
+import ./picture { around }
 import ./sketch { sketch }
 
 type Grid = List<List<Char>>
@@ -82,14 +83,6 @@ fn check_wires(picture: Picture, size: (Int, Int)) -> Int {
   missing
 }
 
-fn around(heap: Heap, address: Address) -> Picture {
-  Picture {
-    heap,
-    focus: :cell(address),
-    highlighted: heap.pointers_to(address) + [:field(address, 0), :field(address, 1)],
-  }
-}
-
 type Columns = Int where 80 <= it <= 200
 type Rows = Int where 16 <= it <= 40
 
@@ -99,7 +92,7 @@ test "every arrow ends at its pointer's target, and at nothing else" (
   columns: Columns,
   rows: Rows,
 ) {
-  _ = check_wires(around(recipe.heap(), focus), (columns, rows))
+  _ = check_wires(around(recipe.heap(), :cell(focus)), (columns, rows))
 }
 
 test "a crowded heap says how many arrows are left out, and a tall terminal shows them all" {
@@ -108,7 +101,7 @@ test "a crowded heap says how many arrows are left out, and a tall terminal show
     8,
     "1>N 2>M 3>L 4>K A>N A>M B>L B>K C>J C>I D>H D>G E>G E>H F>I F>J G>F G>E H>D H>C I>B I>A J>A J>B K>C K>D L>E L>F M>A M>G N>B N>H",
   )
-  picture = around(heap, each(0..heap_size))
+  picture = around(heap, :cell(each(0..heap_size)))
   expect check_wires(picture, (80, 17)) > 0
   expect check_wires(picture, (80, 24)) == 0
 }

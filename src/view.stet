@@ -1,18 +1,23 @@
 // What the screen shows: the board, a few lines of explanation, and the keys.
 import extra/term_ui as ui
-import extra/tui { Run, Style }
-import ./app { App }
-import ./board { Picture }
-import ./editing
+import extra/tui { Frame, Run, Style }
+import ./app { App, Story }
+import ./board
+import ./collector { Event }
 import ./keys
 import ./layout { min_columns }
 import ./narration { Explanation, explain }
+import ./picture { Picture }
+import ./words { capitalized }
 
 const min_rows = 24
 
 // The board would jump about if it grew and shrank with each sentence.
 const explanation_rows = 4
 
+const bold = Style { bold: true }
+const faint = Style { dim: true }
+const current_phase = Style { color: :yellow, bold: true }
 const refused = Style { color: :red, bold: true }
 const warned = Style { color: :yellow }
 const key_style = Style { color: :cyan, bold: true }
@@ -44,18 +49,48 @@ pub fn show(edit screen: Screen) {
       )
     }
 
-    ui.canvas((edit frame) => board.draw(edit frame, picture(screen.app)))
-    ui.separator()
+    ui.canvas((edit frame) => board.draw(edit frame, Picture.of(screen.app)))
+    ui.canvas(
+      height: :fixed(1),
+      (edit frame) => draw_status(edit frame, screen.app.present().story),
+    )
     show_explanation(explanation(screen), columns)
     for row in keys.hints(screen.app) { show_keys(row) }
   })
 }
 
-fn picture(app: App) -> Picture {
-  heap = app.heap()
-  var highlighted = editing.links_from(heap, app.cursor)
-  if app.cursor is :cell(address) { highlighted.append(heap.pointers_to(address)) }
-  Picture { heap, focus: app.cursor, highlighted }
+table Phase | title: Str {
+  start     | "start"
+  mark      | "mark"
+  sweep     | "sweep"
+  move      | "move & promote"
+  done      | "done"
+}
+
+table phase_of(event: Event) -> Phase {
+  :began      => :start
+  :visited(_) => :mark
+  :freed(_)   => :sweep
+  :kept(_, _) => :move
+  :ended      => :done
+}
+
+// The line below the board, which says how far a collection has got.
+fn draw_status(edit frame: Frame, story: Story) {
+  frame.put(0, 0, "─".repeat(frame.columns), faint)
+  :collecting(collection, step) = story else return frame.put(2, 0, " Editing ", bold)
+  frame.put(2, 0, " {capitalized(collection.kind.name)} collection", bold)
+  frame.append(", step {step + 1} of {collection.steps.size} ", Style {})
+  frame.append("── ", faint)
+  for phase in Phase.all {
+    is_current = phase == phase_of(collection.steps[step].event)
+    frame.append(
+      if is_current { "[{phase.title}]" } else { " {phase.title} " },
+      if is_current { current_phase } else { faint },
+    )
+  }
+
+  frame.append(" ", faint)
 }
 
 fn explanation(screen: Screen) -> List<Run> {

@@ -44,3 +44,20 @@ test "each step of a collection is explained" {
   expect screen_after("nn1lbm ").contains("Root 1 points to B, so B is marked")
   expect screen_after("nn1lbf\r").contains("The full collection freed A.")
 }
+
+test "the board shows what's marked, freed and moved, and the status line shows the phase" {
+  marking = screen_after("nn1lbm ")
+  expect marking.contains("╭y1─────╮ ┏y2━━━✓━┓")
+    and marking.contains("step 2 of 5")
+    and marking.contains("[mark]")
+  sweeping = screen_after("nn1lbm  ")
+  expect sweeping.contains("┃A freed┃ │B age 0│") and sweeping.contains("[sweep]")
+  moving = screen_after("nn1lbm   ")
+  expect moving.contains("┃B age 1┃ ╎B moved╎") and moving.contains("┏y1━━━✓━┓")
+  expect not screen_after("nn1lbm    ").contains("✓")
+}
+
+test "stepping back draws the same screen again" {
+  typed = "nnn1lblcm" + " ".repeat(each(0..6))
+  expect screen_after("{typed} b") == screen_after(typed)
+}
