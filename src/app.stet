@@ -3,7 +3,7 @@
 import ./collector { Collection, collect }
 import ./cursor { Direction, Place }
 import ./editing { Refusal }
-import ./heap { Heap, Root, Slot }
+import ./heap { Heap, Name, Root, Slot }
 import ./marking { Kind }
 import ./timeline { Timeline }
 
@@ -15,9 +15,12 @@ pub type Mode =
   | link_to_cut
 
 // What has just happened.
-pub type Story = edited(caption: Text) | collecting(Frozen<Collection>, step: Size)
+pub type Story =
+  | edited(caption: Text)
+  | collecting(Frozen<Collection>, step: Size, prediction: Set<Name>)
 
-pub data Snapshot { heap: Heap, story: Story }
+// `flags` has the objects that the student expects the next collection to free.
+pub data Snapshot { heap: Heap, flags: Set<Name> = Set(), story: Story }
 
 // Edits and the steps of collections are on one timeline, so stepping back also undoes edits.
 pub type App {
@@ -39,7 +42,7 @@ pub fn App.has_future(self) -> Bool { @timeline.has_future() }
 
 // A collection's last step only sums it up, so by then the heap can be edited again.
 pub fn App.is_collecting(self) -> Bool {
-  @present().story is :collecting(collection, step) and step + 1 < collection.steps.size
+  @present().story is :collecting(collection, step, _) and step + 1 < collection.steps.size
 }
 
 // Refuses whatever the student can't do in the middle of a collection.
@@ -52,7 +55,11 @@ pub fn App.require_idle(self) {
 }
 
 fn App.record_edit(edit self, heap: Heap, caption: Str) {
-  @timeline.record([Frozen.of(Snapshot { heap, story: :edited(caption) })])
+  @record(Snapshot { heap, flags: @present().flags, story: :edited(caption) })
+}
+
+fn App.record(edit self, take snapshot: Snapshot) {
+  @timeline.record([Frozen.of(snapshot)])
   @mode = :command
 }
 
@@ -123,12 +130,35 @@ fn App.cut(edit self, slot: Slot) {
   @record_edit(heap, caption)
 }
 
+pub fn App.toggle_flag(edit self) {
+  name = @heap().name(editing.object_at(@heap(), @cursor))
+  var next = copy @present()
+  next.story = if next.flags.add(name) {
+    :edited("You expect {name} to die. Flag any others, and then press m or f to find out.")
+  } else {
+    _ = next.flags.swap_remove(name)
+    :edited("You no longer expect {name} to die.")
+  }
+
+  @record(next)
+}
+
 // Puts all of a collection's steps on the timeline, and goes to the first.
 pub fn App.start_collection(edit self, kind: Kind) {
   collection = Frozen.of(collect(@heap(), kind))
-  @timeline.record(List.filled_by(collection.steps.size, step => {
-    Frozen.of(Snapshot { heap: collection.steps[step].heap, story: :collecting(collection, step) })
-  }))
+  prediction = @present().flags
+  var snapshots = List<Frozen<Snapshot>>()
+  for at, step in collection.steps {
+    // A prediction is for one collection, so the flags are gone when it ends.
+    flags = if step.event is :ended { Set<Name>() } else { prediction }
+    snapshots.push(Frozen.of(Snapshot {
+      heap: step.heap,
+      flags,
+      story: :collecting(collection, at, prediction),
+    }))
+  }
+
+  @timeline.record(snapshots)
 }
 
 pub fn App.step_forward(edit self) {
@@ -152,7 +182,7 @@ pub fn App.finish_collection(edit self) {
 
 // Goes back to just before the collection that's on the screen.
 pub fn App.rewind(edit self) {
-  :collecting(_, step) = @present().story
+  :collecting(_, step, _) = @present().story
     else fail Refusal { reason: "There's no collection to rewind here. Press b to step back." }
   for _ in 0..=step { @timeline.step_back() }
 }

@@ -11,6 +11,7 @@ const plain = Style {}
 const faint = Style { dim: true }
 const heading = Style { bold: true }
 const marked = Style { color: :green }
+const flagged = Style { color: :red, bold: true }
 const remembered = Style { color: :magenta }
 
 table focus_style(tone: Tone) -> Style {
@@ -98,6 +99,10 @@ fn draw_cell(edit frame: Frame, bounds: Bounds, picture: Picture, address: Addre
   }
 
   object = cell else return
+  if picture.flags.has(object.name) {
+    frame.put(bounds.left + bounds.width - 5, bounds.row(0), "⚑", flagged)
+  }
+
   frame.put(left, bounds.row(1), "{object.name}", Style { ..style, bold: true })
   age = if is_young(address) { "age {object.age}" } else { "  old" }
   frame.put(left + 2, bounds.row(1), age, faint)

@@ -44,6 +44,7 @@ fn idle_command(edit app: App, key: Key) {
     :char('n') => app.create()
     :char('l') => app.begin_link()
     :char('x') => app.begin_cut()
+    :char('d') => app.toggle_flag()
     :char('m') => app.start_collection(:minor)
     :char('f') => app.start_collection(:full)
     else => {}
@@ -94,7 +95,13 @@ pub fn hints(app: App) -> [List<Hint>; 2] {
       [hint("q", "quit")],
     ]
     :command => [
-      [hint("←↑↓→", "select"), hint("n", "new object"), hint("l", "link"), hint("x", "cut")],
+      [
+        hint("←↑↓→", "select"),
+        hint("n", "new object"),
+        hint("l", "link"),
+        hint("x", "cut"),
+        hint("d", "flag to die"),
+      ],
       [hint("m", "minor GC"), hint("f", "full GC")] + history_hints(app) + [hint("q", "quit")],
     ]
     :link_target(_) => [

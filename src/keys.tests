@@ -89,7 +89,7 @@ test "stepping back undoes edits too, and an edit replaces what was ahead" {
 }
 
 test "the heap can't be edited in the middle of a collection" {
-  expect refusal("n1lam ", each('n', 'l', 'x', 'm', 'f')).starts_with("The program is paused")
+  expect refusal("n1lam ", each('n', 'l', 'x', 'd', 'm', 'f')).starts_with("The program is paused")
 }
 
 test "stepping past either end is refused" {
@@ -98,7 +98,19 @@ test "stepping past either end is refused" {
   expect refusal("n", 'r').starts_with("There's no collection to rewind")
 }
 
-const session_keys = "nnnlllxxmf   ⏎⏎⎋←→↓12ABCabc".char_list()
+test "d flags an object and unflags it, and flags last through other edits" {
+  expect after("ndn1lb").present().flags == Set.of(['A'])
+  expect after("ndd").present().flags.is_empty()
+  expect refusal("", 'd') == "That's a root. Choose an object."
+}
+
+test "flags don't change a collection, are cleared by it, and come back with a rewind" {
+  expect after("ndnd1lbm⏎").heap() == after("nn1lbm⏎").heap()
+  expect after("ndnd1lbm⏎").present().flags.is_empty()
+  expect after("ndnd1lbm⏎r").present() == after("ndnd1lb").present()
+}
+
+const session_keys = "nnnlllxxddmf   ⏎⏎⎋←→↓12ABCabc".char_list()
 
 test "after any session, stepping back shows every heap again, exactly" (choices: List<u8>) {
   var app = App.new(), seen: List<Snapshot> = [app.present()]

@@ -18,6 +18,7 @@ pub data Picture {
   focus: Place? = none,
   tone: Tone = :selected,
   highlighted: List<Slot> = [],
+  flags: Set<Name> = Set(),
   marked: List<Name> = [],
   // The pointers that have led the collector to an unmarked object.
   traced: List<Slot> = [],
@@ -25,11 +26,13 @@ pub data Picture {
 }
 
 pub fn Picture.of(app: App) -> Picture {
-  if app.is_collecting() and app.present().story is :collecting(collection, step) {
-    return of_step(collection.value, step)
+  picture = if app.is_collecting() and app.present().story is :collecting(collection, step, _) {
+    of_step(collection.value, step)
+  } else {
+    around(app.heap(), app.cursor)
   }
 
-  around(app.heap(), app.cursor)
+  Picture { ..picture, flags: app.present().flags }
 }
 
 // Highlights a place, and the pointers into it and out of it.

@@ -8,6 +8,7 @@ import ./keys
 import ./layout { min_columns }
 import ./narration { Explanation, explain }
 import ./picture { Picture }
+import ./prediction { judge }
 import ./words { capitalized }
 
 const min_rows = 24
@@ -19,6 +20,7 @@ const bold = Style { bold: true }
 const faint = Style { dim: true }
 const current_phase = Style { color: :yellow, bold: true }
 const refused = Style { color: :red, bold: true }
+const praised = Style { color: :green, bold: true }
 const warned = Style { color: :yellow }
 const key_style = Style { color: :cyan, bold: true }
 
@@ -78,7 +80,7 @@ table phase_of(event: Event) -> Phase {
 // The line below the board, which says how far a collection has got.
 fn draw_status(edit frame: Frame, story: Story) {
   frame.put(0, 0, "─".repeat(frame.columns), faint)
-  :collecting(collection, step) = story else return frame.put(2, 0, " Editing ", bold)
+  :collecting(collection, step, _) = story else return frame.put(2, 0, " Editing ", bold)
   frame.put(2, 0, " {capitalized(collection.kind.name)} collection", bold)
   frame.append(", step {step + 1} of {collection.steps.size} ", Style {})
   frame.append("── ", faint)
@@ -104,9 +106,17 @@ fn explanation(screen: Screen) -> List<Run> {
 
   match screen.app.present().story {
     :edited(caption) => [Run { text: caption }]
-    :collecting(collection, step) => {
+    :collecting(collection, step, prediction) => {
       Explanation { text, warning } = explain(collection.value, step)
-      [Run { text }, Run { text: " {warning}", style: warned }]
+      verdict = judge(collection.value, step, prediction)
+      sentences = [
+        Run { text },
+        Run { text: warning, style: warned },
+        Run { text: verdict.text, style: if verdict.is_right { praised } else { refused } },
+      ]
+      sentences
+        .filter(run => not run.text.is_empty())
+        .map(run => Run { ..run, text: "{run.text} " })
     }
   }
 }

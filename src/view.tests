@@ -61,3 +61,9 @@ test "stepping back draws the same screen again" {
   typed = "nnn1lblcm" + " ".repeat(each(0..6))
   expect screen_after("{typed} b") == screen_after(typed)
 }
+
+test "a flag is drawn, moves with its object, and is judged at the end" {
+  expect screen_after("nnd1lb").contains("╭y1─────╮ ┏y2━⚑━━━┓")
+  expect screen_after("nnd1lbm   ").contains("┏y1━⚑━✓━┓")
+  expect screen_after("ndn1lbm\r").contains("freed A. Your prediction was exactly right.")
+}

@@ -1,0 +1,44 @@
+// Compares the objects that the student flagged to die with those that the collector freed.
+import ./collector { Collection }
+import ./heap { Name }
+import ./words { names }
+
+// `text` is empty if a step has no bearing on the prediction.
+pub data Verdict { text: Text = "", is_right: Bool = true }
+
+// A student who flags nothing hasn't made a prediction, and isn't judged.
+pub fn judge(collection: Collection, step: Size, flags: Set<Name>) -> Verdict {
+  if flags.is_empty() { return Verdict {} }
+  heap = collection.before
+  match collection.steps[step].event {
+    :visited(visit) if visit.outcome is :marked and flags.has(heap.name(visit.target)) => Verdict {
+      text: "You expected {heap.name(visit.target)} to die.",
+      is_right: false,
+    }
+    :freed(address) if flags.has(heap.name(address)) => Verdict { text: "You predicted that." }
+    :freed(_) => Verdict { text: "You hadn't flagged it.", is_right: false }
+    :ended => score(collection, flags)
+    else => Verdict {}
+  }
+}
+
+fn score(collection: Collection, flags: Set<Name>) -> Verdict {
+  heap = collection.before
+  objects = heap.addresses()
+  wrong = objects.filter(
+    address => flags.has(heap.name(address)) != (collection.after.find(heap.name(address)) is none)
+  )
+  if wrong.is_empty() {
+    return Verdict { text: "Your prediction was exactly right." }
+  }
+
+  var text = "You were right about {objects.size - wrong.size} of {objects.size.with_noun("object", "objects")}."
+  survivors = wrong.filter(address => flags.has(heap.name(address)))
+  if not survivors.is_empty() {
+    text.add(" {names(heap, survivors)} survived, though flagged.")
+  }
+
+  missed = wrong.filter(address => not flags.has(heap.name(address)))
+  if not missed.is_empty() { text.add(" {names(heap, missed)} died unflagged.") }
+  Verdict { text, is_right: false }
+}
