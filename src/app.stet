@@ -5,6 +5,7 @@ import ./cursor { Direction, Place }
 import ./editing { Refusal }
 import ./heap { Heap, Name, Root, Slot }
 import ./marking { Kind }
+import ./scenes { Scene }
 import ./timeline { Timeline }
 
 // What the program is waiting for.
@@ -13,9 +14,11 @@ pub type Mode =
   | link_target(from: Place)
   // The cursor is on an object that has two links.
   | link_to_cut
+  | scene_menu(selected: Scene)
 
 // What has just happened.
 pub type Story =
+  | opened(Scene)
   | edited(caption: Text)
   | collecting(Frozen<Collection>, step: Size, prediction: Set<Name>)
 
@@ -29,10 +32,9 @@ pub type App {
   pub readonly mode: Mode = :command,
 }
 
-pub fn App.new() -> App {
-  story = Story.edited("The heap is empty. Press n to make an object.")
-  App { timeline: Timeline.new(Snapshot { heap: Heap.new(), story }) }
-}
+pub fn App.new(scene: Scene) -> App { App { timeline: Timeline.new(opening(scene)) } }
+
+fn opening(scene: Scene) -> Snapshot { Snapshot { heap: scene.heap(), story: :opened(scene) } }
 
 pub fn App.present(self) -> read Snapshot { @timeline.present() }
 
@@ -80,6 +82,14 @@ pub fn App.jump_to(edit self, key: Char) { @cursor = @place_named(key) }
 pub fn App.cancel(edit self) {
   if @mode is :link_target(from) { @cursor = from }
   @mode = :command
+}
+
+pub fn App.show_scene_menu(edit self, selected: Scene) { @mode = :scene_menu(selected) }
+
+// This goes on the timeline like any edit, so a heap that it replaces isn't lost.
+pub fn App.open(edit self, scene: Scene) {
+  @record(opening(scene))
+  @cursor = :root(0)
 }
 
 pub fn App.create(edit self) {

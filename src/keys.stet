@@ -3,6 +3,7 @@ import extra/tui { Key }
 import ./app { App }
 import ./cursor { Direction }
 import ./editing
+import ./scenes { Scene }
 import ./words { holder_name }
 
 pub type Next = carry_on | quit
@@ -11,7 +12,7 @@ pub type Next = carry_on | quit
 pub fn press(edit app: App, key: Key) -> Next {
   match (app.mode, key) {
     (_, :escape) => app.cancel()
-    (:command, :char('q')) => return :quit
+    (:command | :scene_menu(_), :char('q')) => return :quit
     (:command, _) => command(edit app, key)
     (:link_target(from), :enter) => app.finish_link(from, app.cursor)
     (:link_target(from), :char(name)) if is_name(name) =>
@@ -19,6 +20,7 @@ pub fn press(edit app: App, key: Key) -> Next {
     (:link_target(_), _) => if direction_of(key) is some(direction) { app.move_cursor(direction) }
     (:link_to_cut, :char(name)) if is_name(name) => app.finish_cut(app.place_named(name))
     (:link_to_cut, _) => {}
+    (:scene_menu(selected), _) => choose_scene(edit app, selected, key)
   }
 
   :carry_on
@@ -30,6 +32,7 @@ fn command(edit app: App, key: Key) {
     :char('b' | ',') | :backspace => app.step_back()
     :enter => app.finish_collection()
     :char('r') => app.rewind()
+    :char('s') => app.show_scene_menu(Scene.all[0])
     else => {
       app.require_idle()
       idle_command(edit app, key)
@@ -51,6 +54,19 @@ fn idle_command(edit app: App, key: Key) {
   }
 }
 
+fn choose_scene(edit app: App, selected: Scene, key: Key) {
+  match key {
+    :up => app.show_scene_menu(Scene.all[(Int(selected) - 1).floor_mod(Scene.all.size)])
+    :down => app.show_scene_menu(Scene.all[(Int(selected) + 1) % Scene.all.size])
+    :enter => app.open(selected)
+    :char(digit) => if digit.to_digit(10) is some(number)
+        and Scene.all.get(number - 1) is some(scene) {
+      app.open(scene)
+    }
+    else => {}
+  }
+}
+
 fn is_name(key: Char) -> Bool { key is 'A'..='Z' | 'a'..='z' | '0'..='9' }
 
 table direction_of(key: Key) -> Direction? {
@@ -65,7 +81,7 @@ table direction_of(key: Key) -> Direction? {
 pub fn question(app: App) -> Text? {
   heap = app.heap()
   match app.mode {
-    :command => none
+    :command | :scene_menu(_) => none
     :link_target(from) => {
       slot = editing.slot_for_link(heap, from) catch _ { panic("begin_link found a slot") }
       "What should {holder_name(heap, slot)} point to? Type an object's letter, or move to it and press Enter."
@@ -92,7 +108,7 @@ pub fn hints(app: App) -> [List<Hint>; 2] {
         hint("Enter", "finish"),
         hint("r", "rewind"),
       ],
-      [hint("q", "quit")],
+      [hint("s", "scenes"), hint("q", "quit")],
     ]
     :command => [
       [
@@ -102,10 +118,16 @@ pub fn hints(app: App) -> [List<Hint>; 2] {
         hint("x", "cut"),
         hint("d", "flag to die"),
       ],
-      [hint("m", "minor GC"), hint("f", "full GC")] + history_hints(app) + [hint("q", "quit")],
+      [hint("m", "minor GC"), hint("f", "full GC")]
+        + history_hints(app)
+        + [hint("s", "scenes"), hint("q", "quit")],
     ]
     :link_target(_) => [
       [hint("a-z", "link to that object"), hint("←↑↓→", "select"), hint("Enter", "link")],
+      [hint("Esc", "cancel")],
+    ]
+    :scene_menu(_) => [
+      [hint("1-{Scene.all.size}", "open that scene"), hint("↑↓", "select"), hint("Enter", "open")],
       [hint("Esc", "cancel")],
     ]
     :link_to_cut => [[hint("a-z", "cut the link to that object")], [hint("Esc", "cancel")]]

@@ -15,7 +15,7 @@ fn type_into(edit app: App, typed: Str) {
 }
 
 fn after(typed: Str) -> App {
-  var app = App.new()
+  var app = App.new(:empty)
   type_into(edit app, typed)
   app
 }
@@ -110,10 +110,19 @@ test "flags don't change a collection, are cleared by it, and come back with a r
   expect after("ndnd1lbm⏎r").present() == after("ndnd1lb").present()
 }
 
+test "a scene is opened by its number, or with the cursor" {
+  expect after(each("s2", "s↓⏎", "s9↓⏎", "ms2")).heap() == Scene.cycle.heap()
+  expect after("s↓⎋") == after("")
+}
+
+test "stepping back from a scene returns to the heap that it replaced" {
+  expect after("nd1las2b").present() == after("nd1la").present()
+}
+
 const session_keys = "nnnlllxxddmf   ⏎⏎⎋←→↓12ABCabc".char_list()
 
 test "after any session, stepping back shows every heap again, exactly" (choices: List<u8>) {
-  var app = App.new(), seen: List<Snapshot> = [app.present()]
+  var app = App.new(:empty), seen: List<Snapshot> = [app.present()]
   for choice in choices {
     // Going back, or skipping ahead, would leave `seen` out of step.
     key = session_keys[choice % session_keys.size]

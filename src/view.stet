@@ -9,6 +9,7 @@ import ./layout { min_columns }
 import ./narration { Explanation, explain }
 import ./picture { Picture }
 import ./prediction { judge }
+import ./scenes { Scene }
 import ./words { capitalized }
 
 const min_rows = 24
@@ -58,6 +59,7 @@ pub fn show(edit screen: Screen) {
     )
     show_explanation(explanation(screen), columns)
     for row in keys.hints(screen.app) { show_keys(row) }
+    if screen.app.mode is :scene_menu(selected) { show_scene_menu(selected) }
   })
 }
 
@@ -105,6 +107,10 @@ fn explanation(screen: Screen) -> List<Run> {
   if not runs.is_empty() { return runs }
 
   match screen.app.present().story {
+    :opened(scene) => [
+      Run { text: "{scene.title}. ", style: bold },
+      Run { text: scene.introduction() },
+    ]
     :edited(caption) => [Run { text: caption }]
     :collecting(collection, step, prediction) => {
       Explanation { text, warning } = explain(collection.value, step)
@@ -125,6 +131,16 @@ fn explanation(screen: Screen) -> List<Run> {
 fn show_explanation(runs: List<Run>, columns: Size) {
   rows = max(tui.wrap(runs, columns - 2).size, explanation_rows)
   ui.column(height: :fixed(rows), padding: (1, 0), () => ui.styled_text(runs))
+}
+
+fn show_scene_menu(selected: Scene) {
+  ui.dialog("scenes", "Scenes", width: :fixed(44), () => {
+    for at, scene in Scene.all {
+      ui.label("{if scene == selected { "▸" } else { " " }} {at + 1}  {scene.title}", style: Style {
+        reverse: scene == selected,
+      })
+    }
+  })
 }
 
 fn show_keys(hints: [keys.Hint]) {

@@ -8,7 +8,7 @@ fn render(edit session: ui.Session, edit screen: Screen) -> tui.Frame {
 
 // Returns the text on the screen after these keys are typed.
 fn screen_after(typed: Str, size: (Int, Int) = (80, 24)) -> Text {
-  var screen = Screen { app: App.new() }, session = ui.Session.new(size)
+  var screen = Screen { app: App.new(:empty) }, session = ui.Session.new(size)
   session.send_keys(typed)
   render(edit session, edit screen).text()
 }
@@ -66,4 +66,17 @@ test "a flag is drawn, moves with its object, and is judged at the end" {
   expect screen_after("nnd1lb").contains("╭y1─────╮ ┏y2━⚑━━━┓")
   expect screen_after("nnd1lbm   ").contains("┏y1━⚑━✓━┓")
   expect screen_after("ndn1lbm\r").contains("freed A. Your prediction was exactly right.")
+}
+
+test "s lists the scenes" {
+  expect screen_after("s{down}").contains("▸ 2  An unreachable cycle")
+}
+
+test "every scene fits the smallest terminal, at every step" {
+  var screen = Screen { app: App.new(each(Scene.all)) }, session = ui.Session.new((80, 24))
+  for key in each("m", "f").char_list() + List.filled(40, ' ') {
+    text = render(edit session, edit screen).text()
+    expect not text.contains("no room for") and not text.contains("…")
+    session.send_event(:key(:char(key), :plain))
+  }
 }

@@ -30,7 +30,7 @@ fn main() {
   var screen = tui.Pane.new(80, 24, 0)
   wait_for(terminal, edit screen, "YOUNG SPACE")
   terminal.add("n".bytes)
-  wait_for(terminal, edit screen, "A is born at y1")
+  wait_for(terminal, edit screen, "F is born at y6")
   terminal.add("q".bytes)
 
   // Read to the end, since it can't end while the terminal's buffer is full.
