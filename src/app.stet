@@ -15,6 +15,7 @@ pub type Mode =
   // The cursor is on an object that has two links.
   | link_to_cut
   | scene_menu(selected: Scene)
+  | help
 
 // What has just happened.
 pub type Story =
@@ -83,6 +84,8 @@ pub fn App.cancel(edit self) {
   if @mode is :link_target(from) { @cursor = from }
   @mode = :command
 }
+
+pub fn App.show_help(edit self) { @mode = :help }
 
 pub fn App.show_scene_menu(edit self, selected: Scene) { @mode = :scene_menu(selected) }
 

@@ -40,7 +40,10 @@ pub fn draw(edit frame: Frame, picture: Picture) {
   draw_heading(edit frame, layout.bounds(:root(0)), "ROOTS")
   draw_heading(edit frame, layout.bounds(:cell(0)), "YOUNG SPACE")
   if hidden > 0 {
-    frame.append("  no room for {hidden.with_noun("arrow", "arrows")}: select to see them", faint)
+    frame.append(
+      "  no room for {hidden.with_noun("arrow", "arrows")} in a window this short",
+      faint,
+    )
   }
 
   draw_heading(edit frame, layout.bounds(:cell(young_size)), "OLD SPACE")

@@ -12,7 +12,7 @@ pub type Next = carry_on | quit
 pub fn press(edit app: App, key: Key) -> Next {
   match (app.mode, key) {
     (_, :escape) => app.cancel()
-    (:command | :scene_menu(_), :char('q')) => return :quit
+    (:command | :scene_menu(_) | :help, :char('q')) => return :quit
     (:command, _) => command(edit app, key)
     (:link_target(from), :enter) => app.finish_link(from, app.cursor)
     (:link_target(from), :char(name)) if is_name(name) =>
@@ -20,6 +20,7 @@ pub fn press(edit app: App, key: Key) -> Next {
     (:link_target(_), _) => if direction_of(key) is some(direction) { app.move_cursor(direction) }
     (:link_to_cut, :char(name)) if is_name(name) => app.finish_cut(app.place_named(name))
     (:link_to_cut, _) => {}
+    (:help, _) => app.cancel()
     (:scene_menu(selected), _) => choose_scene(edit app, selected, key)
   }
 
@@ -32,6 +33,7 @@ fn command(edit app: App, key: Key) {
     :char('b' | ',') | :backspace => app.step_back()
     :enter => app.finish_collection()
     :char('r') => app.rewind()
+    :char('?') => app.show_help()
     :char('s') => app.show_scene_menu(Scene.all[0])
     else => {
       app.require_idle()
@@ -81,7 +83,7 @@ table direction_of(key: Key) -> Direction? {
 pub fn question(app: App) -> Text? {
   heap = app.heap()
   match app.mode {
-    :command | :scene_menu(_) => none
+    :command | :scene_menu(_) | :help => none
     :link_target(from) => {
       slot = editing.slot_for_link(heap, from) catch _ { panic("begin_link found a slot") }
       "What should {holder_name(heap, slot)} point to? Type an object's letter, or move to it and press Enter."
@@ -100,42 +102,63 @@ fn hint(key: Str, action: Str) -> Hint { Hint { key, action } }
 
 // Returns two rows of hints.
 pub fn hints(app: App) -> [List<Hint>; 2] {
+  select = hint("←↑↓→", "select")
+  cancel = hint("Esc", "cancel")
+  general: List<Hint> = [hint("s", "scenes"), hint("?", "help"), hint("q", "quit")]
   match app.mode {
-    :command if app.is_collecting() => [
-      [
-        hint("Space", "step forward"),
-        hint("b", "step back"),
-        hint("Enter", "finish"),
-        hint("r", "rewind"),
-      ],
-      [hint("s", "scenes"), hint("q", "quit")],
-    ]
+    :command if app.is_collecting() => [history_hints(app), general]
     :command => [
       [
-        hint("←↑↓→", "select"),
-        hint("n", "new object"),
+        select,
+        hint("n", "new"),
         hint("l", "link"),
         hint("x", "cut"),
         hint("d", "flag to die"),
+        hint("m", "minor GC"),
+        hint("f", "full GC"),
       ],
-      [hint("m", "minor GC"), hint("f", "full GC")]
-        + history_hints(app)
-        + [hint("s", "scenes"), hint("q", "quit")],
+      history_hints(app) + general,
     ]
     :link_target(_) => [
-      [hint("a-z", "link to that object"), hint("←↑↓→", "select"), hint("Enter", "link")],
-      [hint("Esc", "cancel")],
+      [hint("a-z", "link to that object"), select, hint("Enter", "link")],
+      [cancel],
     ]
+    :link_to_cut => [[hint("a-z", "cut the link to that object")], [cancel]]
     :scene_menu(_) => [
       [hint("1-{Scene.all.size}", "open that scene"), hint("↑↓", "select"), hint("Enter", "open")],
-      [hint("Esc", "cancel")],
+      [cancel],
     ]
-    :link_to_cut => [[hint("a-z", "cut the link to that object")], [hint("Esc", "cancel")]]
+    :help => [[], []]
   }
 }
 
 fn history_hints(app: App) -> List<Hint> {
-  var shown: List<Hint> = [hint("b", "back")]
-  if app.has_future() { shown.push(hint("Space", "forward")) }
+  var shown = List<Hint>()
+  if app.has_future() { shown.push(hint("Space", "step forward")) }
+  shown.push(hint("b", "step back"))
+  if app.is_collecting() { shown.push(hint("Enter", "finish")) }
+  if app.present().story is :collecting(_, _, _) { shown.push(hint("r", "rewind")) }
   shown
 }
+
+pub const help = """
+  The picture
+   y1 to y6 are the addresses in young space, and o1 to o8 those in old.
+   Each object has a letter and two pointers, and each arrow ends at ▲ or ▼.
+   Arrows that join lead to the same object. Others just cross.
+   ✓ is marked by the collector, and ⚑ is flagged by you to die.
+   A link from old space to young space is remembered, and drawn in magenta.
+   An object is promoted when it survives its second collection.
+
+  Editing
+   ←↑↓→  select         1-4  select a root     A-Z  select an object
+   n     new object     l    link from here    x    cut a link from here
+   d     flag to die    s    open a scene      q    quit
+
+  Collecting
+   m      start a minor collection      f  start a full collection
+   Space  step forward                  b  step back, even through edits
+   Enter  finish the collection         r  rewind to just before it
+
+  Press any key to go back.
+  """

@@ -60,6 +60,9 @@ pub fn show(edit screen: Screen) {
     show_explanation(explanation(screen), columns)
     for row in keys.hints(screen.app) { show_keys(row) }
     if screen.app.mode is :scene_menu(selected) { show_scene_menu(selected) }
+    if screen.app.mode is :help {
+      ui.dialog("help", "Help", width: :fixed(min_columns), () => ui.text(keys.help))
+    }
   })
 }
 

@@ -80,3 +80,15 @@ test "every scene fits the smallest terminal, at every step" {
     session.send_event(:key(:char(key), :plain))
   }
 }
+
+test "? shows all of the help, and the next key only closes it" {
+  text = screen_after("?")
+  expect keys.help.lines().all(line => text.contains(line))
+  expect screen_after("?n") == screen_after("")
+}
+
+test "the hints fit, and offer only the steps that can be taken" {
+  expect screen_after("").contains("f full GC") and not screen_after("").contains("step forward")
+  expect screen_after("m\rnb")
+    .contains("Space step forward  b step back  r rewind  s scenes  ? help  q quit")
+}
