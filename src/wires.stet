@@ -6,7 +6,7 @@ import extra/tui { Frame, Style }
 import ./heap { Address, Slot }
 import ./layout { Layout, Pin }
 
-// A heavy wire is drawn over the others, and gets room before them.
+// A heavy wire gets room before the others.
 pub data Wire { slot: Slot, target: Address, style: Style, is_heavy: Bool }
 
 data Bundle { target: Address, wires: List<Wire>, left: Int, right: Int, side: Side }
@@ -129,12 +129,12 @@ fn lay(edit cells: Map<(Int, Int), Cell>, layout: Layout, wire: Wire, track_row:
   }
 }
 
-// Wires of one bundle join. Where two bundles cross, only one is drawn, so it's never a junction.
+// Wires of one bundle join. Where two bundles cross, the upright one passes over the other.
 fn add(edit cells: Map<(Int, Int), Cell>, at: (Int, Int), wire: Wire, shape: Shape) {
   added = Cell { wire, shape }
   edit cell = cells.get_or_insert(at, added)
   if cell.wire.target != wire.target {
-    if added.rank() > cell.rank() { cell = added }
+    if shape is :line(Arms { up: true, .. }) { cell = added }
     return
   }
 
@@ -148,9 +148,6 @@ fn add(edit cells: Map<(Int, Int), Cell>, at: (Int, Int), wire: Wire, shape: Sha
     })
   }
 }
-
-// At a crossing a heavy wire is on top, and otherwise the upright one is.
-fn Cell.rank(self) -> (Bool, Bool) { (@wire.is_heavy, @shape is :line(Arms { up: true, .. })) }
 
 fn Cell.glyph(self) -> Str {
   (light, heavy) = match @shape {
