@@ -52,7 +52,7 @@ pub fn App.is_collecting(self) -> Bool {
 pub fn App.require_idle(self) {
   if @is_collecting() {
     fail Refusal {
-      reason: "The program is paused while the collector runs. Press Space to step on, b to step back, Enter to finish, or r to rewind.",
+      reason: "The program is paused while the collector runs. Finish or rewind it first.",
     }
   }
 }
@@ -122,7 +122,7 @@ pub fn App.finish_link(edit self, from: Place, to: Place) {
 pub fn App.begin_cut(edit self) {
   match editing.links_from(@heap(), @cursor) {
     [] => fail Refusal {
-      reason: "There's no link to cut here. Select the root or object that the link starts from.",
+      reason: "There's no link to cut here. Select the root or object that it starts from.",
     }
     [only] => @cut(only)
     else => @mode = :link_to_cut

@@ -4,12 +4,13 @@ import ./heap { Address, Heap, Slot, field_count, label }
 import ./marking { is_remembered }
 import ./words { capitalized, holder_name }
 
-// An action that can't be done now fails with this, and changes nothing.
+// An action that can't be done now fails with this, and changes nothing. The reason has to fit on
+// one line of the screen.
 pub data Refusal { reason: Text }
 
 pub fn create(edit heap: Heap) -> (Address, Text) {
   address = heap.allocate(:young) else fail Refusal {
-    reason: "Young space is full. This is when a real program would start a minor collection.",
+    reason: "Young space is full. A real program would start a minor collection now: m.",
   }
 
   (

@@ -25,7 +25,7 @@ fn refusal(typed: Str, last: Char) -> Text {
   before = after(typed)
   var app = copy before
   _ = press(edit app, key_for(last)) catch refused {
-    expect app == before
+    expect app == before and refused.reason.char_count() < 80
     return refused.reason
   }
 
@@ -63,6 +63,7 @@ test "q quits, except where it would name an object" {
 
 test "an edit that makes no sense is refused" {
   expect refusal("", 'l').starts_with("There's nothing to link to.")
+  expect refusal("nnnnnn", 'n').starts_with("Young space is full.")
   expect refusal("n→", 'l') == "There's no object at y2."
   expect refusal("nl→", '⏎') == "There's no object at y2."
   expect refusal("nl", '1') == "That's a root. Choose an object."

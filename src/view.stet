@@ -57,8 +57,15 @@ pub fn show(edit screen: Screen) {
       height: :fixed(1),
       (edit frame) => draw_status(edit frame, screen.app.present().story),
     )
-    show_explanation(explanation(screen), columns)
-    for row in keys.hints(screen.app) { show_keys(row) }
+    show_explanation(explanation(screen.app), columns)
+    [first_hints, other_hints] = keys.hints(screen.app)
+    show_keys(first_hints)
+    if screen.notice.is_empty() {
+      show_keys(other_hints)
+    } else {
+      ui.label(" {screen.notice}", style: refused)
+    }
+
     if screen.app.mode is :scene_menu(selected) { show_scene_menu(selected) }
     if screen.app.mode is :help {
       ui.dialog("help", "Help", width: :fixed(min_columns), () => ui.text(keys.help))
@@ -100,16 +107,9 @@ fn draw_status(edit frame: Frame, story: Story) {
   frame.append(" ", faint)
 }
 
-fn explanation(screen: Screen) -> List<Run> {
-  var runs = List<Run>()
-  if not screen.notice.is_empty() { runs.push(Run { text: "{screen.notice} ", style: refused }) }
-  if keys.question(screen.app) is some(question) {
-    runs.push(Run { text: question, style: key_style })
-  }
-
-  if not runs.is_empty() { return runs }
-
-  match screen.app.present().story {
+fn explanation(app: App) -> List<Run> {
+  if keys.question(app) is some(question) { return [Run { text: question, style: key_style }] }
+  match app.present().story {
     :opened(scene) => [
       Run { text: "{scene.title}. ", style: bold },
       Run { text: scene.introduction() },

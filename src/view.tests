@@ -1,5 +1,7 @@
 // A Session runs the view with no terminal.
 
+import ./heap { heap_size }
+
 const down = "\x1b[B"
 
 fn render(edit session: ui.Session, edit screen: Screen) -> tui.Frame {
@@ -91,4 +93,44 @@ test "the hints fit, and offer only the steps that can be taken" {
   expect screen_after("").contains("f full GC") and not screen_after("").contains("step forward")
   expect screen_after("m\rnb")
     .contains("Space step forward  b step back  r rewind  s scenes  ? help  q quit")
+}
+
+test "one Space too many doesn't hide a collection's summary" {
+  text = screen_after("nm\r ")
+  expect text.contains("freed A.") and text.contains("There's no next step.")
+}
+
+// Fills every cell. Every root and object points to I, which is about to be promoted, and each old
+// object also points to another young one.
+fn keys_for_a_full_heap() -> Text {
+  var typed = "nnnnnn1lalblcldlelfm\rm\rnnFlglhm\rm\rn2lim\rnnnnn1li3li4li"
+  for name in "ABCDEFGHIJKLMN".chars { typed.add("{name}li{name}d") }
+  typed + "HljIlkJllKlmLln"
+}
+
+test "a full heap's explanations are never cut short, and the step's arrows are drawn" {
+  var screen = Screen { app: App.new(:empty) }, session = ui.Session.new((80, 24))
+  session.send_keys(keys_for_a_full_heap())
+  _ = render(edit session, edit screen)
+  expect screen.app.heap().addresses().size == heap_size
+  session.send_keys(each("m", "f"))
+  loop {
+    text = render(edit session, edit screen).text()
+    sentences = explanation(screen.app).map(run => run.text).join("").trim()
+    expect text.words().list().join(" ").contains(sentences)
+    expect Picture.of(screen.app).highlighted.is_empty() or text.contains("┳") or text.contains("┻")
+    if not screen.app.is_collecting() { break }
+    session.send_keys(" ")
+  }
+}
+
+type Keys = List<u8> where it.size <= 200
+
+test "no keys can crash the screen" (scene: Scene, choices: Keys) {
+  typed = "nnlllxxdmmf    \r\rbrs?1234ABCDEFGabcdefg\x1b".char_list()
+  var screen = Screen { app: App.new(scene) }, session = ui.Session.new((80, 24))
+  for choice in choices {
+    session.send_keys("{typed[choice % typed.size]}")
+    _ = render(edit session, edit screen)
+  }
 }
