@@ -110,3 +110,8 @@ test "the remembered links are listed" {
   text = drawn(Picture { heap: sketch([0], 2, "B>A B>C C>A A>B") }, (80, 17)).text()
   expect text.contains("OLD SPACE  remembered: B→A C→A")
 }
+
+test "the longest list of remembered links fits the narrowest screen" {
+  heap = sketch([0, 0], 8, "CDEFGHIJ".char_list().map(name => "{name}>A {name}>B").join(" "))
+  expect drawn(Picture { heap }, (80, 17)).text().contains("I→A,B J→A,B")
+}

@@ -31,9 +31,14 @@ pub fn holder_names(heap: Heap, slots: [Slot]) -> Text {
   listed(holders)
 }
 
-// Returns links as in "C→A D→B".
+// Returns links as in "C→A D→A,B". They're grouped, so that all of old space's fit on one line.
 pub fn links(heap: Heap, slots: [Slot]) -> Text {
-  slots.filter_map(slot => "{holder_name(heap, slot)}→{heap.name(try heap.target(slot))}").join(" ")
+  groups = slots.group_by(slot => holder_name(heap, slot)).map((holder, group) => {
+    targets = group.filter_map(slot => "{heap.name(try heap.target(slot))}")
+    "{holder}→{targets.join(",")}"
+  })
+
+  groups.join(" ")
 }
 
 pub fn capitalized(phrase: Str) -> Text { phrase[..1].upper_ascii() + phrase[1..] }
