@@ -11,3 +11,18 @@ None.
 5. Stepping back gives me exactly the heap that I had.
 6. An arrow on the screen ends at the object that its pointer leads to.
 7. My prediction is judged by what the collector really freed, and never changes what it frees.
+
+## Other rules
+- The remembered set is always exact: a link is in it for just as long as it goes from old space to young space.
+- A move rewrites every pointer to the object in the same step, so there are no forwarding addresses.
+- Freeing an object clears the pointers to it in garbage that hasn't been swept yet.
+- Both kinds of collection age and promote young survivors. An age stops counting at 2.
+- Making an object when young space is full is refused, and doesn't start a collection.
+- Any object can be linked from or to, even one that's unreachable, and an object can point to itself.
+- Linking from a root overwrites it. An object can't have a third link, or two to the same object.
+- New objects take letters in turn round the alphabet, and skip those in use.
+- The heap can't be edited in the middle of a collection, though a scene can be opened.
+- Opening a scene is a step in the history. An edit, a collection or a scene discards the steps ahead of it.
+- Flags last for one collection. If nothing is flagged, there's no verdict.
+- If the window is too short for every arrow, the board says how many are left out. Those of the selected object, or of the current step, are always drawn, and each box always shows its pointers' addresses.
+- Nothing is saved between runs.

@@ -1,6 +1,4 @@
 // Types into the built program, PROGRAM, on a terminal of its own, and checks what it draws.
-//
-// Keep this to starting, a key or two and quitting. Test whole screens with a ui.Session.
 import exec
 import net
 import settings
@@ -29,8 +27,19 @@ fn main() {
   terminal = Exec.stream(child, :input) else panic("it has no terminal")
   var screen = tui.Pane.new(80, 24, 0)
   wait_for(terminal, edit screen, "YOUNG SPACE")
-  terminal.add("n".bytes)
-  wait_for(terminal, edit screen, "F is born at y6")
+
+  // The walk through the first scene in README.md.
+  terminal.add("BdDdm".bytes)
+  wait_for(terminal, edit screen, "A minor collection looks only at young space.")
+  terminal.add("  b".bytes)
+  wait_for(terminal, edit screen, "Root 1 points to A, so A is marked")
+  terminal.add("\r".bytes)
+  wait_for(terminal, edit screen, "freed B and D. Your prediction was exactly right.")
+
+  terminal.add("s4m\r".bytes)
+  wait_for(terminal, edit screen, "The dead old object F kept C and D alive.")
+  terminal.add("rf\r".bytes)
+  wait_for(terminal, edit screen, "The full collection freed B, C, D and F.")
   terminal.add("q".bytes)
 
   // Read to the end, since it can't end while the terminal's buffer is full.
