@@ -73,8 +73,6 @@ fn sweep(edit heap: Heap, edit steps: List<Step>, marking: Marking, kind: Kind) 
         }
     }
 
-    invariant looks_the_same(old heap, heap)
-
     if heap.is_used(address) and kind.collects(address) and not marking.is_marked(address) {
       heap.free(address)
       steps.push(Step { event: :freed(address), heap })

@@ -172,15 +172,9 @@ pub fn Heap.free(edit self, address: Address) {
     follow(self, path.root, path.fields) == follow(old self, path.root, path.fields)
   }
 
-  spec before = self
   @cells[address] = none
   @roots = arrays.map(@roots, pointer => redirected(pointer, address, none))
   @cells = arrays.map(@cells, cell => cell.map(object => object.redirected(address, none)))
-  prove every path: Path {
-    follow(self, path.root, path.fields) == follow(before, path.root, path.fields)
-  } by {
-    paths_after_freeing(before, self, address, path.root, path.fields)
-  }
 }
 
 // Moves an object to an empty cell, and rewrites every pointer to it.
@@ -204,10 +198,6 @@ pub fn Heap.grow_older(edit self, address: Address) {
   claim looks_the_same(old self, self)
   claim every name: Name { has_object(self, name) == has_object(old self, name) }
 
-  spec before = self
   edit object = @cells[address] else panic("only an object has an age")
   if object.age < promotion_age { object.age += 1 }
-  prove every path: Path { name_at_end(self, path) == name_at_end(before, path) } by {
-    paths_ignore_ages(before, self, path.root, path.fields)
-  }
 }

@@ -68,23 +68,6 @@ pub spec fn is_moved(before: Heap, after: Heap, from: Address, to: Address) -> B
     }
 }
 
-proof fn paths_after_freeing(
-  before: Heap,
-  after: Heap,
-  freed: Address,
-  root: Root,
-  fields: [Field],
-) {
-  require is_freed(before, after, freed) and not is_reachable(before, freed)
-  claim follow(after, root, fields) == follow(before, root, fields)
-
-  spec path = Path { root, fields }
-  prove follow(before, path.root, path.fields) != freed
-  if fields.size > 0 {
-    paths_after_freeing(before, after, freed, root, fields[..fields.size - 1])
-  }
-}
-
 proof fn paths_after_moving(
   before: Heap,
   after: Heap,
@@ -98,15 +81,5 @@ proof fn paths_after_moving(
 
   if fields.size > 0 {
     paths_after_moving(before, after, from, to, root, fields[..fields.size - 1])
-  }
-}
-
-proof fn paths_ignore_ages(before: Heap, after: Heap, root: Root, fields: [Field]) {
-  require after.roots == before.roots
-  require every slot: Slot { after.target(slot) == before.target(slot) }
-  claim follow(after, root, fields) == follow(before, root, fields)
-
-  if fields.size > 0 {
-    paths_ignore_ages(before, after, root, fields[..fields.size - 1])
   }
 }

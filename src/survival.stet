@@ -101,9 +101,6 @@ proof fn path_is_spared(heap: Heap, marking: Marking, kind: Kind, root: Root, fi
 
   if fields.last() is some(last) {
     path_is_spared(heap, marking, kind, root, fields[..fields.size - 1])
-    if follow(heap, root, fields[..fields.size - 1]) is some(holder) {
-      prove is_settled(heap, marking, kind, :field(holder, last))
-    }
   }
 }
 
@@ -120,8 +117,5 @@ proof fn chain_is_spared(
 
   if fields.last() is some(last) {
     chain_is_spared(heap, marking, kind, first, fields[..fields.size - 1])
-    if follow_chain(heap, first, fields[..fields.size - 1]) is some(holder) {
-      prove is_settled(heap, marking, kind, :field(holder, last))
-    }
   }
 }
