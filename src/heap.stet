@@ -4,8 +4,6 @@
 // to it. An object's name is its identity, and stays with it wherever it goes.
 part paths
 
-import arrays
-
 pub const root_count = 4
 pub const field_count = 2
 pub const young_size = 6
@@ -160,8 +158,20 @@ fn redirected(pointer: Address?, from: Address, to: Address?) -> Address? {
   if pointer == from { to } else { pointer }
 }
 
-fn Object.redirected(self, from: Address, to: Address?) -> Object {
-  Object { ..self, fields: arrays.map(@fields, pointer => redirected(pointer, from, to)) }
+// Makes every pointer to `from` lead to `to`. This takes the heap's fields, since the heap's claims
+// don't hold until it's done.
+fn redirect(
+  edit roots: [Address?; root_count],
+  edit cells: [Object?; heap_size],
+  from: Address,
+  to: Address?,
+) {
+  for edit pointer in roots { pointer = redirected(pointer, from, to) }
+  for edit cell in cells {
+    if edit cell is some(object) {
+      for edit pointer in object.fields { pointer = redirected(pointer, from, to) }
+    }
+  }
 }
 
 // Empties a cell. Any pointers to it are in other garbage, and are cleared so that none dangles.
@@ -173,8 +183,7 @@ pub fn Heap.free(edit self, address: Address) {
   }
 
   @cells[address] = none
-  @roots = arrays.map(@roots, pointer => redirected(pointer, address, none))
-  @cells = arrays.map(@cells, cell => cell.map(object => object.redirected(address, none)))
+  redirect(edit @roots, edit @cells, address, none)
 }
 
 // Moves an object to an empty cell, and rewrites every pointer to it.
@@ -186,8 +195,7 @@ pub fn Heap.move(edit self, from: Address, to: Address) {
 
   spec before = self
   @cells.swap(from, to)
-  @roots = arrays.map(@roots, pointer => redirected(pointer, from, to))
-  @cells = arrays.map(@cells, cell => cell.map(object => object.redirected(from, to)))
+  redirect(edit @roots, edit @cells, from, to)
   prove every path: Path { name_at_end(self, path) == name_at_end(before, path) } by {
     paths_after_moving(before, self, from, to, path.root, path.fields)
   }
