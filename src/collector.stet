@@ -1,9 +1,10 @@
 // A whole collection, worked out in advance as a list of steps: mark, sweep, and then move.
 import ./heap {
   Address, Heap, Space, heap_size, is_young, promotion_age, looks_the_same, name_at, has_object,
-  Name, is_reachable, Path, follow,
+  Name, is_reachable, Path, follow, keeps_links, links_are_still_kept,
 }
 import ./marking { Kind, Marking, Visit, mark, should_survive, is_spared }
+import ./marking { leaves_survivors_whole, survivors_are_whole }
 
 pub type Event =
   | began
@@ -25,6 +26,12 @@ pub fn collect(before: Heap, kind: Kind) -> Collection {
   // At every step, every path from a root leads to the object that it did at the start.
   claim every step in result.steps { looks_the_same(before, step.heap) }
 
+  // So does every pointer in garbage, until its target is freed.
+  claim every step in result.steps { keeps_links(before, step.heap) }
+
+  // No step frees a survivor or changes its links, even if only a dead old object keeps it alive.
+  claim every step in result.steps { leaves_survivors_whole(before, kind, step.heap) }
+
   // The objects that are left are exactly those that should survive.
   claim every address: Address {
     if before.cells[address] is some(object) {
@@ -38,9 +45,16 @@ pub fn collect(before: Heap, kind: Kind) -> Collection {
   sweep(edit heap, edit steps, marking, kind)
 
   // Old space goes first, so that promoted objects are put after the old survivors.
-  if kind is :full { move_survivors(edit heap, edit steps, :tenured) }
-  move_survivors(edit heap, edit steps, :young)
+  if kind is :full {
+    move_survivors(edit heap, edit steps, :tenured, proof_only(before))
+  }
+
+  move_survivors(edit heap, edit steps, :young, proof_only(before))
   steps.push(Step { event: :ended, heap })
+  prove every step in steps { leaves_survivors_whole(before, kind, step.heap) } by {
+    survivors_are_whole(before, kind, step.heap)
+  }
+
   Collection { kind, before, after: heap, marking, steps }
 }
 
@@ -58,12 +72,22 @@ fn sweep(edit heap: Heap, edit steps: List<Step>, marking: Marking, kind: Kind) 
 
   claim (old steps).is_prefix_of(steps)
   claim every at in (old steps).size..steps.size { looks_the_same(old heap, steps[at].heap) }
+  claim keeps_links(old heap, heap)
+  claim every at in (old steps).size..steps.size { keeps_links(old heap, steps[at].heap) }
+  claim every at in (old steps).size..steps.size {
+    every address: Address {
+      if (old heap).cells[address] is some(object) and is_spared(marking, kind, address) {
+        has_object(steps[at].heap, object.name)
+      }
+    }
+  }
 
   for address in 0..heap_size {
     invariant every path: Path {
       follow(heap, path.root, path.fields) == follow(old heap, path.root, path.fields)
     }
 
+    invariant keeps_links(old heap, heap)
     invariant every other: Address {
       name_at(heap, other)
         == if other < address and not is_spared(marking, kind, other) {
@@ -74,25 +98,53 @@ fn sweep(edit heap: Heap, edit steps: List<Step>, marking: Marking, kind: Kind) 
     }
 
     if heap.is_used(address) and kind.collects(address) and not marking.is_marked(address) {
+      spec previous = heap
       heap.free(address)
+      proof links_are_still_kept(old heap, previous, heap)
       steps.push(Step { event: :freed(address), heap })
     }
   }
 }
 
-fn move_survivors(edit heap: Heap, edit steps: List<Step>, space: Space) {
+fn move_survivors(edit heap: Heap, edit steps: List<Step>, space: Space, start: ProofOnly<Heap>) {
+  proved require keeps_links(start, heap)
   claim looks_the_same(old heap, heap)
   claim every name: Name { has_object(heap, name) == has_object(old heap, name) }
   claim (old steps).is_prefix_of(steps)
   claim every at in (old steps).size..steps.size { looks_the_same(old heap, steps[at].heap) }
+  claim keeps_links(start, heap)
+  claim every at in (old steps).size..steps.size { keeps_links(start, steps[at].heap) }
+  claim every at in (old steps).size..steps.size {
+    every name: Name {
+      has_object(steps[at].heap, name) == has_object(old heap, name)
+    }
+  }
 
   for from in space.start..space.end {
+    invariant keeps_links(start, heap)
+
     if not heap.is_used(from) { continue }
-    heap.grow_older(from)
-    to = destination(heap, from, space)
-    if to != from { heap.move(from, to) }
+    spec previous = heap
+    to = keep(edit heap, from, space)
+    proof links_are_still_kept(start, previous, heap)
     steps.push(Step { event: :kept(from, to), heap })
   }
+}
+
+// Gives a survivor its turn, and returns its new address.
+fn keep(edit heap: Heap, from: Address, space: Space) -> Address {
+  claim looks_the_same(old heap, heap) and keeps_links(old heap, heap)
+  claim every name: Name { has_object(heap, name) == has_object(old heap, name) }
+
+  heap.grow_older(from)
+  to = destination(heap, from, space)
+  spec older = heap
+  if to != from {
+    heap.move(from, to)
+    proof links_are_still_kept(old heap, older, heap)
+  }
+
+  to
 }
 
 // A young survivor that's old enough is promoted if there's room. Any other slides down to the

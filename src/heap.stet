@@ -178,6 +178,7 @@ fn redirect(
 pub fn Heap.free(edit self, address: Address) {
   proved require not is_reachable(self, address)
   claim is_freed(old self, self, address)
+  claim keeps_links(old self, self)
   claim every path: Path {
     follow(self, path.root, path.fields) == follow(old self, path.root, path.fields)
   }
@@ -190,6 +191,7 @@ pub fn Heap.free(edit self, address: Address) {
 pub fn Heap.move(edit self, from: Address, to: Address) {
   require @is_used(from) and not @is_used(to)
   claim is_moved(old self, self, from, to)
+  claim keeps_links(old self, self)
   claim looks_the_same(old self, self)
   claim every name: Name { has_object(self, name) == has_object(old self, name) }
 
@@ -203,6 +205,7 @@ pub fn Heap.move(edit self, from: Address, to: Address) {
 
 // Counts one more collection that an object has survived. Nothing needs a count past promotion.
 pub fn Heap.grow_older(edit self, address: Address) {
+  claim keeps_links(old self, self)
   claim looks_the_same(old self, self)
   claim every name: Name { has_object(self, name) == has_object(old self, name) }
 

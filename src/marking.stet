@@ -3,6 +3,7 @@ part survival
 
 import ./heap { Address, Field, Heap, Root, Slot, field_count, heap_size, is_young, young_size }
 import ./heap { all_slots, follow, is_reachable, Path }
+import ./heap { has_object, is_same_object, keeps_links, link_of }
 
 pub type Kind = minor | full
 

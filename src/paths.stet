@@ -34,6 +34,38 @@ pub spec fn looks_the_same(before: Heap, after: Heap) -> Bool {
   every path: Path { name_at_end(after, path) == name_at_end(before, path) }
 }
 
+// The name of the object that a field leads to.
+pub spec fn link_of(heap: Heap, holder: Address, field: Field) -> Name? {
+  name_at(heap, heap.target(:field(holder, field)))
+}
+
+// Whether two cells, of an earlier and a later heap, hold the same object.
+pub spec fn is_same_object(before: Heap, from: Address, after: Heap, to: Address) -> Bool {
+  before.is_used(from) and name_at(after, to) == name_at(before, from)
+}
+
+// No object is new, and those that are left, even in garbage, point to the objects that they did.
+// A pointer is cleared only if its target is gone.
+pub spec fn keeps_links(before: Heap, after: Heap) -> Bool {
+  opaque
+
+  (every name: Name {
+    if has_object(after, name) { has_object(before, name) }
+  })
+    and every from: Address, to: Address, field: Field {
+      link = link_of(before, from, field)
+      if is_same_object(before, from, after, to) {
+        link_of(after, to, field)
+          == if link is some(name) and has_object(after, name) { link } else { none }
+      }
+    }
+}
+
+pub proof fn links_are_still_kept(first: Heap, second: Heap, third: Heap) {
+  require keeps_links(first, second) and keeps_links(second, third)
+  claim keeps_links(first, third)
+}
+
 // One object is gone, with the pointers to it, and the other objects and pointers are as they were.
 pub spec fn is_freed(before: Heap, after: Heap, freed: Address) -> Bool {
   after.cells[freed] is none

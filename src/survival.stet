@@ -11,6 +11,41 @@ pub spec fn should_survive(heap: Heap, kind: Kind, address: Address) -> Bool {
   is_reachable(heap, address) or (kind is :minor and is_held_by_old(heap, address))
 }
 
+// Every object that should survive is there, and points to the objects that it did.
+pub spec fn leaves_survivors_whole(before: Heap, kind: Kind, after: Heap) -> Bool {
+  opaque
+
+  every from: Address {
+    if before.cells[from] is some(object) and should_survive(before, kind, from) {
+      has_object(after, object.name) and every to: Address, field: Field {
+        if is_same_object(before, from, after, to) {
+          link_of(after, to, field) == link_of(before, from, field)
+        }
+      }
+    }
+  }
+}
+
+// A link is only cleared when its target is freed, and a survivor's targets survive too.
+pub proof fn survivors_are_whole(before: Heap, kind: Kind, after: Heap) {
+  require keeps_links(before, after)
+  require every address: Address {
+    if before.cells[address] is some(object) and should_survive(before, kind, address) {
+      has_object(after, object.name)
+    }
+  }
+
+  claim leaves_survivors_whole(before, kind, after)
+
+  prove every holder: Address, field: Field, target: Address {
+    if should_survive(before, kind, holder) and before.target(:field(holder, field)) == target {
+      should_survive(before, kind, target)
+    }
+  } by {
+    target_survives(before, kind, :field(holder, field), target)
+  }
+}
+
 // A way to get from an object to another, by following one field after another.
 pub spec data Chain { first: Address, fields: List<Field> }
 
