@@ -1,7 +1,10 @@
 // A whole collection, worked out in advance as a list of steps: mark, sweep, and then move.
+part stepping
+
 import ./heap {
-  Address, Heap, Space, heap_size, is_young, promotion_age, looks_the_same, name_at, has_object,
-  Name, is_reachable, Path, follow, keeps_links, links_are_still_kept,
+  Address, Heap, Space, heap_size, young_size, is_young, promotion_age, looks_the_same, name_at,
+  has_object, Name, is_reachable, Path, follow, keeps_links, links_are_still_kept, is_freed,
+  is_same_object, age_at,
 }
 import ./marking { Kind, Marking, Visit, mark, should_survive, is_spared }
 import ./marking { leaves_survivors_whole, survivors_are_whole }
@@ -21,7 +24,13 @@ pub data Collection { kind: Kind, before: Heap, after: Heap, marking: Marking, s
 
 pub fn collect(before: Heap, kind: Kind) -> Collection {
   claim result.kind == kind and result.before == before
+  claim result.steps.first()?.event == :began and result.steps.last()?.event == :ended
   claim result.steps.first()?.heap == before and result.steps.last()?.heap == result.after
+
+  // Each step changes only what its event says, so no step runs ahead of its explanation.
+  claim every at in 1..result.steps.size {
+    is_next_step(result.steps[at - 1].heap, result.steps[at])
+  }
 
   // At every step, every path from a root leads to the object that it did at the start.
   claim every step in result.steps { looks_the_same(before, step.heap) }
@@ -43,13 +52,16 @@ pub fn collect(before: Heap, kind: Kind) -> Collection {
   var heap = before, steps: List<Step> = [Step { event: :began, heap: before }]
   for visit in marking.visits { steps.push(Step { event: :visited(visit), heap }) }
   sweep(edit heap, edit steps, marking, kind)
+  prove every step in steps { keeps_links(before, step.heap) }
 
   // Old space goes first, so that promoted objects are put after the old survivors.
   if kind is :full {
     move_survivors(edit heap, edit steps, :tenured, proof_only(before))
   }
 
+  prove every step in steps { keeps_links(before, step.heap) }
   move_survivors(edit heap, edit steps, :young, proof_only(before))
+  prove every step in steps { keeps_links(before, step.heap) }
   steps.push(Step { event: :ended, heap })
   prove every step in steps { leaves_survivors_whole(before, kind, step.heap) } by {
     survivors_are_whole(before, kind, step.heap)
@@ -59,6 +71,7 @@ pub fn collect(before: Heap, kind: Kind) -> Collection {
 }
 
 fn sweep(edit heap: Heap, edit steps: List<Step>, marking: Marking, kind: Kind) {
+  proved require leads_to(steps, heap)
   proved require every address: Address {
     if is_reachable(heap, address) { is_spared(marking, kind, address) }
   }
@@ -71,6 +84,7 @@ fn sweep(edit heap: Heap, edit steps: List<Step>, marking: Marking, kind: Kind) 
   }
 
   claim (old steps).is_prefix_of(steps)
+  claim leads_to(steps, heap)
   claim every at in (old steps).size..steps.size { looks_the_same(old heap, steps[at].heap) }
   claim keeps_links(old heap, heap)
   claim every at in (old steps).size..steps.size { keeps_links(old heap, steps[at].heap) }
@@ -107,10 +121,12 @@ fn sweep(edit heap: Heap, edit steps: List<Step>, marking: Marking, kind: Kind) 
 }
 
 fn move_survivors(edit heap: Heap, edit steps: List<Step>, space: Space, start: ProofOnly<Heap>) {
+  proved require leads_to(steps, heap)
   proved require keeps_links(start, heap)
   claim looks_the_same(old heap, heap)
   claim every name: Name { has_object(heap, name) == has_object(old heap, name) }
   claim (old steps).is_prefix_of(steps)
+  claim leads_to(steps, heap)
   claim every at in (old steps).size..steps.size { looks_the_same(old heap, steps[at].heap) }
   claim keeps_links(start, heap)
   claim every at in (old steps).size..steps.size { keeps_links(start, steps[at].heap) }
@@ -133,6 +149,8 @@ fn move_survivors(edit heap: Heap, edit steps: List<Step>, space: Space, start: 
 
 // Gives a survivor its turn, and returns its new address.
 fn keep(edit heap: Heap, from: Address, space: Space) -> Address {
+  proved require space.start <= from < space.end
+  claim is_kept(old heap, heap, from, result) and is_well_placed(old heap, from, result)
   claim looks_the_same(old heap, heap) and keeps_links(old heap, heap)
   claim every name: Name { has_object(heap, name) == has_object(old heap, name) }
 

@@ -191,6 +191,11 @@ pub fn Heap.free(edit self, address: Address) {
 pub fn Heap.move(edit self, from: Address, to: Address) {
   require @is_used(from) and not @is_used(to)
   claim is_moved(old self, self, from, to)
+  claim every address: Address {
+    address == to
+      or age_at(self, if address == from { to } else { address }) == age_at(old self, address)
+  }
+
   claim keeps_links(old self, self)
   claim looks_the_same(old self, self)
   claim every name: Name { has_object(self, name) == has_object(old self, name) }
@@ -205,6 +210,12 @@ pub fn Heap.move(edit self, from: Address, to: Address) {
 
 // Counts one more collection that an object has survived. Nothing needs a count past promotion.
 pub fn Heap.grow_older(edit self, address: Address) {
+  claim age_at(self, address) == min(age_at(old self, address) + 1, promotion_age)
+  claim every other: Address {
+    name_at(self, other) == name_at(old self, other)
+      and (other == address or age_at(self, other) == age_at(old self, other))
+  }
+
   claim keeps_links(old self, self)
   claim looks_the_same(old self, self)
   claim every name: Name { has_object(self, name) == has_object(old self, name) }

@@ -21,6 +21,8 @@ pub spec fn name_at(heap: Heap, pointer: Address?) -> Name? {
   heap.cells[address]?.name
 }
 
+pub spec fn age_at(heap: Heap, address: Address) -> Int { heap.cells[address]?.age else 0 }
+
 pub spec fn has_object(heap: Heap, name: Name) -> Bool {
   any address: Address { name_at(heap, address) == name }
 }
@@ -73,7 +75,9 @@ pub spec fn is_freed(before: Heap, after: Heap, freed: Address) -> Bool {
       after.roots[root] == if before.roots[root] == freed { none } else { before.roots[root] }
     })
     and (every holder: Address {
-      holder == freed or name_at(after, holder) == name_at(before, holder)
+      holder == freed
+        or (name_at(after, holder) == name_at(before, holder)
+          and age_at(after, holder) == age_at(before, holder))
     })
     and every holder: Address, field: Field {
       pointer = before.target(:field(holder, field))
