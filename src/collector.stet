@@ -23,6 +23,8 @@ pub data Step { event: Event, heap: Heap }
 pub data Collection { kind: Kind, before: Heap, after: Heap, marking: Marking, steps: List<Step> }
 
 pub fn collect(before: Heap, kind: Kind) -> Collection {
+  claim terminates
+  claim never panics
   claim result.kind == kind and result.before == before
   claim result.steps.first()?.event == :began and result.steps.last()?.event == :ended
   claim result.steps.first()?.heap == before and result.steps.last()?.heap == result.after

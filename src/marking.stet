@@ -58,6 +58,8 @@ pub fn mark(heap: Heap, kind: Kind) -> Marking {
   }
 
   while pending.pop() is some(slot) {
+    decreases (marking.marked_through.count(through => through is none), pending.size)
+
     // Only survivors are marked, and only a survivor's pointers are followed.
     invariant every address: Address {
       if marking.is_marked(address) { should_survive(heap, kind, address) }
