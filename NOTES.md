@@ -22,7 +22,7 @@ None.
 - Linking from a root overwrites it. An object can't have a third link, or two to the same object.
 - New objects take letters in turn round the alphabet, and skip those in use.
 - The heap can't be edited in the middle of a collection, though a scene can be opened.
-- Opening a scene is a step in the history. An edit, a collection or a scene discards the steps ahead of it.
+- Opening a scene is a step in the history. An edit, a collection or a scene discards the steps ahead of it. So if I step back into a collection that a scene interrupted, Space and Enter lead to the scene.
 - Flags last for one collection. If nothing is flagged, there's no verdict.
 - If the window is too short for every arrow, the board says how many are left out. Those of the selected object, or of the current step, are always drawn, and each box always shows its pointers' addresses.
 - Nothing is saved between runs.

@@ -32,6 +32,31 @@ pub type App {
   pub readonly cursor: Place = :root(0),
   pub readonly mode: Mode = :command,
 }
+  // What's saved as a step of a collection is the heap that the collector had at that step.
+  claim every at in 0..@timeline.snapshots.size { is_faithful(@timeline.snapshots, at) }
+  // Nothing that the student does alters the history up to where they are.
+  claim every method {
+    every at in 0..=old @timeline.position {
+      at < @timeline.snapshots.size
+        and identical(@timeline.snapshots[at], (old @timeline.snapshots)[at])
+    }
+  }
+  // An action that's refused changes nothing.
+  claim every method {
+    if fails { identical(self, old self) }
+  }
+
+// If this snapshot is a step, the collection is of the heap that was saved just before its first
+// step, and the snapshot has that step's heap. Only a last step can end the history.
+spec fn is_faithful(history: [Frozen<Snapshot>], at: Int) -> Bool {
+  snapshot = history.get(at) else return false
+  :collecting(collection, step, _) = snapshot.story else return true
+  step < at
+    and collection.before == history[at - step - 1].heap
+    and step < collection.steps.size
+    and snapshot.heap == collection.steps[step].heap
+    and (step + 1 == collection.steps.size or at + 1 < history.size)
+}
 
 pub fn App.new(scene: Scene) -> App { App { timeline: Timeline.new(opening(scene)) } }
 
@@ -62,6 +87,8 @@ fn App.record_edit(edit self, heap: Heap, caption: Str) {
 }
 
 fn App.record(edit self, take snapshot: Snapshot) {
+  proved require snapshot.story is not :collecting(_, _, _)
+
   @timeline.record([Frozen.of(snapshot)])
   @mode = :command
 }
@@ -158,6 +185,19 @@ pub fn App.toggle_flag(edit self) {
 
 // Puts all of a collection's steps on the timeline, and goes to the first.
 pub fn App.start_collection(edit self, kind: Kind) {
+  // The steps come from the heap alone, so the student's flags can't change what's freed.
+  spec expected = collect(old @heap(), kind)
+  claim @timeline.position == old @timeline.position + 1
+  claim @timeline.snapshots.size == @timeline.position + expected.steps.size
+  claim every at in 0..expected.steps.size {
+    snapshot = @timeline.snapshots[@timeline.position + at]
+    snapshot.heap == expected.steps[at].heap
+      and snapshot.story is :collecting(collection, step, prediction)
+      and collection.value == expected
+      and step == at
+      and identical(prediction, old @present().flags)
+  }
+
   collection = Frozen.of(collect(@heap(), kind))
   prediction = @present().flags
   var snapshots = List<Frozen<Snapshot>>()
@@ -174,7 +214,17 @@ pub fn App.start_collection(edit self, kind: Kind) {
   @timeline.record(snapshots)
 }
 
+// The history is as it was, and the heap that's shown is the one that was saved at this position.
+spec fn is_at(app: App, before: App, position: Int) -> Bool {
+  identical(app.timeline.snapshots, before.timeline.snapshots)
+    and app.timeline.position == position
+    and app.heap() == before.timeline.snapshots[position].heap
+}
+
 pub fn App.step_forward(edit self) {
+  claim succeeds == old @has_future()
+  claim if succeeds { is_at(self, old self, old @timeline.position + 1) }
+
   if not @timeline.has_future() {
     fail Refusal {
       reason: "There's no next step. Press m for a minor collection, or f for a full one.",
@@ -185,16 +235,31 @@ pub fn App.step_forward(edit self) {
 }
 
 pub fn App.step_back(edit self) {
+  claim succeeds == (old @timeline.position > 0)
+  claim if succeeds { is_at(self, old self, old @timeline.position - 1) }
+
   if not @timeline.has_past() { fail Refusal { reason: "There's no earlier step." } }
   @timeline.step_back()
 }
 
 pub fn App.finish_collection(edit self) {
+  claim never panics
+  claim terminates
+  claim identical(@timeline.snapshots, old @timeline.snapshots) and not @is_collecting()
+
   while @is_collecting() { @timeline.step_forward() }
 }
 
 // Goes back to just before the collection that's on the screen.
 pub fn App.rewind(edit self) {
+  claim never panics
+  claim match (old self).present().story {
+    :collecting(collection, step, _) => succeeds
+      and is_at(self, old self, old @timeline.position - step - 1)
+      and @heap() == collection.before
+    else => fails
+  }
+
   :collecting(_, step, _) = @present().story
     else fail Refusal { reason: "There's no collection to rewind here. Press b to step back." }
   for _ in 0..=step { @timeline.step_back() }

@@ -1,4 +1,6 @@
 import ./app { Snapshot }
+import ./collector { collect }
+import ./marking { Kind }
 import ./sketch { sketch }
 
 table key_for(char: Char) -> Key {
@@ -78,6 +80,31 @@ test "a collection is stepped through, finished and rewound" {
   expect after("nn1lbm  ").heap().find('A') is none
   expect after("nn1lbm    ") == after("nn1lbm⏎") and not after("nn1lbm⏎").is_collecting()
   expect after(each("nn1lbmr", "nn1lbm  r", "nn1lbm⏎r")).present() == after("nn1lb").present()
+}
+
+test "Space shows each of the collector's steps in turn, and b shows them again" {
+  var app = App.new(each(Scene.all))
+  (key, kind) = each(("m", Kind.minor), ("f", Kind.full))
+  start = copy app.heap()
+  steps = collect(start, kind).steps
+  for at, step in steps {
+    type_into(edit app, if at == 0 { key } else { " " })
+    expect app.heap() == step.heap and app.is_collecting() == (step.event is not :ended)
+  }
+
+  expect not app.has_future()
+  for step in reverse steps {
+    expect app.heap() == step.heap
+    type_into(edit app, "b")
+  }
+
+  expect app.heap() == start
+}
+
+test "a scene that's opened during a collection takes the place of its other steps" {
+  expect after("nn1lbm s2b").present() == after("nn1lbm ").present()
+  expect after(each("nn1lbm s2b ", "nn1lbm s2b⏎")).heap() == Scene.cycle.heap()
+  expect after("nn1lbm s2br").present() == after("nn1lb").present()
 }
 
 test "a rewind goes back one collection only" {
