@@ -7,7 +7,7 @@ import ./heap {
   is_same_object, age_at,
 }
 import ./marking { Kind, Marking, Visit, mark, should_survive, is_spared }
-import ./marking { leaves_survivors_whole, survivors_are_whole }
+import ./marking { is_exact, leaves_survivors_whole, survivors_are_whole }
 
 pub type Event =
   | began
@@ -20,7 +20,21 @@ pub type Event =
 // `heap` is the heap after the event.
 pub data Step { event: Event, heap: Heap }
 
-pub data Collection { kind: Kind, before: Heap, after: Heap, marking: Marking, steps: List<Step> }
+// Only `collect` makes one.
+pub type Collection {
+  pub readonly kind: Kind,
+  pub readonly before: Heap,
+  pub readonly after: Heap,
+  pub readonly marking: Marking,
+  pub readonly steps: List<Step>,
+}
+  claim is_exact(@marking, @before, @kind)
+  // The objects that are left are exactly those that should survive.
+  claim every address: Address {
+    if @before.cells[address] is some(object) {
+      has_object(@after, object.name) == should_survive(@before, @kind, address)
+    }
+  }
 
 pub fn collect(before: Heap, kind: Kind) -> Collection {
   claim terminates
@@ -42,13 +56,6 @@ pub fn collect(before: Heap, kind: Kind) -> Collection {
 
   // No step frees a survivor or changes its links, even if only a dead old object keeps it alive.
   claim every step in result.steps { leaves_survivors_whole(before, kind, step.heap) }
-
-  // The objects that are left are exactly those that should survive.
-  claim every address: Address {
-    if before.cells[address] is some(object) {
-      has_object(result.after, object.name) == should_survive(before, kind, address)
-    }
-  }
 
   marking = mark(before, kind)
   var heap = before, steps: List<Step> = [Step { event: :began, heap: before }]

@@ -75,6 +75,8 @@ pub fn Heap.find(self, name: Char) -> Address? { try @cells.find_where(cell => c
 
 // Returns the addresses of the objects, from the lowest up.
 pub fn Heap.addresses(self) -> List<Address> {
+  claim every address: Address { result.has(address) == (@cells[address] is not none) }
+
   var used = List<Address>()
   for address in 0..heap_size {
     if @is_used(address) { used.push(address) }

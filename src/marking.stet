@@ -26,6 +26,14 @@ pub fn Marking.is_marked(self, address: Address) -> Bool { @marked_through[addre
 // The remembered set: every pointer from old space to young space. It's worked out from the heap,
 // so that no link, cut or promotion can leave it out of date.
 pub fn remembered_links(heap: Heap) -> List<Slot> {
+  claim every root: Root { not result.has(:root(root)) }
+  claim every holder: Address, field: Field {
+    result.has(:field(holder, field))
+      == (holder >= young_size
+        and heap.target(:field(holder, field)) is some(target)
+        and target < young_size)
+  }
+
   all_slots().filter(slot => is_remembered(heap, slot))
 }
 
@@ -46,9 +54,7 @@ fn starting_points(heap: Heap, kind: Kind) -> List<Slot> {
 
 // Marks depth first, from the roots and then, in a minor collection, from the remembered links.
 pub fn mark(heap: Heap, kind: Kind) -> Marking {
-  claim every address: Address {
-    is_spared(result, kind, address) == should_survive(heap, kind, address)
-  }
+  claim is_exact(result, heap, kind)
 
   var marking = Marking {}, pending = starting_points(heap, kind).reversed()
   prove every holder: Address {
@@ -63,6 +69,10 @@ pub fn mark(heap: Heap, kind: Kind) -> Marking {
     // Only survivors are marked, and only a survivor's pointers are followed.
     invariant every address: Address {
       if marking.is_marked(address) { should_survive(heap, kind, address) }
+    }
+
+    invariant every address: Address {
+      if marking.is_marked(address) { heap.is_used(address) and kind.collects(address) }
     }
 
     invariant every waiting in pending {

@@ -2,13 +2,32 @@
 // what's really reachable, so it can say when a minor collection keeps garbage.
 import ./collector { Collection }
 import ./heap { Address, Heap, Slot, field_count, is_young, label, promotion_age }
+import ./heap { Field, is_reachable, young_size }
 import ./marking { Marking, Visit, is_remembered, mark, remembered_links }
+import ./marking { is_exact, is_held_by_old, target_survives }
 import ./words { agreeing, capitalized, holder_name, holder_names, links, names }
 
 // `warning` is empty unless a dead old object is keeping a young one alive.
 pub data Explanation { text: Text, warning: Text = "" }
 
+// Whether a young object owes its life to old space, though no root reaches it.
+spec fn is_kept_by_the_dead(collection: Collection, address: Address) -> Bool {
+  collection.kind is :minor
+    and address < young_size
+    and is_held_by_old(collection.before, address)
+    and not is_reachable(collection.before, address)
+}
+
 pub fn explain(collection: Collection, step: Size) -> Explanation {
+  // There's a warning when such an object is marked, at its turn and at the end, and at no other
+  // time.
+  claim (result.warning.size > 0) == match collection.steps[step].event {
+    :visited(visit) => visit.outcome is :marked and is_kept_by_the_dead(collection, visit.target)
+    :kept(from, _) => is_kept_by_the_dead(collection, from)
+    :ended => any address: Address { is_kept_by_the_dead(collection, address) }
+    :began | :freed(_) => false
+  }
+
   reachable = mark(collection.before, :full)
   match collection.steps[step].event {
     :began => Explanation { text: beginning(collection) }
@@ -87,10 +106,15 @@ fn route(heap: Heap, marking: Marking, address: Address) -> Text {
 
 // Floating garbage is marked although no root can reach it.
 fn is_floating(collection: Collection, reachable: Marking, address: Address) -> Bool {
+  proved require is_exact(reachable, collection.before, :full)
+  claim result == is_kept_by_the_dead(collection, address)
+
   collection.marking.is_marked(address) and not reachable.is_marked(address)
 }
 
 fn floating_warning(collection: Collection, reachable: Marking, address: Address) -> Text {
+  proved require is_exact(reachable, collection.before, :full)
+
   if not is_floating(collection, reachable, address) { return "" }
   keeper = holder_name(collection.before, trail(collection.marking, address)[0])
   name = collection.before.name(address)
@@ -164,6 +188,8 @@ fn remembered_changes(before: Heap, after: Heap, from: Address, to: Address) -> 
 }
 
 fn ending(collection: Collection, reachable: Marking) -> Text {
+  proved require is_exact(reachable, collection.before, :full)
+
   heap = collection.before
   var freed = List<Address>(), promoted = List<Address>()
   for step in collection.steps {
@@ -173,8 +199,7 @@ fn ending(collection: Collection, reachable: Marking) -> Text {
 
   var text = "The {collection.kind.name} collection freed {if freed.is_empty() { "nothing" } else { names(heap, freed) }}"
   text.add(if promoted.is_empty() { "." } else { ", and promoted {names(heap, promoted)}." })
-  dead_old = heap.addresses()
-    .filter(address => not collection.kind.collects(address) and not reachable.is_marked(address))
+  dead_old = dead_in_old_space(collection, reachable)
   if not dead_old.is_empty() {
     text.add(" Only a full collection can free {names(heap, dead_old)}, dead in old space.")
   }
@@ -182,13 +207,56 @@ fn ending(collection: Collection, reachable: Marking) -> Text {
   text
 }
 
+// Returns the garbage that's out of this collection's reach.
+fn dead_in_old_space(collection: Collection, reachable: Marking) -> List<Address> {
+  proved require is_exact(reachable, collection.before, :full)
+  claim every address: Address {
+    result.has(address)
+      == (collection.kind is :minor
+        and address >= young_size
+        and collection.before.is_used(address)
+        and not is_reachable(collection.before, address))
+  }
+
+  collection.before.addresses()
+    .filter(address => not collection.kind.collects(address) and not reachable.is_marked(address))
+}
+
 fn final_warning(collection: Collection, reachable: Marking) -> Text {
+  proved require is_exact(reachable, collection.before, :full)
+  claim (result.size > 0) == any address: Address { is_kept_by_the_dead(collection, address) }
+
   heap = collection.before
   floating = heap.addresses().filter(address => is_floating(collection, reachable, address))
+  prove every address: Address {
+    floating.has(address) == is_kept_by_the_dead(collection, address)
+  }
+
   if floating.is_empty() { return "" }
-  keepers = heap.addresses().filter(
-    holder => not is_young(holder)
-      and floating.any(address => heap.object(holder).fields.has(address))
-  )
+  prove is_kept_by_the_dead(collection, floating[0])
+  keepers = old_holders(heap, floating)
   "The dead old {agreeing(keepers.size, "object", "objects")} {names(heap, keepers)} kept {names(heap, floating)} alive."
+}
+
+// Returns the old objects that point to any of this garbage.
+fn old_holders(heap: Heap, garbage: [Address]) -> List<Address> {
+  proved require every address in garbage { not is_reachable(heap, address) }
+
+  // No living object is called dead.
+  claim every holder in result { holder >= young_size and not is_reachable(heap, holder) }
+
+  holders = heap.addresses().filter(
+    holder => not is_young(holder)
+      and heap.cells[holder] is some(object)
+      and garbage.any(address => object.fields.has(address))
+  )
+  prove every holder: Address, field: Field, target: Address {
+    if is_reachable(heap, holder) and heap.target(:field(holder, field)) == target {
+      is_reachable(heap, target)
+    }
+  } by {
+    target_survives(heap, :full, :field(holder, field), target)
+  }
+
+  holders
 }

@@ -11,6 +11,14 @@ pub spec fn should_survive(heap: Heap, kind: Kind, address: Address) -> Bool {
   is_reachable(heap, address) or (kind is :minor and is_held_by_old(heap, address))
 }
 
+// A marking spares exactly what should survive, and marks only objects that could have been freed.
+pub spec fn is_exact(marking: Marking, heap: Heap, kind: Kind) -> Bool {
+  every address: Address {
+    is_spared(marking, kind, address) == should_survive(heap, kind, address)
+      and if marking.is_marked(address) { heap.is_used(address) and kind.collects(address) }
+  }
+}
+
 // Every object that should survive is there, and points to the objects that it did.
 pub spec fn leaves_survivors_whole(before: Heap, kind: Kind, after: Heap) -> Bool {
   opaque
@@ -78,7 +86,7 @@ proof fn old_survives(heap: Heap, kind: Kind, address: Address) {
   prove follow_chain(heap, chain.first, chain.fields) == address
 }
 
-proof fn target_survives(heap: Heap, kind: Kind, slot: Slot, target: Address) {
+pub proof fn target_survives(heap: Heap, kind: Kind, slot: Slot, target: Address) {
   require heap.target(slot) == target
   require if slot is :field(holder, _) { should_survive(heap, kind, holder) }
   claim should_survive(heap, kind, target)
