@@ -26,6 +26,8 @@ pub data Picture {
 }
 
 pub fn Picture.of(app: App) -> Picture {
+  claim result.heap == app.heap() and identical(result.flags, app.present().flags)
+
   picture = if app.is_collecting() and app.present().story is :collecting(collection, step, _) {
     of_step(collection.value, step)
   } else {
