@@ -1,13 +1,30 @@
 // Compares the objects that the student flagged to die with those that the collector freed.
 import ./collector { Collection }
-import ./heap { Name }
+import ./heap { Address, Name, has_object }
 import ./words { names }
 
 // `text` is empty if a step has no bearing on the prediction.
 pub data Verdict { text: Text = "", is_right: Bool = true }
 
+// Whether the flags are on just the objects that the collection freed.
+spec fn is_foreseen(collection: Collection, flags: Set<Name>) -> Bool {
+  every address: Address {
+    if collection.before.cells[address] is some(object) {
+      flags.has(object.name) == not has_object(collection.after, object.name)
+    }
+  }
+}
+
 // A student who flags nothing hasn't made a prediction, and isn't judged.
 pub fn judge(collection: Collection, step: Size, flags: Set<Name>) -> Verdict {
+  claim if collection.steps.get(step)?.event == :ended {
+    if flags.is_empty() {
+      result.text.size == 0
+    } else {
+      result.text.size > 0 and result.is_right == is_foreseen(collection, flags)
+    }
+  }
+
   if flags.is_empty() { return Verdict {} }
   heap = collection.before
   match collection.steps[step].event {
@@ -23,6 +40,8 @@ pub fn judge(collection: Collection, step: Size, flags: Set<Name>) -> Verdict {
 }
 
 fn score(collection: Collection, flags: Set<Name>) -> Verdict {
+  claim result.text.size > 0 and result.is_right == is_foreseen(collection, flags)
+
   heap = collection.before
   objects = heap.addresses()
   wrong = objects.filter(

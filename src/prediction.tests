@@ -1,6 +1,8 @@
 import ./collector { collect }
+import ./helpers { Recipe }
 import ./marking { Kind }
 import ./sketch { sketch }
+import ./words { listed }
 
 // A is alive, B and C are dead, and D is dead but old.
 fn verdicts(flagged: [Name], kind: Kind) -> List<Verdict> {
@@ -36,3 +38,50 @@ test "a prediction is judged by what was freed, and not by what was garbage" {
 }
 
 test "no flags, no verdict" { expect verdicts([], each(Kind.all)).is_empty() }
+
+test "every verdict agrees with the objects that are gone at the end" (
+  recipe: Recipe,
+  kind: Kind,
+  mistakes: List<Address>,
+) {
+  heap = recipe.heap()
+  collection = collect(heap, kind)
+  left = collection.after.cells.filter_map(cell => cell?.name)
+
+  // Start from a perfect prediction, since flags that are chosen at random seldom make one.
+  var flags = Set<Name>(), spared = List<Text>(), missed = List<Text>()
+  for address, cell in heap.cells {
+    object = cell else continue
+    survives = left.has(object.name)
+    is_mistaken = mistakes.has(address)
+    if survives == is_mistaken { flags.add(object.name) }
+    if is_mistaken and survives { spared.push("{object.name}") }
+    if is_mistaken and not survives { missed.push("{object.name}") }
+  }
+
+  count = heap.addresses().size
+  var summary = "You were right about {count - spared.size - missed.size} of {count} object{if count == 1 { "" } else { "s" }}."
+  if not spared.is_empty() { summary.add(" {listed(spared)} survived, though flagged.") }
+  if not missed.is_empty() { summary.add(" {listed(missed)} died unflagged.") }
+
+  for at, step in collection.steps {
+    expect judge(collection, at, flags) == match step.event {
+      _ if flags.is_empty() => Verdict {}
+      :visited(visit)
+        if visit.outcome is :marked and spared.has("{heap.name(visit.target)}") => Verdict {
+          text: "You expected {heap.name(visit.target)} to die.",
+          is_right: false,
+        }
+      :freed(address) if missed.has("{heap.name(address)}") => Verdict {
+        text: "You hadn't flagged it.",
+        is_right: false,
+      }
+      :freed(_) => Verdict { text: "You predicted that." }
+      :ended if spared.is_empty() and missed.is_empty() => Verdict {
+        text: "Your prediction was exactly right.",
+      }
+      :ended => Verdict { text: summary, is_right: false }
+      else => Verdict {}
+    }
+  }
+}
