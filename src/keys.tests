@@ -1,14 +1,19 @@
 import ./app { Snapshot }
 import ./collector { collect }
+import ./heap { Heap }
+import ./helpers { Link, links_in, objects_in }
 import ./marking { Kind }
 import ./sketch { sketch }
+import ./student { Action, Actions, picked }
 
 table key_for(char: Char) -> Key {
   '⏎'  => :enter
   '⎋'  => :escape
   '←'  => :left
   '→'  => :right
+  '↑'  => :up
   '↓'  => :down
+  '⌫'  => :backspace
   else => :char(char)
 }
 
@@ -143,6 +148,19 @@ test "a scene is opened by its number, or with the cursor" {
   expect after("s↓⎋") == after("")
 }
 
+test "the cursor in the list of scenes goes round at both ends" {
+  expect after("ns↑⏎").present().story == :opened(:empty)
+  expect after("s↑↓⏎").present().story == :opened(:neighbors)
+}
+
+test "the other keys for stepping do the same" {
+  expect after("nm.") == after("nm ") and after(each("nm ,", "nm ⌫")) == after("nm b")
+}
+
+test "the arrow keys move the cursor each way" {
+  expect after("→→↓").cursor == :cell(7) and after("→→↓←↑").cursor == :root(0)
+}
+
 test "stepping back from a scene returns to the heap that it replaced" {
   expect after("nd1las2b").present() == after("nd1la").present()
 }
@@ -173,5 +191,102 @@ test "after any session, stepping back shows every heap again, exactly" (choices
   for snapshot in seen[1..] {
     type_into(edit app, " ")
     expect app.present() == snapshot
+  }
+}
+
+// One entry in a model of the history. Outside a collection, both counts are 0.
+data Entry { heap: Heap, flags: Set<Text> = Set(), steps_taken: Int = 0, steps_left: Int = 0 }
+
+// Returns the links that an action should leave, or none if it should be refused.
+fn links_after(heap: Heap, action: Action) -> List<Link>? {
+  (holder, target) = match action {
+    :link(holder, target) | :cut(holder, target) => (holder, target)
+    else => return none
+  }
+
+  chosen = (holder.name(heap), picked(heap, target))
+  var links = links_in(heap)
+  own = links.filter(link => link.0 == chosen.0)
+  if action is :cut(_, _) {
+    // An only link is cut without a question.
+    cut = if own.size == 1 { own[0] } else { chosen }
+    links.remove(try links.find(cut))
+    return links
+  }
+
+  if objects_in(heap).is_empty() or own.has(chosen) or own.size == 2 { return none }
+  if holder is :root(_) { links.retain(link => link.0 != chosen.0) }
+  links + [chosen]
+}
+
+fn names_and_ages(heap: Heap) -> List<(Char, Int)?> {
+  heap.cells.map(cell => cell.map(object => (Char(object.name), Int(object.age))))
+}
+
+// Returns the entries that an action should record. For an edit, it checks that `shown`, which is
+// the heap on the screen afterward, differs in just the right way.
+fn recorded(present: Entry, action: Action, shown: Heap) -> List<Entry> {
+  heap = present.heap
+  var next = Entry { heap: shown, flags: present.flags }
+  match action {
+    :open(scene) => return [Entry { heap: scene.heap() }]
+    :forward | :back | :finish | :rewind => return []
+    _ if present.steps_left > 0 => return []
+    :start(kind) => {
+      steps = collect(heap, kind).steps
+      return List.filled_by(steps.size, at => Entry {
+        heap: steps[at].heap,
+        flags: if at + 1 < steps.size { present.flags } else { Set<Text>() },
+        steps_taken: at + 1,
+        steps_left: steps.size - at - 1,
+      })
+    }
+    :make => {
+      address = heap.cells[..6].find(none) else return []
+      var expected = names_and_ages(heap)
+      expected[address] = (shown.name(address), 0)
+      expect names_and_ages(shown) == expected and links_in(shown) == links_in(heap)
+    }
+    :link(_, _) | :cut(_, _) => {
+      links = links_after(heap, action) else return []
+      expect names_and_ages(shown) == names_and_ages(heap)
+        and links_in(shown).sorted() == links.sorted()
+    }
+    :flag(object) => {
+      if objects_in(heap).is_empty() { return [] }
+      name = picked(heap, object)
+      if not next.flags.add(name) { _ = next.flags.swap_remove(name) }
+      expect shown == heap
+    }
+  }
+
+  [next]
+}
+
+test "edits, flags and the history agree with a model" (scene: Scene, actions: Actions) {
+  var app = App.new(scene), history: List<Entry> = [Entry { heap: scene.heap() }], at = 0
+  for action in actions {
+    for key in action.keys(history[at].heap) {
+      _ = press(edit app, key) catch _ {}
+    }
+
+    entries = recorded(history[at], action, app.heap())
+    if not entries.is_empty() {
+      at += 1
+      history.truncate(at)
+      history.append(entries)
+    }
+
+    match action {
+      :forward => at = min(at + 1, history.size - 1)
+      :back => at = max(at - 1, 0)
+      :finish => while history[at].steps_left > 0 { at += 1 }
+      :rewind => at -= history[at].steps_taken
+      else => {}
+    }
+
+    expect app.heap() == history[at].heap and app.has_future() == (at + 1 < history.size)
+    expect Set.of(app.present().flags.map(name => "{name}")) == history[at].flags
+    expect app.is_collecting() == (history[at].steps_left > 0)
   }
 }
