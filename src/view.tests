@@ -1,6 +1,9 @@
 // A Session runs the view with no terminal.
 
 import ./heap { heap_size }
+import ./marking { Kind }
+import ./reader { read_board }
+import ./student { Action, Actions }
 
 const down = "\x1b[B"
 
@@ -57,6 +60,32 @@ test "the board shows what's marked, freed and moved, and the status line shows 
   moving = screen_after("nn1lbm   ")
   expect moving.contains("┃B age 1┃ ╎B moved╎") and moving.contains("┏y1━━━✓━┓")
   expect not screen_after("nn1lbm    ").contains("✓")
+}
+
+test "the screen says that a dead old object keeps a young one alive, when it happens" {
+  warned_of = List.filled_by(10, steps => {
+    text = screen_after("s4m" + " ".repeat(steps)).words().list().join(" ")
+    ["A", "B", "C", "D"]
+      .filter(name => text.contains("The dead old object F keeps {name} alive"))
+      .join("")
+  })
+
+  expect warned_of == ["", "", "", "C", "D", "", "", "C", "D", ""]
+}
+
+test "the status line counts the steps, and names the phase of each" {
+  (steps, phase) = each((0, "start"), (1, "mark"), (2, "sweep"), (3, "move & promote"), (4, "done"))
+  (key, kind) = each(("m", "Minor"), ("f", "Full"))
+  text = screen_after("nn1lb{key}" + " ".repeat(steps))
+  expect text.contains("{kind} collection, step {steps + 1} of 5")
+  expect text.contains("[{phase}]") and text.count("[") == 1
+}
+
+test "a question is shown with the keys that answer it" {
+  linking = screen_after("nl")
+  expect linking.contains("What should A point to?") and linking.contains("a-z link to that object")
+  cutting = screen_after("nnlaBlbx")
+  expect cutting.contains("Cut which link? Type A or B.") and cutting.contains("a-z cut the link")
 }
 
 test "stepping back draws the same screen again" {
@@ -133,4 +162,69 @@ test "no keys can crash the screen" (scene: Scene, choices: Keys) {
     session.send_keys("{typed[choice % typed.size]}")
     _ = render(edit session, edit screen)
   }
+}
+
+// Checks that the screen has the present heap, the arrows that matter now, and all that's said.
+fn check_screen(edit session: ui.Session, edit screen: Screen) {
+  frame = render(edit session, edit screen)
+  present = screen.app.present()
+  drawn = read_board(frame)
+  drawn.expect_to_show(present.heap)
+  expect drawn.heavy_slots() == Set.of(Picture.of(screen.app).highlighted)
+  expect drawn.cells.map(cell => cell.is_flagged)
+    == present.heap.cells.map(cell => cell is some(object) and present.flags.has(object.name))
+
+  said = match present.story {
+    :opened(scene) => "{scene.title}. {scene.introduction()}"
+    :edited(caption) => "{caption}"
+    :collecting(collection, step, prediction) => {
+      Explanation { text, warning } = explain(collection.value, step)
+      "{text} {warning} {judge(collection.value, step, prediction).text}"
+    }
+  }
+
+  // The explanation is between the status line and the two rows of hints.
+  text = frame.text()
+  lines = text.lines()
+  status = lines.find_where(line => line.starts_with("── ")) else panic("there's no status line")
+  expect lines[status + 1..frame.rows - 2].join(" ").words().list() == said.words().list()
+}
+
+fn act(edit session: ui.Session, edit screen: Screen, action: Action) {
+  for key in action.keys(screen.app.heap()) { session.send_event(:key(key, :plain)) }
+  check_screen(edit session, edit screen)
+}
+
+// Steps through a collection and back again, with every screen checked.
+fn watch(edit session: ui.Session, edit screen: Screen, kind: Kind) {
+  var frames = List<List<List<Run>>>()
+  act(edit session, edit screen, :start(kind))
+  while screen.app.is_collecting() {
+    frames.push(render(edit session, edit screen).runs())
+    act(edit session, edit screen, :forward)
+  }
+
+  for frame in reverse frames {
+    act(edit session, edit screen, :back)
+    expect render(edit session, edit screen).runs() == frame
+  }
+}
+
+test "whatever the student does, the screen shows the heap and all that's said of it" (
+  scene: Scene,
+  actions: Actions,
+  kind: Kind,
+  is_large: Bool,
+) {
+  var screen = Screen { app: App.new(scene) }
+  var session = ui.Session.new(if is_large { (160, 50) } else { (80, 24) })
+  for action in actions + [Action.finish] { act(edit session, edit screen, action) }
+  watch(edit session, edit screen, kind)
+}
+
+test "a full heap is shown truly at every step, wherever the cursor is" {
+  var screen = Screen { app: App.new(:empty) }, session = ui.Session.new((80, 24))
+  session.send_keys(keys_for_a_full_heap() + each("1", "A", "H", "I", "N"))
+  check_screen(edit session, edit screen)
+  watch(edit session, edit screen, each(Kind.all))
 }
