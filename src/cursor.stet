@@ -39,6 +39,7 @@ test "the rows join up, and the cursor stops at their ends" {
   expect Place.root(3).moved(:right) == :cell(0) and Place.cell(0).moved(:left) == :root(3)
   expect Place.root(3).moved(:down) == :cell(7) and Place.cell(7).moved(:up) == :root(2)
   expect Place.cell(5).moved(:down) == :cell(13) and Place.cell(13).moved(:up) == :cell(5)
+  expect Place.root(2).moved(:left) == :root(1) and Place.root(2).moved(:right) == :root(3)
   expect Place.root(0).moved(:left) == :root(0) and Place.cell(6).moved(:left) == :cell(6)
   expect Place.cell(5).moved(:right) == :cell(5) and Place.cell(13).moved(:right) == :cell(13)
 }

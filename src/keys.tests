@@ -161,6 +161,16 @@ test "the arrow keys move the cursor each way" {
   expect after("→→↓").cursor == :cell(7) and after("→→↓←↑").cursor == :root(0)
 }
 
+test "opening a scene puts the cursor on the first root" { expect after("ns2").cursor == :root(0) }
+
+test "every letter can be selected and linked to" {
+  (skipped, name) =
+    each("ABCDEFGHIJKLMNOPQRSTUVWXYZ".char_list().map(name => (Int(name) - 65, "{name}")))
+  born = "nm⏎".repeat(skipped) + "n"
+  expect after("{born}1{name}").cursor == :cell(0)
+  expect links_in(after("{born}1l{each(name, name.lower_ascii())}").heap()) == [("root 1", name)]
+}
+
 test "stepping back from a scene returns to the heap that it replaced" {
   expect after("nd1las2b").present() == after("nd1la").present()
 }

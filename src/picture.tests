@@ -90,6 +90,7 @@ test "a step points out what it's about, and the marks that have been made so fa
     }
 
     drawn = seen(of_step(collection, at))
+    expect of_step(collection, at).tone == if step.event is :freed(_) { :freeing } else { :working }
     drawn.expect_to_show(step.heap)
     expect drawn.focused() == focus and drawn.heavy_slots() == heavy
     expect drawn.cells.map(cell => cell.is_marked)

@@ -60,28 +60,37 @@ fn arms(glyph: Char) -> List<(Int, Int)> {
   found
 }
 
+// A finger's last cell, where it's heading, and whether the wire has been heavy all the way there.
+data Finger { column: Int, row: Int, heading: (Int, Int), is_heavy: Bool }
+
 // Follows a wire down every branch, from where it leaves its box.
 fn arrow_ends(grid: Grid, boxes: [Outline], from: Outline, outlet: Int) -> List<Text> {
   (top, bottom) = (boxes[0].row(3), boxes[boxes.size - 1].row(3))
   var ends = List<Text>()
-  var fingers: List<(Int, Int, (Int, Int))> = [(outlet, from.row(3), (0, from.inward))]
-  while fingers.pop() is some((last_column, last_row, (across, down))) {
-    (column, row) = (last_column + across, last_row + down)
+  starts_heavy = glyph_at(grid, outlet, from.row(3)) is '┳' | '┻'
+  var fingers: List<Finger> = [
+    Finger { column: outlet, row: from.row(3), heading: (0, from.inward), is_heavy: starts_heavy },
+  ]
+  while fingers.pop() is some(finger) {
+    (across, down) = finger.heading
+    (column, row) = (finger.column + across, finger.row + down)
     glyph = glyph_at(grid, column, row)
     expect glyph != ' '
     if glyph is '▲' | '▼' {
       expect glyph == if row == top { '▲' } else { '▼' }
+      expect finger.is_heavy == starts_heavy
       target = boxes.first_where(box => box.row(3) == row and box.left < column < box.right)
       ends.push(target?.label(grid) else "no box")
     } else if row == top or row == bottom {
       expect glyph is '┬' | '┳' | '┴' | '┻'
     } else if arms(glyph).has((-across, -down)) {
+      is_heavy = finger.is_heavy and "┃━┻┳┛┓┗┏".contains("{glyph}")
       for arm in arms(glyph).filter(arm => arm != (-across, -down)) {
-        fingers.push((column, row, arm))
+        fingers.push(Finger { column, row, heading: arm, is_heavy })
       }
     } else {
-      expect glyph is '│' | '┃' | '─' | '━'  // It passes under another wire.
-      fingers.push((column, row, (across, down)))
+      expect glyph is '│' | '┃'  // It passes under an upright wire.
+      fingers.push(Finger { ..finger, column, row })
     }
   }
 
