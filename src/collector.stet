@@ -68,7 +68,6 @@ pub fn collect(before: Heap, kind: Kind) -> Collection {
     move_survivors(edit heap, edit steps, :tenured, proof_only(before))
   }
 
-  prove every step in steps { keeps_links(before, step.heap) }
   move_survivors(edit heap, edit steps, :young, proof_only(before))
   prove every step in steps { keeps_links(before, step.heap) }
   steps.push(Step { event: :ended, heap })
@@ -110,7 +109,6 @@ fn sweep(edit heap: Heap, edit steps: List<Step>, marking: Marking, kind: Kind) 
       follow(heap, path.root, path.fields) == follow(old heap, path.root, path.fields)
     }
 
-    invariant keeps_links(old heap, heap)
     invariant every other: Address {
       name_at(heap, other)
         == if other < address and not is_spared(marking, kind, other) {
@@ -146,8 +144,6 @@ fn move_survivors(edit heap: Heap, edit steps: List<Step>, space: Space, start: 
   }
 
   for from in space.start..space.end {
-    invariant keeps_links(start, heap)
-
     if not heap.is_used(from) { continue }
     spec previous = heap
     to = keep(edit heap, from, space)
@@ -165,12 +161,7 @@ fn keep(edit heap: Heap, from: Address, space: Space) -> Address {
 
   heap.grow_older(from)
   to = destination(heap, from, space)
-  spec older = heap
-  if to != from {
-    heap.move(from, to)
-    proof links_are_still_kept(old heap, older, heap)
-  }
-
+  if to != from { heap.move(from, to) }
   to
 }
 

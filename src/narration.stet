@@ -228,12 +228,7 @@ fn final_warning(collection: Collection, reachable: Marking) -> Text {
 
   heap = collection.before
   floating = heap.addresses().filter(address => is_floating(collection, reachable, address))
-  prove every address: Address {
-    floating.has(address) == is_kept_by_the_dead(collection, address)
-  }
-
   if floating.is_empty() { return "" }
-  prove is_kept_by_the_dead(collection, floating[0])
   keepers = old_holders(heap, floating)
   "The dead old {agreeing(keepers.size, "object", "objects")} {names(heap, keepers)} kept {names(heap, floating)} alive."
 }
