@@ -57,13 +57,25 @@ There are 4 roots, 6 young cells and 8 old ones. A collection marks depth first,
 ## What's proved
 For every heap, and both kinds of collection:
 - **Nothing reachable is ever freed.** At every step, every path of pointers from a root leads to the object that it did at the start.
-- **After a move, every pointer leads to the same object,** even a pointer in garbage. No pointer ever leads to an empty cell, and no two objects share a letter.
-- **Exactly the right objects survive.** After a full collection, they're those that a root reaches. After a minor one, they're those, all of old space, and whatever old space reaches.
-- **Stepping never changes the history.** It only moves among whole saved heaps, and recording new ones leaves the earlier ones as they were.
+- **Every pointer keeps its target,** at every step and even in garbage, unless that target has been freed. A survivor never loses a link, even if only a dead old object keeps it alive. No pointer ever leads to an empty cell, and no two objects share a letter.
+- **Exactly the right objects survive.** After a full collection, they're those that a root reaches. After a minor one, they're those, all of old space, and whatever old space reaches. The remembered set is exactly the pointers from old space to young space.
+- **A step does one thing.** Marking changes nothing, a sweep step frees one object, and a survivor's turn ages that object and moves no other. It's promoted then just if it's due and there's room. That each survivor gets one turn, and which cell it goes to, are only tested.
+- **A collection ends, and doesn't crash.**
+- **A dead old object's effect is pointed out.** A step has a warning just when it marks or ages a young object that only dead old ones keep alive. The summary has one just when there's such an object, and the old objects that it picks out as dead really are. The wording, and its getting to the screen, are only tested.
+
+For whatever the student does:
+- **The history has the collector's own steps.** Starting a collection saves each of its steps in order, whatever is flagged. The board is given the saved heap to draw.
+- **Stepping back restores the heap exactly.** No action alters the history up to the present, and a refused one changes nothing. Stepping only moves among the saved heaps, and a rewind goes to the one that the collection started from.
+- **A prediction is judged right just if the flags are on exactly the objects that were freed.** That's the final verdict. Its wording, and the remarks along the way, are only tested.
+
+Apart from the one about crashes, these proofs are about calls that return. They stop short of the keys, the edits, the words and the drawing.
+
+## What's checked as it runs
+An edit that stored a pointer to an empty cell would panic, and so would an index that's out of range. The interface then goes back to how it was before that key. No test has caused one.
 
 ## What's only tested
-- That a collection ends, and that no keys cause a crash.
-- Ages, promotion and where survivors go, which are compared with a plain model on generated heaps.
-- That the keys save the right heaps in the history and show them again, and that edits and flags do what they say.
-- The explanations, including the warning about dead old objects, and the verdict on a prediction.
-- The drawing. A test follows each arrow on the screen, and checks that it ends at its pointer's target.
+- That no keys cause a crash outside the collector, and which key does what.
+- That edits and flags do what they say, and are saved in the history. A generated student's actions are compared with a model.
+- The order of marking, on examples, and each survivor's final age and cell, which are compared with a model on generated heaps.
+- The explanations. A test reads each sentence of a collection back, and checks its names, addresses, paths and cycles against the heap. It fails on a sentence that it doesn't know.
+- The screen. A test reads every box, address, mark and flag, and follows each arrow to its end. It checks which arrows are highlighted, and that the explanation, the warning and the verdict are all shown in full.
