@@ -61,10 +61,10 @@ For every heap, and both kinds of collection:
 - **Exactly the right objects survive.** After a full collection, they're those that a root reaches. After a minor one, they're those, all of old space, and whatever old space reaches. The remembered set is exactly the pointers from old space to young space.
 - **A step does one thing.** Marking changes nothing, a sweep step frees one object, and a survivor's turn ages that object and moves no other. It's promoted then just if it's due and there's room. That each survivor gets one turn, and which cell it goes to, are only tested.
 - **A collection ends, and doesn't crash.**
-- **A dead old object's effect is pointed out.** A step has a warning just when it marks or ages a young object that only dead old ones keep alive. The summary has one just when there's such an object, and the old objects that it picks out as dead really are. The wording, and its getting to the screen, are only tested.
+- **A dead old object's effect is pointed out.** A step has a warning just when it marks or ages a young object that only dead old ones keep alive. The summary has one just when there's such an object, and the lists of dead old objects that it's made from have no living one. That the words name the right objects, and get to the screen, is only tested.
 
 For whatever the student does:
-- **The history has the collector's own steps.** Starting a collection saves each of its steps in order, whatever is flagged. The board is given the saved heap to draw.
+- **The history has the collector's own steps.** Starting a collection saves each of its steps in order, whatever is flagged. The picture that's made for the board has the saved heap, but drawing it is only tested.
 - **Stepping back restores the heap exactly.** No action alters the history up to the present, and a refused one changes nothing. Stepping only moves among the saved heaps, and a rewind goes to the one that the collection started from.
 - **A prediction is judged right just if the flags are on exactly the objects that were freed.** That's the final verdict. Its wording, and the remarks along the way, are only tested.
 
