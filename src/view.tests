@@ -99,6 +99,10 @@ test "a flag is drawn, moves with its object, and is judged at the end" {
   expect screen_after("ndn1lbm\r").contains("freed A. Your prediction was exactly right.")
 }
 
+test "asking for a scene during a collection doesn't cost the student the rest of it" {
+  expect screen_after("ndn1lbm s2b\r").contains("freed A. Your prediction was exactly right.")
+}
+
 test "s lists the scenes" {
   expect screen_after("s{down}").contains("▸ 2  An unreachable cycle")
 }
