@@ -32,7 +32,8 @@ pub type App {
   pub readonly cursor: Place = :root(0),
   pub readonly mode: Mode = :command,
 }
-  // What's saved as a step of a collection is the heap that the collector had at that step.
+  // What's saved as a step of a collection is the heap that the collector had at that step, and no
+  // collection is ever cut short.
   claim every at in 0..@timeline.snapshots.size { is_faithful(@timeline.snapshots, at) }
   // Nothing that the student does alters the history up to where they are.
   claim every method {
@@ -47,15 +48,24 @@ pub type App {
   }
 
 // If this snapshot is a step, the collection is of the heap that was saved just before its first
-// step, and the snapshot has that step's heap. Only a last step can end the history.
+// step, and the snapshot has that step's heap. Unless it's the last step, the next one follows it.
 spec fn is_faithful(history: [Frozen<Snapshot>], at: Int) -> Bool {
   snapshot = history.get(at) else return false
-  :collecting(collection, step, _) = snapshot.story else return true
+  :collecting(collection, step, prediction) = snapshot.story else return true
   step < at
     and collection.before == history[at - step - 1].heap
     and step < collection.steps.size
     and snapshot.heap == collection.steps[step].heap
-    and (step + 1 == collection.steps.size or at + 1 < history.size)
+    and (step + 1 == collection.steps.size
+      or (history.get(at + 1) is some(next)
+        and is_step(next.story, collection.value, step + 1, prediction)))
+}
+
+spec fn is_step(story: Story, collection: Collection, step: Int, prediction: Set<Name>) -> Bool {
+  story is :collecting(its_collection, its_step, its_prediction)
+    and identical(its_collection.value, collection)
+    and its_step == step
+    and identical(its_prediction, prediction)
 }
 
 pub fn App.new(scene: Scene) -> App { App { timeline: Timeline.new(opening(scene)) } }
@@ -246,6 +256,9 @@ pub fn App.finish_collection(edit self) {
   claim never panics
   claim terminates
   claim identical(@timeline.snapshots, old @timeline.snapshots) and not @is_collecting()
+  claim if (old self).present().story is :collecting(collection, _, prediction) {
+    is_step(@present().story, collection.value, collection.steps.size - 1, prediction)
+  }
 
   while @is_collecting() { @timeline.step_forward() }
 }
