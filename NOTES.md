@@ -8,7 +8,7 @@ None.
 2. After a move, every pointer still leads to the same object, and no pointer ever leads to an empty cell.
 3. A minor collection decides from the roots and the remembered links alone, and frees nothing old. A full collection frees everything that I can't reach.
 4. Every step has a sentence that's true of the heap, and when a dead old object keeps a young one alive, it says so.
-5. Stepping back gives me exactly the heap that I had.
+5. Stepping back gives me exactly the heap that I had, and from any step of a collection I can go on to its end.
 6. An arrow on the screen ends at the object that its pointer leads to.
 7. My prediction is judged by what the collector really freed, and never changes what it frees.
 
@@ -21,8 +21,8 @@ None.
 - Any object can be linked from or to, even one that's unreachable, and an object can point to itself.
 - Linking from a root overwrites it. An object can't have a third link, or two to the same object.
 - New objects take letters in turn round the alphabet, and skip those in use.
-- The heap can't be edited in the middle of a collection, though a scene can be opened.
-- Opening a scene is a step in the history. An edit, a collection or a scene discards the steps ahead of it. So if I step back into a collection that a scene interrupted, Space and Enter lead to the scene.
+- In the middle of a collection, the heap can't be edited and a scene can't be opened.
+- Opening a scene is a step in the history. An edit, a collection or a scene discards the steps ahead of it.
 - Flags last for one collection. If nothing is flagged, there's no verdict.
 - If the window is too short for every arrow, the board says how many are left out. Those of the selected object, or of the current step, are always drawn, and each box always shows its pointers' addresses.
 - Nothing is saved between runs.

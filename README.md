@@ -29,7 +29,7 @@ It needs a UTF-8 terminal of at least 80×24, and uses more room if there is any
      tell.
 
      Space step forward  b step back  Enter finish  r rewind
-     s scenes  ? help  q quit
+     ? help  q quit
 
 Each box is a root or a cell of memory. An object has a letter, an age and two pointers, which hold addresses such as `y3` or `o1`. Arrows that join lead to the same object, and others only cross.
 
@@ -65,6 +65,7 @@ For every heap, and both kinds of collection:
 
 For whatever the student does:
 - **The history has the collector's own steps.** Starting a collection saves each of its steps in order, whatever is flagged. The picture that's made for the board has the saved heap, but drawing it is only tested.
+- **A collection is never cut short.** From any of its steps, the next one in the history is its own, and finishing goes to its summary, with the same prediction.
 - **Stepping back restores the heap exactly.** No action alters the history up to the present, and a refused one changes nothing. Stepping only moves among the saved heaps, and a rewind goes to the one that the collection started from.
 - **A prediction is judged right just if the flags are on exactly the objects that were freed.** That's the final verdict. Its wording, and the remarks along the way, are only tested.
 

@@ -96,9 +96,11 @@ fn App.record_edit(edit self, heap: Heap, caption: Str) {
   @record(Snapshot { heap, flags: @present().flags, story: :edited(caption) })
 }
 
+// This replaces the steps ahead, so it's refused if they're the rest of a collection.
 fn App.record(edit self, take snapshot: Snapshot) {
   proved require snapshot.story is not :collecting(_, _, _)
 
+  @require_idle()
   @timeline.record([Frozen.of(snapshot)])
   @mode = :command
 }
@@ -195,19 +197,24 @@ pub fn App.toggle_flag(edit self) {
 
 // Puts all of a collection's steps on the timeline, and goes to the first.
 pub fn App.start_collection(edit self, kind: Kind) {
+  claim fails == old @is_collecting()
+
   // The steps come from the heap alone, so the student's flags can't change what's freed.
   spec expected = collect(old @heap(), kind)
-  claim @timeline.position == old @timeline.position + 1
-  claim @timeline.snapshots.size == @timeline.position + expected.steps.size
-  claim every at in 0..expected.steps.size {
-    snapshot = @timeline.snapshots[@timeline.position + at]
-    snapshot.heap == expected.steps[at].heap
-      and snapshot.story is :collecting(collection, step, prediction)
-      and collection.value == expected
-      and step == at
-      and identical(prediction, old @present().flags)
+  claim if succeeds {
+    @timeline.position == old @timeline.position + 1
+      and @timeline.snapshots.size == @timeline.position + expected.steps.size
   }
 
+  claim if succeeds {
+    every at in 0..expected.steps.size {
+      snapshot = @timeline.snapshots[@timeline.position + at]
+      snapshot.heap == expected.steps[at].heap
+        and is_step(snapshot.story, expected, at, old @present().flags)
+    }
+  }
+
+  @require_idle()
   collection = Frozen.of(collect(@heap(), kind))
   prediction = @present().flags
   var snapshots = List<Frozen<Snapshot>>()

@@ -34,7 +34,6 @@ fn command(edit app: App, key: Key) {
     :enter => app.finish_collection()
     :char('r') => app.rewind()
     :char('?') => app.show_help()
-    :char('s') => app.show_scene_menu(Scene.all[0])
     else => {
       app.require_idle()
       idle_command(edit app, key)
@@ -52,6 +51,7 @@ fn idle_command(edit app: App, key: Key) {
     :char('d') => app.toggle_flag()
     :char('m') => app.start_collection(:minor)
     :char('f') => app.start_collection(:full)
+    :char('s') => app.show_scene_menu(Scene.all[0])
     else => {}
   }
 }
@@ -104,7 +104,7 @@ fn hint(key: Str, action: Str) -> Hint { Hint { key, action } }
 pub fn hints(app: App) -> [List<Hint>; 2] {
   select = hint("←↑↓→", "select")
   cancel = hint("Esc", "cancel")
-  general: List<Hint> = [hint("s", "scenes"), hint("?", "help"), hint("q", "quit")]
+  general: List<Hint> = [hint("?", "help"), hint("q", "quit")]
   match app.mode {
     :command if app.is_collecting() => [history_hints(app), general]
     :command => [
@@ -117,7 +117,7 @@ pub fn hints(app: App) -> [List<Hint>; 2] {
         hint("m", "minor GC"),
         hint("f", "full GC"),
       ],
-      history_hints(app) + general,
+      history_hints(app) + [hint("s", "scenes")] + general,
     ]
     :link_target(_) => [
       [hint("a-z", "link to that object"), select, hint("Enter", "link")],

@@ -106,10 +106,10 @@ test "Space shows each of the collector's steps in turn, and b shows them again"
   expect app.heap() == start
 }
 
-test "a scene that's opened during a collection takes the place of its other steps" {
-  expect after("nn1lbm s2b").present() == after("nn1lbm ").present()
-  expect after(each("nn1lbm s2b ", "nn1lbm s2b⏎")).heap() == Scene.cycle.heap()
-  expect after("nn1lbm s2br").present() == after("nn1lb").present()
+test "a scene can be opened once a collection is finished or rewound" {
+  before = "nn1lbm {each("⏎", "r")}"
+  expect after("{before}s2").heap() == Scene.cycle.heap()
+  expect after("{before}s2b").present() == after(before).present()
 }
 
 test "a rewind goes back one collection only" {
@@ -121,8 +121,9 @@ test "stepping back undoes edits too, and an edit replaces what was ahead" {
   expect not after("nm⏎rn").has_future()
 }
 
-test "the heap can't be edited in the middle of a collection" {
-  expect refusal("n1lam ", each('n', 'l', 'x', 'd', 'm', 'f')).starts_with("The program is paused")
+test "the heap can't be edited or replaced in the middle of a collection" {
+  expect refusal("n1lam ", each('n', 'l', 'x', 'd', 'm', 'f', 's'))
+    .starts_with("The program is paused")
 }
 
 test "stepping past either end is refused" {
@@ -144,7 +145,7 @@ test "flags don't change a collection, are cleared by it, and come back with a r
 }
 
 test "a scene is opened by its number, or with the cursor" {
-  expect after(each("s2", "s↓⏎", "s9↓⏎", "ms2")).heap() == Scene.cycle.heap()
+  expect after(each("s2", "s↓⏎", "s9↓⏎", "m⏎s2")).heap() == Scene.cycle.heap()
   expect after("s↓⎋") == after("")
 }
 
@@ -239,9 +240,9 @@ fn recorded(present: Entry, action: Action, shown: Heap) -> List<Entry> {
   heap = present.heap
   var next = Entry { heap: shown, flags: present.flags }
   match action {
-    :open(scene) => return [Entry { heap: scene.heap() }]
     :forward | :back | :finish | :rewind => return []
     _ if present.steps_left > 0 => return []
+    :open(scene) => return [Entry { heap: scene.heap() }]
     :start(kind) => {
       steps = collect(heap, kind).steps
       return List.filled_by(steps.size, at => Entry {

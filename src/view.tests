@@ -125,6 +125,7 @@ test "? shows all of the help, and the next key only closes it" {
 test "the hints fit, and offer only the steps that can be taken" {
   expect screen_after("").contains("f full GC") and not screen_after("").contains("step forward")
   expect screen_after("m").contains("Enter finish") and not screen_after("m\r").contains("finish")
+  expect screen_after("").contains("s scenes") and not screen_after("m").contains("s scenes")
   expect screen_after("m\rnb")
     .contains("Space step forward  b step back  r rewind  s scenes  ? help  q quit")
 }
