@@ -105,6 +105,11 @@ test "the summary calls only dead old objects dead" {
     == "The minor collection freed nothing. Only a full collection can free C, D and E, dead in old space. The dead old objects D and E kept A alive."
 }
 
+test "garbage that has just been promoted is among the dead in old space" {
+  expect story(collect(Scene.cycle_across.heap(), :minor).after, :minor).last()
+    == "The minor collection freed nothing, and promoted A and B. Only a full collection can free D, E and B, dead in old space. The dead old object E kept B alive."
+}
+
 // What a student could see for themselves at one step, with which to check what they're told.
 data Evidence {
   kind: Kind,
