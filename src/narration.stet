@@ -212,10 +212,9 @@ fn dead_in_old_space(collection: Collection, reachable: Marking) -> List<Address
   proved require is_exact(reachable, collection.before, :full)
   claim every address: Address {
     result.has(address)
-      == (collection.kind is :minor
-        and address >= young_size
-        and collection.before.is_used(address)
-        and not is_reachable(collection.before, address))
+      == (address >= young_size
+        and collection.after.is_used(address)
+        and not is_reachable(collection.after, address))
   }
 
   collection.before.addresses()

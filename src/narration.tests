@@ -167,6 +167,11 @@ fn Evidence.dead_old(self) -> List<Text> {
   old_objects_in(@start).filter(name => not @live.has(name))
 }
 
+// The garbage that's in old space once the collection is over.
+fn Evidence.left_dead(self) -> List<Text> {
+  old_objects_in(@end).filter(name => not @live.has(name))
+}
+
 // The young objects that survive, though no root reaches them.
 fn Evidence.floating(self) -> List<Text> {
   objects_in(@start).filter(name => @survives(name) and not @is_old(name) and not @live.has(name))
@@ -318,7 +323,7 @@ fn Evidence.bears_out_summary(self, sentence: Str) -> Bool? {
 
   some([list]) =
     blanks(sentence, "Only a full collection can free _, dead in old space") else return none
-  items(list) == @dead_old() and items(list).all(name => @survives(name))
+  items(list) == @left_dead()
 }
 
 fn Evidence.bears_out_warning(self, sentence: Str) -> Bool? {
@@ -397,8 +402,7 @@ fn check_every_sentence(heap: Heap, kind: Kind) {
     }
 
     if step.event is :ended {
-      expect explanation.text.contains("dead in old space")
-        == (kind is :minor and not evidence.dead_old().is_empty())
+      expect explanation.text.contains("dead in old space") != evidence.left_dead().is_empty()
     }
   }
 }
