@@ -23,6 +23,7 @@ None.
 - New objects take letters in turn round the alphabet, and skip those in use.
 - In the middle of a collection, the heap can't be edited and a scene can't be opened.
 - Opening a scene is a step in the history. An edit, a collection or a scene discards the steps ahead of it.
+- A collection's summary lists all the garbage that's left in old space, including any that it has just promoted.
 - Flags last for one collection. If nothing is flagged, there's no verdict.
 - If the window is too short for every arrow, the board says how many are left out. Those of the selected object, or of the current step, are always drawn, and each box always shows its pointers' addresses.
 - Nothing is saved between runs.

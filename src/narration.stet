@@ -46,7 +46,7 @@ pub fn explain(collection: Collection, step: Size) -> Explanation {
       warning: floating_warning(collection, reachable, from),
     }
     :ended => Explanation {
-      text: ending(collection, reachable),
+      text: ending(collection),
       warning: final_warning(collection, reachable),
     }
   }
@@ -187,9 +187,7 @@ fn remembered_changes(before: Heap, after: Heap, from: Address, to: Address) -> 
   text
 }
 
-fn ending(collection: Collection, reachable: Marking) -> Text {
-  proved require is_exact(reachable, collection.before, :full)
-
+fn ending(collection: Collection) -> Text {
   heap = collection.before
   var freed = List<Address>(), promoted = List<Address>()
   for step in collection.steps {
@@ -199,26 +197,27 @@ fn ending(collection: Collection, reachable: Marking) -> Text {
 
   var text = "The {collection.kind.name} collection freed {if freed.is_empty() { "nothing" } else { names(heap, freed) }}"
   text.add(if promoted.is_empty() { "." } else { ", and promoted {names(heap, promoted)}." })
-  dead_old = dead_in_old_space(collection, reachable)
+
+  // This includes any garbage that has just been promoted.
+  dead_old = dead_in_old_space(collection.after)
   if not dead_old.is_empty() {
-    text.add(" Only a full collection can free {names(heap, dead_old)}, dead in old space.")
+    text.add(
+      " Only a full collection can free {names(collection.after, dead_old)}, dead in old space."
+    )
   }
 
   text
 }
 
-// Returns the garbage that's out of this collection's reach.
-fn dead_in_old_space(collection: Collection, reachable: Marking) -> List<Address> {
-  proved require is_exact(reachable, collection.before, :full)
+// Returns the garbage that's out of a minor collection's reach.
+fn dead_in_old_space(heap: Heap) -> List<Address> {
   claim every address: Address {
     result.has(address)
-      == (address >= young_size
-        and collection.after.is_used(address)
-        and not is_reachable(collection.after, address))
+      == (address >= young_size and heap.is_used(address) and not is_reachable(heap, address))
   }
 
-  collection.before.addresses()
-    .filter(address => not collection.kind.collects(address) and not reachable.is_marked(address))
+  reachable = mark(heap, :full)
+  heap.addresses().filter(address => not is_young(address) and not reachable.is_marked(address))
 }
 
 fn final_warning(collection: Collection, reachable: Marking) -> Text {
