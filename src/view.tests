@@ -122,6 +122,12 @@ test "? shows all of the help, and the next key only closes it" {
   expect screen_after("?n") == screen_after("")
 }
 
+test "the help says that any key goes back, so q doesn't throw the heap away" {
+  var screen = Screen { app: App.new(:empty) }, session = ui.Session.new((80, 24))
+  session.send_keys("n?q")
+  expect render(edit session, edit screen).text() == screen_after("n") and not session.has_quit()
+}
+
 test "the hints fit, and offer only the steps that can be taken" {
   expect screen_after("").contains("f full GC") and not screen_after("").contains("step forward")
   expect screen_after("m").contains("Enter finish") and not screen_after("m\r").contains("finish")
