@@ -10,6 +10,15 @@ pub type Next = carry_on | quit
 
 // Fails with a Refusal if the key's action can't be done now.
 pub fn press(edit app: App, key: Key) -> Next {
+  // Any key closes the help, and costs the student nothing.
+  claim if old app.mode is :help {
+    succeeds
+      and result is :carry_on
+      and app.mode is :command
+      and app.cursor == old app.cursor
+      and identical(app.present(), (old app).present())
+  }
+
   match (app.mode, key) {
     (_, :escape) => app.cancel()
     (:command | :scene_menu(_) | :help, :char('q')) => return :quit
