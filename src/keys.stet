@@ -20,8 +20,8 @@ pub fn press(edit app: App, key: Key) -> Next {
   }
 
   match (app.mode, key) {
-    (_, :escape) => app.cancel()
-    (:command | :scene_menu(_) | :help, :char('q')) => return :quit
+    (_, :escape) | (:help, _) => app.cancel()
+    (:command | :scene_menu(_), :char('q')) => return :quit
     (:command, _) => command(edit app, key)
     (:link_target(from), :enter) => app.finish_link(from, app.cursor)
     (:link_target(from), :char(name)) if is_name(name) =>
@@ -29,7 +29,6 @@ pub fn press(edit app: App, key: Key) -> Next {
     (:link_target(_), _) => if direction_of(key) is some(direction) { app.move_cursor(direction) }
     (:link_to_cut, :char(name)) if is_name(name) => app.finish_cut(app.place_named(name))
     (:link_to_cut, _) => {}
-    (:help, _) => app.cancel()
     (:scene_menu(selected), _) => choose_scene(edit app, selected, key)
   }
 
