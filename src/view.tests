@@ -40,6 +40,24 @@ test "a small terminal is told what size it needs" {
   expect screen_after("", each((79, 24), (80, 23))).contains("at least 80×24")
 }
 
+test "a small terminal says that q quits, so it does even if a question was waiting" {
+  var screen = Screen { app: App.new(:neighbors) }, session = ui.Session.new((80, 24))
+  session.send_keys("l")
+  _ = render(edit session, edit screen)
+  session.resize((60, 20))
+  expect render(edit session, edit screen).text().contains("press q to quit")
+  session.send_keys("q")
+  _ = render(edit session, edit screen)
+  expect session.has_quit()
+}
+
+test "keys don't edit a heap that a small terminal is hiding" {
+  var screen = Screen { app: App.new(:neighbors) }, session = ui.Session.new((60, 20))
+  session.send_keys("xn")
+  _ = render(edit session, edit screen)
+  expect screen.app.heap() == Scene.neighbors.heap()
+}
+
 test "a screen of any size can be drawn" (columns: u8, rows: u8) {
   _ = screen_after("n", (Int(columns), Int(rows)))
 }
