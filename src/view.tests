@@ -185,13 +185,35 @@ test "a full heap's explanations are never cut short, and the step's arrows are 
 
 type Keys = List<u8> where it.size <= 200
 
-test "no keys can crash the screen" (scene: Scene, choices: Keys) {
+// Types any of the keys that do something, apart from q.
+fn type_at_random(edit session: ui.Session, edit screen: Screen, choices: Keys) {
   typed = "nnlllxxdmmf    \r\rbrs?1234ABCDEFGabcdefg\x1b".char_list()
-  var screen = Screen { app: App.new(scene) }, session = ui.Session.new((80, 24))
   for choice in choices {
     session.send_keys("{typed[choice % typed.size]}")
     _ = render(edit session, edit screen)
   }
+}
+
+test "no keys can crash the screen" (scene: Scene, choices: Keys) {
+  var screen = Screen { app: App.new(scene) }, session = ui.Session.new((80, 24))
+  type_at_random(edit session, edit screen, choices)
+}
+
+test "whatever was going on, only q does anything while the heap can't be seen" (
+  scene: Scene,
+  seen: Keys,
+  unseen: Keys,
+  is_narrow: Bool,
+) {
+  var screen = Screen { app: App.new(scene) }, session = ui.Session.new((80, 24))
+  type_at_random(edit session, edit screen, seen)
+  before = screen
+  session.resize(if is_narrow { (79, 24) } else { (80, 23) })
+  type_at_random(edit session, edit screen, unseen)
+  expect screen == before and not session.has_quit()
+  session.send_keys("q")
+  _ = render(edit session, edit screen)
+  expect session.has_quit()
 }
 
 // Checks that the screen has the present heap, the arrows that matter now, and all that's said.
