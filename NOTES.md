@@ -26,4 +26,5 @@ None.
 - A collection's summary lists all the garbage that's left in old space, including any that it has just promoted.
 - Flags last for one collection. If nothing is flagged, there's no verdict.
 - If the window is too short for every arrow, the board says how many are left out. Those of the selected object, or of the current step, are always drawn, and each box always shows its pointers' addresses.
+- While the terminal is too small to show the heap, keys don't reach it, and q always quits.
 - Nothing is saved between runs.

@@ -31,8 +31,24 @@ pub data Screen {
   notice: Text = "",
 }
 
-// This runs again after every key, so it changes the state only inside the handler.
+// This runs again after every key, so it changes the state only inside a handler.
 pub fn show(edit screen: Screen) {
+  ui.with_size((columns, rows) => {
+    if columns < min_columns or rows < min_rows { return ask_for_room() }
+    handle_keys(edit screen)
+    show_heap(screen, columns)
+  })
+}
+
+// The heap can't be seen, so no key reaches it.
+fn ask_for_room() {
+  ui.text(
+    "The heap needs a terminal of at least {min_columns}×{min_rows}. Enlarge this one, or press q to quit."
+  )
+  if ui.is_pressed(:char('q')) { ui.quit() }
+}
+
+fn handle_keys(edit screen: Screen) {
   ui.intercept_keys(event => {
     :key(key, :plain) = event else return false
     screen.notice.clear()
@@ -44,33 +60,24 @@ pub fn show(edit screen: Screen) {
     if next is :quit { ui.quit() }
     true
   })
+}
 
-  ui.with_size((columns, rows) => {
-    if columns < min_columns or rows < min_rows {
-      return ui.text(
-        "The heap needs a terminal of at least {min_columns}×{min_rows}. Enlarge this one, or press q to quit."
-      )
-    }
+fn show_heap(screen: Screen, columns: Size) {
+  ui.canvas((edit frame) => board.draw(edit frame, Picture.of(screen.app)))
+  ui.canvas(height: :fixed(1), (edit frame) => draw_status(edit frame, screen.app.present().story))
+  show_explanation(explanation(screen.app), columns)
+  [first_hints, other_hints] = keys.hints(screen.app)
+  show_keys(first_hints)
+  if screen.notice.is_empty() {
+    show_keys(other_hints)
+  } else {
+    ui.label(" {screen.notice}", style: refused)
+  }
 
-    ui.canvas((edit frame) => board.draw(edit frame, Picture.of(screen.app)))
-    ui.canvas(
-      height: :fixed(1),
-      (edit frame) => draw_status(edit frame, screen.app.present().story),
-    )
-    show_explanation(explanation(screen.app), columns)
-    [first_hints, other_hints] = keys.hints(screen.app)
-    show_keys(first_hints)
-    if screen.notice.is_empty() {
-      show_keys(other_hints)
-    } else {
-      ui.label(" {screen.notice}", style: refused)
-    }
-
-    if screen.app.mode is :scene_menu(selected) { show_scene_menu(selected) }
-    if screen.app.mode is :help {
-      ui.dialog("help", "Help", width: :fixed(min_columns), () => ui.text(keys.help))
-    }
-  })
+  if screen.app.mode is :scene_menu(selected) { show_scene_menu(selected) }
+  if screen.app.mode is :help {
+    ui.dialog("help", "Help", width: :fixed(min_columns), () => ui.text(keys.help))
+  }
 }
 
 table Phase | title: Str {
