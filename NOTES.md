@@ -1,7 +1,8 @@
 # Notes
 
 ## Open questions
-None.
+- Should a student be able to predict that nothing dies? Today no flags means no verdict, so a right guess of "all survive", as in a minor collection of scene 6 or 7, is never confirmed. The alternative is to judge every collection, which would scold a student who only wanted to watch.
+- Should the cursor follow its object through a collection? Today it stays on its cell, so after selecting C in scene 1 and collecting, it's on E.
 
 ## What must always hold
 1. A collection never frees an object that I can reach from a root.
@@ -25,6 +26,7 @@ None.
 - Opening a scene is a step in the history. An edit, a collection or a scene discards the steps ahead of it.
 - A collection's summary lists all the garbage that's left in old space, including any that it has just promoted.
 - Flags last for one collection. If nothing is flagged, there's no verdict.
+- The cursor stays on its cell when objects move, and when I step back.
 - If the window is too short for every arrow, the board says how many are left out. Those of the selected object, or of the current step, are always drawn, and each box always shows its pointers' addresses.
 - While the terminal is too small to show the heap, keys don't reach it, and q always quits.
 - Nothing is saved between runs.

@@ -61,21 +61,22 @@ For every heap, and both kinds of collection:
 - **Exactly the right objects survive.** After a full collection, they're those that a root reaches. After a minor one, they're those, all of old space, and whatever old space reaches. The remembered set is exactly the pointers from old space to young space.
 - **A step does one thing.** Marking changes nothing, a sweep step frees one object, and a survivor's turn ages that object and moves no other. It's promoted then just if it's due and there's room. That each survivor gets one turn, and which cell it goes to, are only tested.
 - **A collection ends, and doesn't crash.**
-- **A dead old object's effect is pointed out.** A step has a warning just when it marks or ages a young object that only dead old ones keep alive. The summary has one just when there's such an object, and the lists of dead old objects that it's made from have no living one. That the words name the right objects, and get to the screen, is only tested.
+- **A dead old object's effect is pointed out.** A step has a warning just when it marks or ages a young object that only dead old ones keep alive. The summary has one just when there's such an object, and the old objects that it blames are all dead. Its list of the dead in old space has all of them, and no others. That the words are made from the right lists, name the right objects and get to the screen is only tested.
 
 For whatever the student does:
 - **The history has the collector's own steps.** Starting a collection saves each of its steps in order, whatever is flagged. The picture that's made for the board has the saved heap, but drawing it is only tested.
 - **A collection is never cut short.** From any of its steps, the next one in the history is its own, and finishing goes to its summary, with the same prediction.
 - **Stepping back restores the heap exactly.** No action alters the history up to the present, and a refused one changes nothing. Stepping only moves among the saved heaps, and a rewind goes to the one that the collection started from.
-- **A prediction is judged right just if the flags are on exactly the objects that were freed.** That's the final verdict. Its wording, and the remarks along the way, are only tested.
+- **A prediction is judged right just if the flags are on exactly the objects that were freed.** That's the final verdict, which is given just if something was flagged. Its wording, and the remarks along the way, are only tested.
+- **Any plain key closes the help,** and leaves the heap and the cursor as they were.
 
-Apart from the one about crashes, these proofs are about calls that return. They stop short of the keys, the edits, the words and the drawing.
+Apart from the one about crashes, these proofs are about calls that return. They stop short of what the other keys do, the edits, the words and the drawing.
 
 ## What's checked as it runs
 An edit that stored a pointer to an empty cell would panic, and so would an index that's out of range. The interface then goes back to how it was before that key. No test has caused one.
 
 ## What's only tested
-- That no keys cause a crash outside the collector, and which key does what.
+- That no keys cause a crash outside the collector, which key does what, and that only `q` works in a terminal that's too small.
 - That edits and flags do what they say, and are saved in the history. A generated student's actions are compared with a model.
 - The order of marking, on examples, and each survivor's final age and cell, which are compared with a model on generated heaps.
 - The explanations. A test reads each sentence of a collection back, and checks its names, addresses, paths and cycles against the heap. It fails on a sentence that it doesn't know.
