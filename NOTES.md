@@ -1,8 +1,7 @@
 # Notes
 
 ## Open questions
-- Should a student be able to predict that nothing dies? Today no flags means no verdict, so a right guess of "all survive", as in a minor collection of scene 6 or 7, is never confirmed. The alternative is to judge every collection, which would scold a student who only wanted to watch.
-- Should the cursor follow its object through a collection? Today it stays on its cell, so after selecting C in scene 1 and collecting, it's on E.
+None.
 
 ## What must always hold
 1. A collection never frees an object that I can reach from a root.
@@ -11,7 +10,8 @@
 4. Every step has a sentence that's true of the heap, and when a dead old object keeps a young one alive, it says so.
 5. Stepping back gives me exactly the heap that I had, and from any step of a collection I can go on to its end.
 6. An arrow on the screen ends at the object that its pointer leads to.
-7. My prediction is judged by what the collector really freed, and never changes what it frees.
+7. I get a verdict just when I made a prediction, and it's right just when the collector freed exactly what I said it would, even if that's nothing. My prediction never changes what it frees.
+8. A collection never passes my selection from one object to another.
 
 ## Other rules
 - The remembered set is always exact: a link is in it for just as long as it goes from old space to young space.
@@ -25,8 +25,14 @@
 - In the middle of a collection, the heap can't be edited and a scene can't be opened.
 - Opening a scene is a step in the history. An edit, a collection or a scene discards the steps ahead of it.
 - A collection's summary lists all the garbage that's left in old space, including any that it has just promoted.
-- Flags last for one collection. If nothing is flagged, there's no verdict.
-- The cursor stays on its cell when objects move, and when I step back.
+- A prediction is either some flags, or that all will survive. Making one is a step in the history. It stays through edits, lasts for one collection, and is dropped when a scene opens.
+- Predicting that all will survive clears the flags, and withdrawing it doesn't bring them back. Flagging an object replaces it, and taking off the last flag leaves no prediction.
+- That prediction is on the screen for as long as it stands. It's refused in the middle of a collection, and on a heap with no objects.
+- While a link or a cut is waiting for a letter, `a` means object A.
+- No scene's introduction gives away its answer.
+- A selected object stays selected when the collector moves it, and when I step back or rewind over that move. When it's freed, the selection goes to root 1, and stepping back leaves it there.
+- A selected root or empty cell stays selected, and an object that arrives in that cell is then the selected object.
+- The selection stays in its place when I step through edits and scenes.
 - If the window is too short for every arrow, the board says how many are left out. Those of the selected object, or of the current step, are always drawn, and each box always shows its pointers' addresses.
 - While the terminal is too small to show the heap, keys don't reach it, and q always quits.
 - Nothing is saved between runs.
