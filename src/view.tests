@@ -111,6 +111,10 @@ test "stepping back draws the same screen again" {
   expect screen_after("{typed} b") == screen_after(typed)
 }
 
+test "Ctrl-H, which some terminals send for Backspace, steps back" {
+  expect screen_after("s1m  \x08").contains("step 2 of 10")
+}
+
 test "a flag is drawn, moves with its object, and is judged at the end" {
   expect screen_after("nnd1lb").contains("╭y1─────╮ ┏y2━⚑━━━┓")
   expect screen_after("nnd1lbm   ").contains("┏y1━⚑━✓━┓")
