@@ -203,6 +203,20 @@ test "no keys can crash the screen" (scene: Scene, choices: Keys) {
   type_at_random(edit session, edit screen, choices)
 }
 
+test "whatever was going on, both of the codes for Backspace do the same" (
+  scene: Scene,
+  choices: Keys,
+) {
+  var screen = Screen { app: App.new(scene) }, session = ui.Session.new((80, 24))
+  type_at_random(edit session, edit screen, choices)
+  var expected = copy screen
+  session.send_keys("\x7f")
+  _ = render(edit session, edit expected)
+  session.send_keys("\x08")
+  _ = render(edit session, edit screen)
+  expect screen == expected
+}
+
 test "whatever was going on, only q does anything while the heap can't be seen" (
   scene: Scene,
   seen: Keys,
