@@ -1,5 +1,5 @@
 // What each key does, and the hints that say so.
-import extra/tui { Key }
+import extra/tui { Key, Mods }
 import ./app { App }
 import ./cursor { Direction }
 import ./editing
@@ -7,6 +7,13 @@ import ./scenes { Scene }
 import ./words { holder_name }
 
 pub type Next = carry_on | quit
+
+// Only keys without a modifier have an action, but some terminals send Ctrl-H for Backspace.
+pub table plain_key(key: Key, mods: Mods) -> Key? {
+  _          | :plain => key
+  :char('h') | :ctrl  => :backspace
+  _          | _      => none
+}
 
 // Fails with a Refusal if the key's action can't be done now.
 pub fn press(edit app: App, key: Key) -> Next {

@@ -50,7 +50,8 @@ fn ask_for_room() {
 
 fn handle_keys(edit screen: Screen) {
   ui.intercept_keys(event => {
-    :key(key, :plain) = event else return false
+    :key(pressed, mods) = event else return false
+    key = keys.plain_key(pressed, mods) else return false
     screen.notice.clear()
     next = keys.press(edit screen.app, key) catch refusal {
       screen.notice = refusal.reason
