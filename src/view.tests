@@ -150,6 +150,10 @@ test "the help says that any key goes back, so q doesn't throw the heap away" {
   expect render(edit session, edit screen).text() == screen_after("n") and not session.has_quit()
 }
 
+test "Ctrl-A and Ctrl-H close the help too, and do nothing else" {
+  expect screen_after("s1m ?{each("\x01", "\x08")}") == screen_after("s1m ")
+}
+
 test "the hints fit, and offer only the steps that can be taken" {
   expect screen_after("").contains("f full GC") and not screen_after("").contains("step forward")
   expect screen_after("m").contains("Enter finish") and not screen_after("m\r").contains("finish")
