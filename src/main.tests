@@ -19,9 +19,9 @@ test "q quits, and the terminal is put back" {
   expect Stdout.out.contains("YOUNG SPACE")
 }
 
-test "Ctrl-C isn't a success" {
+test "Ctrl-C quits, even from the help, and isn't a success" {
   run_as_written()
-  Stdin.after(1s, "\x03")
+  Stdin.after(1s, each("\x03", "?\x03"))
   expect main() == 130
 }
 

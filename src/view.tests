@@ -221,6 +221,24 @@ test "whatever was going on, both of the codes for Backspace do the same" (
   expect screen == expected
 }
 
+test "whatever was going on, any key with any modifiers only closes the help" (
+  scene: Scene,
+  choices: Keys,
+  key: tui.Key,
+  mods: tui.Mods,
+) {
+  var screen = Screen { app: App.new(scene) }, session = ui.Session.new((80, 24))
+  type_at_random(edit session, edit screen, choices)
+  session.send_event(:key(:escape, :plain))
+  _ = render(edit session, edit screen)
+  before = screen
+  session.send_keys("?")
+  expect render(edit session, edit screen).text().contains("Press any key")
+  session.send_event(:key(key, mods))
+  _ = render(edit session, edit screen)
+  expect screen == before and not session.has_quit()
+}
+
 test "whatever was going on, only q does anything while the heap can't be seen" (
   scene: Scene,
   seen: Keys,
