@@ -34,5 +34,6 @@ None.
 - A selected root or empty cell stays selected, and an object that arrives in that cell is then the selected object.
 - The selection stays in its place when I step through edits and scenes.
 - If the window is too short for every arrow, the board says how many are left out. Those of the selected object, or of the current step, are always drawn, and each box always shows its pointers' addresses.
+- Any key closes the help and does nothing else, except that Ctrl-C still quits, Ctrl-Z suspends and Ctrl-L redraws.
 - While the terminal is too small to show the heap, keys don't reach it, and q always quits.
 - Nothing is saved between runs.

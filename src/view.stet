@@ -51,7 +51,12 @@ fn ask_for_room() {
 fn handle_keys(edit screen: Screen) {
   ui.intercept_keys(event => {
     :key(pressed, mods) = event else return false
-    key = keys.plain_key(pressed, mods) else return false
+    key = keys.plain_key(pressed, mods) else {
+      // Any key closes the help. This one is passed on too, for Ctrl-C, Ctrl-Z and Ctrl-L.
+      if screen.app.mode is :help { screen.app.cancel() }
+      return false
+    }
+
     screen.notice.clear()
     next = keys.press(edit screen.app, key) catch refusal {
       screen.notice = refusal.reason
