@@ -162,6 +162,13 @@ test "the hints fit, and offer only the steps that can be taken" {
     .contains("Space step forward  b step back  r rewind  s scenes  ? help  q quit")
 }
 
+test "b isn't suggested when there's no earlier step" {
+  typed = each("", "nb", "m  r")
+  expect not screen_after(typed).contains("step back")
+  expect screen_after("{typed}r").contains("no collection to rewind")
+  expect not screen_after("{typed}r").contains("Press b")
+}
+
 test "one Space too many doesn't hide a collection's summary" {
   text = screen_after("nm\r ")
   expect text.contains("freed A.") and text.contains("There's no next step.")
