@@ -205,6 +205,33 @@ test "after any session, stepping back shows every heap again, exactly" (choices
   }
 }
 
+fn has_effect(app: App, key: Char) -> Bool {
+  var tried = copy app
+  _ = press(edit tried, key_for(key)) catch _ { return false }
+  tried != app
+}
+
+test "a key for stepping is offered just when it works, and a refusal suggests only keys that do" (
+  scene: Scene,
+  actions: Actions,
+) {
+  var app = App.new(scene)
+  for action in actions {
+    offered = hints(app).flat_map(row => row.map(shown => shown.key))
+    for (name, key) in [("Space", ' '), ("b", 'b'), ("Enter", '⏎'), ("r", 'r')] {
+      expect offered.has(name) == has_effect(app, key)
+    }
+
+    for key in action.keys(app.heap()) {
+      _ = press(edit app, key) catch refused {
+        if refused.reason.cut_text("Press ").1 is some(advice) {
+          expect has_effect(app, advice.char_list()[0])
+        }
+      }
+    }
+  }
+}
+
 // One entry in a model of the history. Outside a collection, both counts are 0.
 data Entry { heap: Heap, flags: Set<Text> = Set(), steps_taken: Int = 0, steps_left: Int = 0 }
 
