@@ -76,6 +76,8 @@ pub fn App.present(self) -> read Snapshot { @timeline.present() }
 
 pub fn App.heap(self) -> read Heap { @present().heap }
 
+pub fn App.has_past(self) -> Bool { @timeline.has_past() }
+
 pub fn App.has_future(self) -> Bool { @timeline.has_future() }
 
 // A collection's last step only sums it up, so by then the heap can be edited again.
@@ -280,7 +282,10 @@ pub fn App.rewind(edit self) {
     else => fails
   }
 
-  :collecting(_, step, _) = @present().story
-    else fail Refusal { reason: "There's no collection to rewind here. Press b to step back." }
+  :collecting(_, step, _) = @present().story else {
+    advice = if @has_past() { " Press b to step back." } else { "" }
+    fail Refusal { reason: "There's no collection to rewind here.{advice}" }
+  }
+
   for _ in 0..=step { @timeline.step_back() }
 }

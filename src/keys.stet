@@ -150,7 +150,7 @@ pub fn hints(app: App) -> [List<Hint>; 2] {
 fn history_hints(app: App) -> List<Hint> {
   var shown = List<Hint>()
   if app.has_future() { shown.push(hint("Space", "step forward")) }
-  shown.push(hint("b", "step back"))
+  if app.has_past() { shown.push(hint("b", "step back")) }
   if app.is_collecting() { shown.push(hint("Enter", "finish")) }
   if app.present().story is :collecting(_, _, _) { shown.push(hint("r", "rewind")) }
   shown

@@ -129,7 +129,7 @@ test "the heap can't be edited or replaced in the middle of a collection" {
 test "stepping past either end is refused" {
   expect refusal("", 'b') == "There's no earlier step."
   expect refusal("n", ' ').starts_with("There's no next step.")
-  expect refusal("n", 'r').starts_with("There's no collection to rewind")
+  expect refusal("n", 'r') == "There's no collection to rewind here. Press b to step back."
 }
 
 test "d flags an object and unflags it, and flags last through other edits" {
