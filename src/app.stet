@@ -250,7 +250,9 @@ pub fn App.step_forward(edit self) {
     }
   }
 
+  before = copy @heap()
   @timeline.step_forward()
+  if @present().story is :collecting(_, _, _) { @cursor = @cursor.followed(before, @heap()) }
 }
 
 pub fn App.step_back(edit self) {
@@ -258,7 +260,9 @@ pub fn App.step_back(edit self) {
   claim if succeeds { is_at(self, old self, old @timeline.position - 1) }
 
   if not @timeline.has_past() { fail Refusal { reason: "There's no earlier step." } }
+  before = copy @present()
   @timeline.step_back()
+  if before.story is :collecting(_, _, _) { @cursor = @cursor.followed(before.heap, @heap()) }
 }
 
 pub fn App.finish_collection(edit self) {
@@ -269,7 +273,9 @@ pub fn App.finish_collection(edit self) {
     is_step(@present().story, collection.value, collection.steps.size - 1, prediction)
   }
 
+  before = copy @heap()
   while @is_collecting() { @timeline.step_forward() }
+  @cursor = @cursor.followed(before, @heap())
 }
 
 // Goes back to just before the collection that's on the screen.
@@ -287,5 +293,7 @@ pub fn App.rewind(edit self) {
     fail Refusal { reason: "There's no collection to rewind here.{advice}" }
   }
 
+  before = copy @heap()
   for _ in 0..=step { @timeline.step_back() }
+  @cursor = @cursor.followed(before, @heap())
 }

@@ -1,5 +1,5 @@
-// What the cursor can be on, and how the arrow keys move it.
-import ./heap { Address, Root, heap_size, is_young, old_size, root_count, young_size }
+// What the cursor can be on, and how the arrow keys and the collector move it.
+import ./heap { Address, Heap, Root, heap_size, is_young, old_size, root_count, young_size }
 
 pub type Place = root(Root) | cell(Address)
 pub type Direction = left | right | up | down
@@ -33,6 +33,14 @@ pub fn Place.moved(self, direction: Direction) -> Place {
 
 fn above(column: Int) -> Place {
   if column < first_young_column { :root(column * 2) } else { :cell(column - first_young_column) }
+}
+
+// Where the cursor goes when a collection, run either way, turns one heap into another. It keeps to
+// its object, or goes to the first root if that's freed.
+pub fn Place.followed(self, before: Heap, after: Heap) -> Place {
+  :cell(address) = self else return self
+  object = before.cells[address] else return self
+  :cell(after.find(object.name) else return :root(0))
 }
 
 test "the rows join up, and the cursor stops at their ends" {

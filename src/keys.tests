@@ -1,5 +1,6 @@
-import ./app { Snapshot }
+import ./app { Snapshot, Story }
 import ./collector { collect }
+import ./cursor { Place }
 import ./heap { Heap }
 import ./helpers { Link, links_in, objects_in }
 import ./marking { Kind }
@@ -164,6 +165,32 @@ test "the arrow keys move the cursor each way" {
 
 test "opening a scene puts the cursor on the first root" { expect after("ns2").cursor == :root(0) }
 
+test "a selected object stays selected when it's moved or promoted, and when that's taken back" {
+  finish = each("⏎", " ".repeat(9))
+  expect after("s1Cm{finish}").cursor == :cell(1)
+  expect after("s1Cm{finish}d").present().flags == Set.of(['C'])
+  expect after("s1Cm{finish}{each("r", "b".repeat(4))}").cursor == :cell(2)
+  expect after("s5Am⏎").cursor == :cell(6) and after("s5Am⏎r").cursor == :cell(0)
+}
+
+test "when the selected object is freed, the selection goes to root 1 and stays there" {
+  expect after("s1Bm⏎{each("", "r", "bbbbbbbbb", "r     ")}").cursor == :root(0)
+}
+
+test "a selected root or empty cell stays selected, and an object that arrives is then followed" {
+  expect after("s13m⏎{each("", "r")}").cursor == :root(2)
+  expect after("s1E→m⏎{each("", "r")}").cursor == :cell(5)
+  expect after("s5↓m⏎").cursor == :cell(6) and after("s5↓m⏎r").cursor == :cell(0)
+  expect after("s1m⏎E→→r").cursor == :cell(4) and after("s1m⏎E→→rm⏎").cursor == :cell(2)
+}
+
+test "the selection stays on its cell through edits and scenes" {
+  expect after("nn{each("b", "b ")}").cursor == :cell(1)
+
+  // E is at y5 in the first scene, and at o2 in the third.
+  expect after("s1s3Eb").cursor == :cell(7) and after("s1s3bE ").cursor == :cell(4)
+}
+
 test "every letter can be selected and linked to" {
   (skipped, name) =
     each("ABCDEFGHIJKLMNOPQRSTUVWXYZ".char_list().map(name => (Int(name) - 65, "{name}")))
@@ -326,5 +353,75 @@ test "edits, flags and the history agree with a model" (scene: Scene, actions: A
     expect app.heap() == history[at].heap and app.has_future() == (at + 1 < history.size)
     expect Set.of(app.present().flags.map(name => "{name}")) == history[at].flags
     expect app.is_collecting() == (history[at].steps_left > 0)
+  }
+}
+
+// A model of the cursor over one step of the history, which goes by the collector's event, and not
+// by names.
+fn cursor_after(cursor: Place, crossed: Story, is_forward: Bool) -> Place {
+  :collecting(collection, step, _) = crossed else return cursor
+  match collection.steps[step].event {
+    :freed(address) if is_forward and cursor == :cell(address) => :root(0)
+    :kept(from, to) if is_forward and cursor == :cell(from) => :cell(to)
+    :kept(from, to) if not is_forward and cursor == :cell(to) => :cell(from)
+    else => cursor
+  }
+}
+
+// Checks the cursor after each way of stepping, against the model's, which takes a step at a time.
+fn check_selection(app: App) {
+  to_start = if app.present().story is :collecting(_, step, _) { step + 1 } else { 0 }
+  to_end = if app.present().story is :collecting(collection, step, _) {
+    collection.steps.size - step - 1
+  } else {
+    0
+  }
+
+  for (key, steps, is_forward) in [
+    (" ", Int(app.has_future()), true),
+    ("b", Int(app.has_past()), false),
+    ("⏎", to_end, true),
+    ("r", to_start, false),
+  ] {
+    if steps == 0 { continue }
+    var walked = copy app, expected = app.cursor
+    for _ in 0..steps {
+      if is_forward { walked.step_forward() }
+      expected = cursor_after(expected, walked.present().story, is_forward)
+      if not is_forward { walked.step_back() }
+    }
+
+    var pressed = copy app
+    type_into(edit pressed, key)
+    expect pressed.cursor == expected
+  }
+}
+
+test "the selection agrees with a model, at each step of a collection and of the way back" (
+  scene: Scene,
+  actions: Actions,
+  arrows: [Direction; 8],
+  kind: Kind,
+) {
+  var app = App.new(scene)
+  for action in actions + [Action.finish] {
+    for key in action.keys(app.heap()) {
+      _ = press(edit app, key) catch _ {}
+    }
+
+    check_selection(app)
+  }
+
+  for arrow in arrows[..4] { app.move_cursor(arrow) }
+  app.start_collection(kind)
+  while app.is_collecting() {
+    check_selection(app)
+    app.step_forward()
+  }
+
+  for arrow in arrows[4..] { app.move_cursor(arrow) }
+  while app.has_past() {
+    check_selection(app)
+    app.step_back()
   }
 }
