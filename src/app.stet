@@ -5,6 +5,7 @@ import ./cursor { Direction, Place }
 import ./editing { Refusal }
 import ./heap { Heap, Name, Root, Slot }
 import ./marking { Kind }
+import ./prediction { Prediction }
 import ./scenes { Scene }
 import ./timeline { Timeline }
 
@@ -21,10 +22,17 @@ pub type Mode =
 pub type Story =
   | opened(Scene)
   | edited(caption: Text)
-  | collecting(Frozen<Collection>, step: Size, prediction: Set<Name>)
+  | collecting(Frozen<Collection>, step: Size, prediction: Prediction?)
 
-// `flags` has the objects that the student expects the next collection to free.
-pub data Snapshot { heap: Heap, flags: Set<Name> = Set(), story: Story }
+// `prediction` is for the collection that's under way, or else for the next one.
+pub data Snapshot { heap: Heap, prediction: Prediction? = none, story: Story }
+
+// The objects that the student expects to die.
+pub fn Snapshot.flags(self) -> Set<Name> { @prediction?.flags else Set<Name>() }
+
+pub fn Snapshot.expects_all_to_survive(self) -> Bool {
+  @prediction is some(prediction) and prediction.flags.is_empty()
+}
 
 // Edits and the steps of collections are on one timeline, so stepping back also undoes edits.
 pub type App {
@@ -61,7 +69,7 @@ spec fn is_faithful(history: [Frozen<Snapshot>], at: Int) -> Bool {
         and is_step(next.story, collection.value, step + 1, prediction)))
 }
 
-spec fn is_step(story: Story, collection: Collection, step: Int, prediction: Set<Name>) -> Bool {
+spec fn is_step(story: Story, collection: Collection, step: Int, prediction: Prediction?) -> Bool {
   story is :collecting(its_collection, its_step, its_prediction)
     and identical(its_collection.value, collection)
     and its_step == step
@@ -95,7 +103,11 @@ pub fn App.require_idle(self) {
 }
 
 fn App.record_edit(edit self, heap: Heap, caption: Str) {
-  @record(Snapshot { heap, flags: @present().flags, story: :edited(caption) })
+  @record(Snapshot { heap, prediction: @present().prediction, story: :edited(caption) })
+}
+
+fn App.record_prediction(edit self, take prediction: Prediction?, caption: Str) {
+  @record(Snapshot { heap: @heap(), prediction, story: :edited(caption) })
 }
 
 // This replaces the steps ahead, so it's refused if they're the rest of a collection.
@@ -186,22 +198,38 @@ fn App.cut(edit self, slot: Slot) {
 
 pub fn App.toggle_flag(edit self) {
   name = @heap().name(editing.object_at(@heap(), @cursor))
-  var next = copy @present()
-  next.story = if next.flags.add(name) {
-    :edited("You expect {name} to die. Flag any others, and then press m or f to find out.")
+  var flags = @present().flags()
+  caption = if flags.add(name) {
+    "You expect {name} to die. Flag any others, and then press m or f to find out."
   } else {
-    _ = next.flags.swap_remove(name)
-    :edited("You no longer expect {name} to die.")
+    _ = flags.swap_remove(name)
+    "You no longer expect {name} to die."
   }
 
-  @record(next)
+  // Taking off the last flag doesn't predict that all will survive.
+  @record_prediction(if flags.is_empty() { none } else { Prediction { flags } }, caption)
+}
+
+pub fn App.toggle_all_survive(edit self) {
+  if @heap().addresses().is_empty() {
+    fail Refusal { reason: "There's nothing to predict about. Press n to make an object." }
+  }
+
+  if @present().expects_all_to_survive() {
+    @record_prediction(none, "You no longer expect every object to survive.")
+  } else {
+    @record_prediction(
+      Prediction { flags: Set() },
+      "You expect every object to survive. Press m or f to find out, or a to withdraw that.",
+    )
+  }
 }
 
 // Puts all of a collection's steps on the timeline, and goes to the first.
 pub fn App.start_collection(edit self, kind: Kind) {
   claim fails == old @is_collecting()
 
-  // The steps come from the heap alone, so the student's flags can't change what's freed.
+  // The steps come from the heap alone, so the student's prediction can't change what's freed.
   spec expected = collect(old @heap(), kind)
   claim if succeeds {
     @timeline.position == old @timeline.position + 1
@@ -212,20 +240,19 @@ pub fn App.start_collection(edit self, kind: Kind) {
     every at in 0..expected.steps.size {
       snapshot = @timeline.snapshots[@timeline.position + at]
       snapshot.heap == expected.steps[at].heap
-        and is_step(snapshot.story, expected, at, old @present().flags)
+        and is_step(snapshot.story, expected, at, old @present().prediction)
     }
   }
 
   @require_idle()
   collection = Frozen.of(collect(@heap(), kind))
-  prediction = @present().flags
+  prediction = @present().prediction
   var snapshots = List<Frozen<Snapshot>>()
   for at, step in collection.steps {
-    // A prediction is for one collection, so the flags are gone when it ends.
-    flags = if step.event is :ended { Set<Name>() } else { prediction }
     snapshots.push(Frozen.of(Snapshot {
       heap: step.heap,
-      flags,
+      // A prediction is for one collection, so it's gone when that ends.
+      prediction: if step.event is :ended { none } else { prediction },
       story: :collecting(collection, at, prediction),
     }))
   }

@@ -64,6 +64,7 @@ fn idle_command(edit app: App, key: Key) {
     :char('l') => app.begin_link()
     :char('x') => app.begin_cut()
     :char('d') => app.toggle_flag()
+    :char('a') => app.toggle_all_survive()
     :char('m') => app.start_collection(:minor)
     :char('f') => app.start_collection(:full)
     :char('s') => app.show_scene_menu(Scene.all[0])

@@ -123,7 +123,7 @@ test "stepping back undoes edits too, and an edit replaces what was ahead" {
 }
 
 test "the heap can't be edited or replaced in the middle of a collection" {
-  expect refusal("n1lam ", each('n', 'l', 'x', 'd', 'm', 'f', 's'))
+  expect refusal("n1lam ", each('n', 'l', 'x', 'd', 'a', 'm', 'f', 's'))
     .starts_with("The program is paused")
 }
 
@@ -134,15 +134,44 @@ test "stepping past either end is refused" {
 }
 
 test "d flags an object and unflags it, and flags last through other edits" {
-  expect after("ndn1lb").present().flags == Set.of(['A'])
-  expect after("ndd").present().flags.is_empty()
+  expect after("ndn1lb").present().flags() == Set.of(['A'])
+  expect after("ndd").present().flags().is_empty()
   expect refusal("", 'd') == "That's a root. Choose an object."
 }
 
 test "flags don't change a collection, are cleared by it, and come back with a rewind" {
   expect after("ndnd1lbm⏎").heap() == after("nn1lbm⏎").heap()
-  expect after("ndnd1lbm⏎").present().flags.is_empty()
+  expect after("ndnd1lbm⏎").present().flags().is_empty()
   expect after("ndnd1lbm⏎r").present() == after("ndnd1lb").present()
+}
+
+test "a clears the flags, and withdrawing it doesn't bring them back, but stepping back does" {
+  expect after("s1Bda").present().expects_all_to_survive()
+  expect after("s1Bdab").present().flags() == Set.of(['B'])
+  expect after("s1Bdaa").present().prediction is none
+}
+
+test "a flag replaces a, and taking it off leaves no prediction" {
+  expect after("s1aBd").present().flags() == Set.of(['B'])
+  expect after("s1aBdd").present().prediction is none
+}
+
+test "a stays through edits, lasts for one collection, and is dropped by a scene" {
+  expect after("s1a{each("n", "3lb", "1x", "m  ", "m⏎r", "s2b")}")
+    .present()
+    .expects_all_to_survive()
+  expect after("s1a{each("m⏎", "s1", "b")}").present().prediction is none
+}
+
+test "a is refused on a heap with no objects" {
+  expect refusal(each("", "nm⏎"), 'a').starts_with("There's nothing to predict about.")
+}
+
+test "a means object A while a link or a cut is waiting" {
+  linked = after("nnlaBlb")
+  cut = after("nnlaBlbxa")
+  expect linked.heap() == sketch([0, 0], 0, "B>A B>B") and linked.present().prediction is none
+  expect links_in(cut.heap()) == [("B", "B")] and cut.present().prediction is none
 }
 
 test "a scene is opened by its number, or with the cursor" {
@@ -168,7 +197,7 @@ test "opening a scene puts the cursor on the first root" { expect after("ns2").c
 test "a selected object stays selected when it's moved or promoted, and when that's taken back" {
   finish = each("⏎", " ".repeat(9))
   expect after("s1Cm{finish}").cursor == :cell(1)
-  expect after("s1Cm{finish}d").present().flags == Set.of(['C'])
+  expect after("s1Cm{finish}d").present().flags() == Set.of(['C'])
   expect after("s1Cm{finish}{each("r", "b".repeat(4))}").cursor == :cell(2)
   expect after("s5Am⏎").cursor == :cell(6) and after("s5Am⏎r").cursor == :cell(0)
 }
@@ -260,7 +289,13 @@ test "a key for stepping is offered just when it works, and a refusal suggests o
 }
 
 // One entry in a model of the history. Outside a collection, both counts are 0.
-data Entry { heap: Heap, flags: Set<Text> = Set(), steps_taken: Int = 0, steps_left: Int = 0 }
+data Entry {
+  heap: Heap,
+  flags: Set<Text> = Set(),
+  all_survive: Bool = false,
+  steps_taken: Int = 0,
+  steps_left: Int = 0,
+}
 
 // Returns the links that an action should leave, or none if it should be refused.
 fn links_after(heap: Heap, action: Action) -> List<Link>? {
@@ -292,7 +327,7 @@ fn names_and_ages(heap: Heap) -> List<(Char, Int)?> {
 // the heap on the screen afterward, differs in just the right way.
 fn recorded(present: Entry, action: Action, shown: Heap) -> List<Entry> {
   heap = present.heap
-  var next = Entry { heap: shown, flags: present.flags }
+  var next = Entry { heap: shown, flags: present.flags, all_survive: present.all_survive }
   match action {
     :forward | :back | :finish | :rewind => return []
     _ if present.steps_left > 0 => return []
@@ -302,6 +337,7 @@ fn recorded(present: Entry, action: Action, shown: Heap) -> List<Entry> {
       return List.filled_by(steps.size, at => Entry {
         heap: steps[at].heap,
         flags: if at + 1 < steps.size { present.flags } else { Set<Text>() },
+        all_survive: present.all_survive and at + 1 < steps.size,
         steps_taken: at + 1,
         steps_left: steps.size - at - 1,
       })
@@ -321,6 +357,13 @@ fn recorded(present: Entry, action: Action, shown: Heap) -> List<Entry> {
       if objects_in(heap).is_empty() { return [] }
       name = picked(heap, object)
       if not next.flags.add(name) { _ = next.flags.swap_remove(name) }
+      next.all_survive = false
+      expect shown == heap
+    }
+    :all_survive => {
+      if objects_in(heap).is_empty() { return [] }
+      next.flags.clear()
+      next.all_survive = not present.all_survive
       expect shown == heap
     }
   }
@@ -328,7 +371,7 @@ fn recorded(present: Entry, action: Action, shown: Heap) -> List<Entry> {
   [next]
 }
 
-test "edits, flags and the history agree with a model" (scene: Scene, actions: Actions) {
+test "edits, predictions and the history agree with a model" (scene: Scene, actions: Actions) {
   var app = App.new(scene), history: List<Entry> = [Entry { heap: scene.heap() }], at = 0
   for action in actions {
     for key in action.keys(history[at].heap) {
@@ -351,7 +394,9 @@ test "edits, flags and the history agree with a model" (scene: Scene, actions: A
     }
 
     expect app.heap() == history[at].heap and app.has_future() == (at + 1 < history.size)
-    expect Set.of(app.present().flags.map(name => "{name}")) == history[at].flags
+    expect Set.of(app.present().flags().map(name => "{name}")) == history[at].flags
+    expect (app.present().prediction is not none)
+      == (history[at].all_survive or not history[at].flags.is_empty())
     expect app.is_collecting() == (history[at].steps_left > 0)
   }
 }

@@ -26,7 +26,7 @@ pub data Picture {
 }
 
 pub fn Picture.of(app: App) -> Picture {
-  claim result.heap == app.heap() and identical(result.flags, app.present().flags)
+  claim result.heap == app.heap() and identical(result.flags, app.present().flags())
 
   picture = if app.is_collecting() and app.present().story is :collecting(collection, step, _) {
     of_step(collection.value, step)
@@ -34,7 +34,7 @@ pub fn Picture.of(app: App) -> Picture {
     around(app.heap(), app.cursor)
   }
 
-  Picture { ..picture, flags: app.present().flags }
+  Picture { ..picture, flags: app.present().flags() }
 }
 
 // Highlights a place, and the pointers into it and out of it.

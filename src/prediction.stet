@@ -3,6 +3,10 @@ import ./collector { Collection }
 import ./heap { Address, Name, has_object }
 import ./words { names }
 
+// The objects that the student expects a collection to free. With no flags, it says that all will
+// survive.
+pub data Prediction { flags: Set<Name> }
+
 // `text` is empty if a step has no bearing on the prediction.
 pub data Verdict { text: Text = "", is_right: Bool = true }
 
@@ -15,17 +19,14 @@ spec fn is_foreseen(collection: Collection, flags: Set<Name>) -> Bool {
   }
 }
 
-// A student who flags nothing hasn't made a prediction, and isn't judged.
-pub fn judge(collection: Collection, step: Size, flags: Set<Name>) -> Verdict {
-  claim if collection.steps.get(step)?.event == :ended {
-    if flags.is_empty() {
-      result.text.size == 0
-    } else {
-      result.text.size > 0 and result.is_right == is_foreseen(collection, flags)
-    }
+// A student who has made no prediction is only watching, and isn't judged.
+pub fn judge(collection: Collection, step: Size, prediction: Prediction?) -> Verdict {
+  claim if prediction is none { result.text.size == 0 }
+  claim if prediction is some(made) and collection.steps.get(step)?.event == :ended {
+    result.text.size > 0 and result.is_right == is_foreseen(collection, made.flags)
   }
 
-  if flags.is_empty() { return Verdict {} }
+  Prediction { flags } = prediction else return Verdict {}
   heap = collection.before
   match collection.steps[step].event {
     :visited(visit) if visit.outcome is :marked and flags.has(heap.name(visit.target)) => Verdict {

@@ -7,7 +7,8 @@ import ./words { listed }
 // A is alive, B and C are dead, and D is dead but old.
 fn verdicts(flagged: [Name], kind: Kind) -> List<Verdict> {
   collection = collect(sketch([0, 0, 0], 1, "1>A"), kind)
-  all = List.filled_by(collection.steps.size, step => judge(collection, step, Set.of(flagged)))
+  prediction = Prediction { flags: Set.of(flagged) }
+  all = List.filled_by(collection.steps.size, step => judge(collection, step, prediction))
   all.filter(verdict => not verdict.text.is_empty())
 }
 
@@ -37,7 +38,16 @@ test "a prediction is judged by what was freed, and not by what was garbage" {
   expect verdicts(['B', 'C', 'D'], :full).last()?.is_right == true
 }
 
-test "no flags, no verdict" { expect verdicts([], each(Kind.all)).is_empty() }
+test "a prediction that all will survive is judged like any other" {
+  expect verdicts([], :minor) == [
+    Verdict { text: "You hadn't flagged it.", is_right: false },
+    Verdict { text: "You hadn't flagged it.", is_right: false },
+    Verdict {
+      text: "You were right about 2 of 4 objects. B and C died unflagged.",
+      is_right: false,
+    },
+  ]
+}
 
 test "every verdict agrees with the objects that are gone at the end" (
   recipe: Recipe,
@@ -65,8 +75,8 @@ test "every verdict agrees with the objects that are gone at the end" (
   if not missed.is_empty() { summary.add(" {listed(missed)} died unflagged.") }
 
   for at, step in collection.steps {
-    expect judge(collection, at, flags) == match step.event {
-      _ if flags.is_empty() => Verdict {}
+    expect judge(collection, at, none) == Verdict {}
+    expect judge(collection, at, Prediction { flags }) == match step.event {
       :visited(visit)
         if visit.outcome is :marked and spared.has("{heap.name(visit.target)}") => Verdict {
           text: "You expected {heap.name(visit.target)} to die.",

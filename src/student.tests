@@ -14,6 +14,7 @@ pub type Action =
   | link(Holder, Address)
   | cut(Holder, Address)
   | flag(Address)
+  | all_survive
   | start(Kind)
   | forward
   | back
@@ -45,6 +46,7 @@ pub fn Action.keys(self, heap: Heap) -> List<Key> {
     :link(holder, target) => "{holder.name(heap).trim_prefix("root ")}l{picked(heap, target)}"
     :cut(holder, target) => "{holder.name(heap).trim_prefix("root ")}x{picked(heap, target)}"
     :flag(object) => "{picked(heap, object)}d"
+    :all_survive => "a"
     :start(:minor) => "m"
     :start(:full) => "f"
     :forward => " "

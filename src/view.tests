@@ -18,6 +18,15 @@ fn screen_after(typed: Str, size: (Int, Int) = (80, 24)) -> Text {
   render(edit session, edit screen).text()
 }
 
+// Returns the words between the status line and the two rows of hints.
+fn said_on(text: Str, rows: Int) -> Text {
+  lines = text.lines()
+  status = lines.find_where(line => line.starts_with("── ")) else panic("there's no status line")
+  lines[status + 1..rows - 2].join(" ").words().list().join(" ")
+}
+
+fn said_after(typed: Str) -> Text { said_on(screen_after(typed), 24) }
+
 test "n makes an object, and puts the cursor on it" {
   text = screen_after("nn")
   expect text.contains("│A age 0│ ┃B age 0┃") and text.contains("B is born at y2")
@@ -119,6 +128,20 @@ test "a flag is drawn, moves with its object, and is judged at the end" {
   expect screen_after("nnd1lb").contains("╭y1─────╮ ┏y2━⚑━━━┓")
   expect screen_after("nnd1lbm   ").contains("┏y1━⚑━✓━┓")
   expect screen_after("ndn1lbm\r").contains("freed A. Your prediction was exactly right.")
+}
+
+test "a prediction that all will survive is judged, for one collection" {
+  expect said_after("s6am\r").ends_with("Your prediction was exactly right.")
+  expect said_after("s6am\r").contains("freed nothing.")
+  expect said_after("s6am\rm\r") == said_after("s6m\rm\r")
+  expect said_after("s6am\rrf\r")
+    .ends_with("freed B, D and E. You were right about 2 of 5 objects. B, D and E died unflagged.")
+  expect said_after("s7anm\r").ends_with("You were right about 10 of 11 objects. K died unflagged.")
+}
+
+test "only the prediction that stands when the collection starts is judged" {
+  expect said_after("s1aBdDdm\r").ends_with("Your prediction was exactly right.")
+  expect said_after(each("s1Bdab am\r", "s1aBdBdm\r")) == "The minor collection freed B and D."
 }
 
 test "asking for a scene during a collection doesn't cost the student the rest of it" {
@@ -271,7 +294,7 @@ fn check_screen(edit session: ui.Session, edit screen: Screen) {
   drawn.expect_to_show(present.heap)
   expect drawn.heavy_slots() == Set.of(Picture.of(screen.app).highlighted)
   expect drawn.cells.map(cell => cell.is_flagged)
-    == present.heap.cells.map(cell => cell is some(object) and present.flags.has(object.name))
+    == present.heap.cells.map(cell => cell is some(object) and present.flags().has(object.name))
 
   said = match present.story {
     :opened(scene) => "{scene.title}. {scene.introduction()}"
@@ -282,11 +305,7 @@ fn check_screen(edit session: ui.Session, edit screen: Screen) {
     }
   }
 
-  // The explanation is between the status line and the two rows of hints.
-  text = frame.text()
-  lines = text.lines()
-  status = lines.find_where(line => line.starts_with("── ")) else panic("there's no status line")
-  expect lines[status + 1..frame.rows - 2].join(" ").words().list() == said.words().list()
+  expect said_on(frame.text(), frame.rows) == said.words().list().join(" ")
 }
 
 fn act(edit session: ui.Session, edit screen: Screen, action: Action) {
