@@ -133,7 +133,7 @@ pub fn hints(app: App) -> [List<Hint>; 2] {
         hint("m", "minor GC"),
         hint("f", "full GC"),
       ],
-      history_hints(app) + [hint("s", "scenes")] + general,
+      [hint("a", "all live")] + history_hints(app) + [hint("s", "scenes")] + general,
     ]
     :link_target(_) => [
       [hint("a-z", "link to that object"), select, hint("Enter", "link")],
@@ -169,7 +169,8 @@ pub const help = """
   Editing
    ←↑↓→  select         1-4  select a root     A-Z  select an object
    n     new object     l    link from here    x    cut a link from here
-   d     flag to die    s    open a scene      q    quit
+   d     flag to die    a    predict that all will survive
+   s     open a scene   q    quit
 
   Collecting
    m      start a minor collection      f  start a full collection

@@ -71,7 +71,7 @@ fn handle_keys(edit screen: Screen) {
 fn show_heap(screen: Screen, columns: Size) {
   ui.canvas((edit frame) => board.draw(edit frame, Picture.of(screen.app)))
   ui.canvas(height: :fixed(1), (edit frame) => draw_status(edit frame, screen.app.present().story))
-  show_explanation(explanation(screen.app), columns)
+  show_explanation(screen.app, columns)
   [first_hints, other_hints] = keys.hints(screen.app)
   show_keys(first_hints)
   if screen.notice.is_empty() {
@@ -144,9 +144,19 @@ fn explanation(app: App) -> List<Run> {
 }
 
 // A long explanation takes rows from the board, so that it's never cut short.
-fn show_explanation(runs: List<Run>, columns: Size) {
-  rows = max(tui.wrap(runs, columns - 2).size, explanation_rows)
-  ui.column(height: :fixed(rows), padding: (1, 0), () => ui.styled_text(runs))
+fn show_explanation(app: App, columns: Size) {
+  runs = explanation(app)
+
+  // No flag on the board shows this prediction, so it has the last row here.
+  has_reminder = app.present().expects_all_to_survive()
+  rows = max(tui.wrap(runs, columns - 2).size + Int(has_reminder), explanation_rows)
+  ui.column(height: :fixed(rows), padding: (1, 0), () => {
+    ui.styled_text(runs)
+    if has_reminder {
+      ui.spacer()
+      ui.label("Prediction: all will survive.", style: bold)
+    }
+  })
 }
 
 fn show_scene_menu(selected: Scene) {
@@ -161,9 +171,9 @@ fn show_scene_menu(selected: Scene) {
 
 fn show_keys(hints: [keys.Hint]) {
   var runs = List<Run>()
-  for hint in hints {
-    runs.push(Run { text: " {hint.key}", style: key_style })
-    runs.push(Run { text: " {hint.action} " })
+  for at, hint in hints {
+    runs.push(Run { text: "{if at == 0 { " " } else { "  " }}{hint.key}", style: key_style })
+    runs.push(Run { text: " {hint.action}" })
   }
 
   ui.styled_text(runs, wraps: false)

@@ -1,11 +1,12 @@
 // A Session runs the view with no terminal.
 
-import ./heap { heap_size }
+import ./heap { Name, heap_size }
 import ./marking { Kind }
 import ./reader { read_board }
 import ./student { Action, Actions }
 
 const down = "\x1b[B"
+const all_survive = "Prediction: all will survive."
 
 fn render(edit session: ui.Session, edit screen: Screen) -> tui.Frame {
   session.render((edit provider) => with ui.View = edit provider { show(edit screen) })
@@ -139,6 +140,12 @@ test "a prediction that all will survive is judged, for one collection" {
   expect said_after("s7anm\r").ends_with("You were right about 10 of 11 objects. K died unflagged.")
 }
 
+test "the screen shows that prediction for as long as it stands" {
+  expect screen_after("s7a{each("", "n", "nl", "Q", "s", "m", "m  ", "m\rr", "ab")}")
+    .contains(all_survive)
+  expect not screen_after("s7a{each("a", "b", "Ad", "m\r", "s7")}").contains(all_survive)
+}
+
 test "only the prediction that stands when the collection starts is judged" {
   expect said_after("s1aBdDdm\r").ends_with("Your prediction was exactly right.")
   expect said_after(each("s1Bdab am\r", "s1aBdBdm\r")) == "The minor collection freed B and D."
@@ -154,7 +161,7 @@ test "s lists the scenes" {
 
 test "every scene fits the smallest terminal, at every step" {
   var screen = Screen { app: App.new(each(Scene.all)) }, session = ui.Session.new((80, 24))
-  for key in each("m", "f").char_list() + List.filled(40, ' ') {
+  for key in each("m", "f", "am", "af").char_list() + List.filled(40, ' ') {
     text = render(edit session, edit screen).text()
     expect not text.contains("no room for") and not text.contains("…")
     session.send_event(:key(:char(key), :plain))
@@ -180,9 +187,10 @@ test "Ctrl-A and Ctrl-H close the help too, and do nothing else" {
 test "the hints fit, and offer only the steps that can be taken" {
   expect screen_after("").contains("f full GC") and not screen_after("").contains("step forward")
   expect screen_after("m").contains("Enter finish") and not screen_after("m\r").contains("finish")
+  expect screen_after("").contains("a all live") and not screen_after("m").contains("a all live")
   expect screen_after("").contains("s scenes") and not screen_after("m").contains("s scenes")
   expect screen_after("m\rnb")
-    .contains("Space step forward  b step back  r rewind  s scenes  ? help  q quit")
+    .contains("a all live  Space step forward  b step back  r rewind  s scenes  ? help  q quit")
 }
 
 test "b isn't suggested when there's no earlier step" {
@@ -210,7 +218,7 @@ test "a full heap's explanations are never cut short, and the step's arrows are 
   session.send_keys(keys_for_a_full_heap())
   _ = render(edit session, edit screen)
   expect screen.app.heap().addresses().size == heap_size
-  session.send_keys(each("m", "f"))
+  session.send_keys(each("m", "f", "am", "af"))
   loop {
     text = render(edit session, edit screen).text()
     sentences = explanation(screen.app).map(run => run.text).join("").trim()
@@ -305,7 +313,8 @@ fn check_screen(edit session: ui.Session, edit screen: Screen) {
     }
   }
 
-  expect said_on(frame.text(), frame.rows) == said.words().list().join(" ")
+  reminder = if present.prediction?.flags == Set<Name>() { all_survive } else { "" }
+  expect said_on(frame.text(), frame.rows) == "{said} {reminder}".words().list().join(" ")
 }
 
 fn act(edit session: ui.Session, edit screen: Screen, action: Action) {
@@ -342,7 +351,7 @@ test "whatever the student does, the screen shows the heap and all that's said o
 
 test "a full heap is shown truly at every step, wherever the cursor is" {
   var screen = Screen { app: App.new(:empty) }, session = ui.Session.new((80, 24))
-  session.send_keys(keys_for_a_full_heap() + each("1", "A", "H", "I", "N"))
+  session.send_keys(keys_for_a_full_heap() + each("1", "A", "H", "I", "N", "a"))
   check_screen(edit session, edit screen)
   watch(edit session, edit screen, each(Kind.all))
 }
