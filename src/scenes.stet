@@ -34,7 +34,7 @@ pub fn Scene.introduction(self) -> Str {
     :dead_old => "No root reaches old F, but it still points to young C. Flag what you expect to die with d, and press m. Then rewind with r, and compare a full collection, f."
     :promotion => "A and C have each survived one collection, and surviving a second means promotion. Press m, and watch the link from A to B. Then press m again."
     :cycle_across => "Young B and old E point to each other, and nothing else points to either. Can minor collections, m, ever free them? Can a full one, f?"
-    :old_space_full => "A and B are about to be promoted, but there's no room. Try a minor collection, m, and then a full one, f, which also compacts old space."
+    :old_space_full => "A and B have each survived one collection, and old space has no room. What will a minor collection, m, do with them? Then try a full one, f, which also compacts old space."
     :empty => "Press n to make an object. To keep it alive, press 1 to select a root, l to link, and then the object's letter."
   }
 }
