@@ -3,7 +3,7 @@
 import ./collector { Collection, collect }
 import ./cursor { Direction, Place }
 import ./editing { Refusal }
-import ./heap { Heap, Name, Root, Slot }
+import ./heap { Heap, Name, Root, Slot, has_object, name_at }
 import ./marking { Kind }
 import ./prediction { Prediction }
 import ./scenes { Scene }
@@ -228,6 +228,7 @@ pub fn App.toggle_all_survive(edit self) {
 // Puts all of a collection's steps on the timeline, and goes to the first.
 pub fn App.start_collection(edit self, kind: Kind) {
   claim fails == old @is_collecting()
+  claim keeps_selection(self, old self)
 
   // The steps come from the heap alone, so the student's prediction can't change what's freed.
   spec expected = collect(old @heap(), kind)
@@ -267,9 +268,25 @@ spec fn is_at(app: App, before: App, position: Int) -> Bool {
     and app.heap() == before.timeline.snapshots[position].heap
 }
 
+// Whether the selection has kept to its object, or gone to root 1 because that's gone. A root or an
+// empty cell stays selected.
+spec fn keeps_selection(app: App, before: App) -> Bool {
+  :cell(from) = before.cursor else return app.cursor == before.cursor
+  object = before.heap().cells[from] else return app.cursor == before.cursor
+  match app.cursor {
+    :cell(to) => name_at(app.heap(), to) == object.name
+    :root(root) => root == 0 and not has_object(app.heap(), object.name)
+  }
+}
+
 pub fn App.step_forward(edit self) {
   claim succeeds == old @has_future()
   claim if succeeds { is_at(self, old self, old @timeline.position + 1) }
+  claim if succeeds and @present().story is :collecting(_, _, _) {
+    keeps_selection(self, old self)
+  } else {
+    @cursor == old @cursor
+  }
 
   if not @timeline.has_future() {
     fail Refusal {
@@ -285,6 +302,11 @@ pub fn App.step_forward(edit self) {
 pub fn App.step_back(edit self) {
   claim succeeds == (old @timeline.position > 0)
   claim if succeeds { is_at(self, old self, old @timeline.position - 1) }
+  claim if (old self).present().story is :collecting(_, _, _) {
+    keeps_selection(self, old self)
+  } else {
+    @cursor == old @cursor
+  }
 
   if not @timeline.has_past() { fail Refusal { reason: "There's no earlier step." } }
   before = copy @present()
@@ -296,6 +318,7 @@ pub fn App.finish_collection(edit self) {
   claim never panics
   claim terminates
   claim identical(@timeline.snapshots, old @timeline.snapshots) and not @is_collecting()
+  claim keeps_selection(self, old self)
   claim if (old self).present().story is :collecting(collection, _, prediction) {
     is_step(@present().story, collection.value, collection.steps.size - 1, prediction)
   }
@@ -308,6 +331,7 @@ pub fn App.finish_collection(edit self) {
 // Goes back to just before the collection that's on the screen.
 pub fn App.rewind(edit self) {
   claim never panics
+  claim keeps_selection(self, old self)
   claim match (old self).present().story {
     :collecting(collection, step, _) => succeeds
       and is_at(self, old self, old @timeline.position - step - 1)
