@@ -197,6 +197,9 @@ fn App.cut(edit self, slot: Slot) {
 }
 
 pub fn App.toggle_flag(edit self) {
+  // The student is never taken to have said that all will survive.
+  claim if succeeds and @present().prediction is some(made) { not made.flags.is_empty() }
+
   name = @heap().name(editing.object_at(@heap(), @cursor))
   var flags = @present().flags()
   caption = if flags.add(name) {
@@ -211,6 +214,14 @@ pub fn App.toggle_flag(edit self) {
 }
 
 pub fn App.toggle_all_survive(edit self) {
+  claim fails == (old @is_collecting() or every cell in (old self).heap().cells { cell is none })
+  claim if succeeds {
+    @heap() == (old self).heap() and match (old self).present().prediction {
+      some(earlier) if earlier.flags.is_empty() => @present().prediction is none
+      else => @present().prediction is some(made) and made.flags.is_empty()
+    }
+  }
+
   if @heap().addresses().is_empty() {
     fail Refusal { reason: "There's nothing to predict about. Press n to make an object." }
   }
@@ -242,6 +253,7 @@ pub fn App.start_collection(edit self, kind: Kind) {
       snapshot = @timeline.snapshots[@timeline.position + at]
       snapshot.heap == expected.steps[at].heap
         and is_step(snapshot.story, expected, at, old @present().prediction)
+        and if at + 1 == expected.steps.size { snapshot.prediction is none }
     }
   }
 
