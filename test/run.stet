@@ -40,6 +40,22 @@ fn main() {
   wait_for(terminal, edit screen, "The dead old object F kept C and D alive.")
   terminal.add("rf\r".bytes)
   wait_for(terminal, edit screen, "The full collection freed B, C, D and F.")
+
+  terminal.add("s6a".bytes)
+  wait_for(terminal, edit screen, "Prediction: all will survive.")
+  terminal.add("m\r".bytes)
+  wait_for(terminal, edit screen, "exactly right.")
+
+  terminal.add("s1Cm\rd".bytes)
+  wait_for(terminal, edit screen, "You expect C to die.")
+
+  // Ctrl-A closes the help, and Ctrl-H steps back.
+  terminal.add("s1m  ?".bytes)
+  wait_for(terminal, edit screen, "Press any key")
+  terminal.add("\x01".bytes)
+  wait_for(terminal, edit screen, "step 3 of 10")
+  terminal.add("\x08".bytes)
+  wait_for(terminal, edit screen, "step 2 of 10")
   terminal.add("q".bytes)
 
   // Read to the end, since it can't end while the terminal's buffer is full.
