@@ -45,11 +45,14 @@ Each box is a root or a cell of memory. An object has a letter, an age and two p
 | `l`, then a letter, or arrows and Enter | Link the selected root or object to an object |
 | `x` | Cut a link from the selected root or object |
 | `d` | Flag or unflag an object that you expect to die |
+| `a` | Predict that all will survive, in place of any flags, or withdraw that |
 | `m`, `f` | Start a minor or a full collection |
 | Space or `.` | Step forward |
-| `b`, `,` or Backspace | Step back, through edits too |
+| `b`, `,` or Backspace (Ctrl-H too) | Step back, through edits too |
 | Enter, `r` | Finish the collection, or rewind to just before it |
 | `s`, `?`, `q` | Scenes, help, quit |
+
+With no prediction there's no verdict, so you can just watch. A selected object stays selected when the collector moves it. If it's freed, the selection goes to root 1.
 
 ## The collector
 There are 4 roots, 6 young cells and 8 old ones. A collection marks depth first, frees what's unmarked, and slides the survivors together. An object is promoted when it survives its second collection, or later if old space is full. A minor collection starts from the roots and the remembered links, which are the pointers from old space to young space. A full one starts from the roots alone, and collects both spaces.
@@ -64,11 +67,13 @@ For every heap, and both kinds of collection:
 - **A dead old object's effect is pointed out.** A step has a warning just when it marks or ages a young object that only dead old ones keep alive. The summary has one just when there's such an object, and the old objects that it blames are all dead. Its list of the dead in old space has all of them, and no others. That the words are made from the right lists, name the right objects and get to the screen is only tested.
 
 For whatever the student does:
-- **The history has the collector's own steps.** Starting a collection saves each of its steps in order, whatever is flagged. The picture that's made for the board has the saved heap, but drawing it is only tested.
+- **The history has the collector's own steps.** Starting a collection saves each of its steps in order, whatever is predicted. The picture that's made for the board has the saved heap, but drawing it is only tested.
 - **A collection is never cut short.** From any of its steps, the next one in the history is its own, and finishing goes to its summary, with the same prediction.
 - **Stepping back restores the heap exactly.** No action alters the history up to the present, and a refused one changes nothing. Stepping only moves among the saved heaps, and a rewind goes to the one that the collection started from.
-- **A prediction is judged right just if the flags are on exactly the objects that were freed.** That's the final verdict, which is given just if something was flagged. Its wording, and the remarks along the way, are only tested.
-- **Any plain key closes the help,** and leaves the heap and the cursor as they were.
+- **A prediction is judged right just if it names exactly the objects that were freed,** even if that's none. That's the final verdict, which is given just if there was a prediction. Without one there are no remarks along the way either. The wording, and which remarks are made, are only tested.
+- **Taking off the last flag doesn't predict that all will survive.** Making that prediction clears the flags, and withdrawing it leaves no prediction. Any prediction is gone when its collection ends.
+- **A collection never passes the selection from one object to another.** After starting, stepping either way, finishing or rewinding, the same object is selected, or root 1 if that object is gone. A selected root or empty cell stays selected, and stepping through an edit or a scene leaves the selection in its place.
+- **Any plain key closes the help,** and leaves the heap and the cursor as they were. Keys with a modifier, such as Ctrl-A, are only tested.
 
 Apart from the one about crashes, these proofs are about calls that return. They stop short of what the other keys do, the edits, the words and the drawing.
 
@@ -76,8 +81,8 @@ Apart from the one about crashes, these proofs are about calls that return. They
 An edit that stored a pointer to an empty cell would panic, and so would an index that's out of range. The interface then goes back to how it was before that key. No test has caused one.
 
 ## What's only tested
-- That no keys cause a crash outside the collector, which key does what, and that only `q` works in a terminal that's too small.
-- That edits and flags do what they say, and are saved in the history. A generated student's actions are compared with a model.
+- That no keys cause a crash outside the collector, which key does what, that a key for stepping is offered just when it works, and that only `q` works in a terminal that's too small.
+- That edits and flags do what they say and are saved in the history, and that a prediction stays through edits and is dropped by a scene. A generated student's actions are compared with a model.
 - The order of marking, on examples, and each survivor's final age and cell, which are compared with a model on generated heaps.
 - The explanations. A test reads each sentence of a collection back, and checks its names, addresses, paths and cycles against the heap. It fails on a sentence that it doesn't know.
-- The screen. A test reads every box, address, mark and flag, and follows each arrow to its end. It checks which arrows are highlighted, and that the explanation, the warning and the verdict are all shown in full.
+- The screen. A test reads every box, address, mark and flag, and follows each arrow to its end. It checks which arrows are highlighted, and that the explanation, the warning, the verdict and a prediction that all will survive are shown in full.
