@@ -239,7 +239,7 @@ pub fn App.toggle_all_survive(edit self) {
 // Puts all of a collection's steps on the timeline, and goes to the first.
 pub fn App.start_collection(edit self, kind: Kind) {
   claim fails == old @is_collecting()
-  claim keeps_selection(self, old self)
+  claim @cursor == old @cursor and @heap() == (old self).heap()
 
   // The steps come from the heap alone, so the student's prediction can't change what's freed.
   spec expected = collect(old @heap(), kind)
