@@ -12,6 +12,7 @@ None.
 6. An arrow on the screen ends at the object that its pointer leads to.
 7. I get a verdict just when I made a prediction, and it's right just when the collector freed exactly what I said it would, even if that's nothing. My prediction never changes what it frees.
 8. A collection never passes my selection from one object to another.
+9. My score counts each puzzle once, by the prediction that I made on its own heap before the program had shown me any of its answer.
 
 ## Other rules
 - The remembered set is always exact: a link is in it for just as long as it goes from old space to young space.
@@ -22,18 +23,36 @@ None.
 - Any object can be linked from or to, even one that's unreachable, and an object can point to itself.
 - Linking from a root overwrites it. An object can't have a third link, or two to the same object.
 - New objects take letters in turn round the alphabet, and skip those in use.
-- In the middle of a collection, the heap can't be edited and a scene can't be opened.
-- Opening a scene is a step in the history. An edit, a collection or a scene discards the steps ahead of it.
+- In the middle of a collection, the heap can't be edited and neither a scene nor a puzzle can be opened.
+- Opening a scene or a puzzle is a step in the history, and selects root 1. An edit, a collection, a scene or a puzzle discards the steps ahead of it.
 - A collection's summary lists all the garbage that's left in old space, including any that it has just promoted.
-- A prediction is either some flags, or that all will survive. Making one is a step in the history. It stays through edits, lasts for one collection, and is dropped when a scene opens.
+- A prediction is either some flags, or that all will survive. Making one is a step in the history. It stays through edits, lasts for one collection, and is dropped when a scene or a puzzle opens.
 - Predicting that all will survive clears the flags, and withdrawing it doesn't bring them back. Flagging an object replaces it, and taking off the last flag leaves no prediction.
 - That prediction is on the screen for as long as it stands. It's refused in the middle of a collection, and on a heap with no objects.
-- While a link or a cut is waiting for a letter, `a` means object A.
-- No scene's introduction gives away its answer.
+- While a link or a cut is waiting for a letter, `a` means object A, and `p` object P.
+- No scene's introduction gives away its answer, and nor does a puzzle's wording.
 - A selected object stays selected when the collector moves it, and when I step back or rewind over that move. When it's freed, the selection goes to root 1, and stepping back leaves it there.
 - A selected root or empty cell stays selected, and an object that arrives in that cell is then the selected object.
-- The selection stays in its place when I step through edits and scenes.
+- The selection stays in its place when I step through edits, scenes and puzzles.
 - If the window is too short for every arrow, the board says how many are left out. Those of the selected object, or of the current step, are always drawn, and each box always shows its pointers' addresses.
 - Any key closes the help and does nothing else, except that Ctrl-C still quits, Ctrl-Z suspends and Ctrl-L redraws.
 - While the terminal is too small to show the heap, keys don't reach it, and q always quits.
 - Nothing is saved between runs.
+
+## Rules for puzzles
+- A puzzle's number is from 1 to 9999. Backspace deletes a digit, a fifth is ignored, and leading zeros count as digits. 0 is refused, and the number can then be corrected. Esc cancels, and `q` quits.
+- Enter with no digits opens the number after the last that I opened, whatever I've stepped back over. That's 1 at first, and after 9999.
+- A number gives the same puzzle on every run and machine, and no two numbers have the same heap.
+- A puzzle has 7 to 10 objects, at least two in each space, and at least two that a root reaches. At 80×24, no arrow is left out until I've answered.
+- Every ten has a different puzzle for each of these, in an order that varies. So do 9991 to 9999, though they're only nine.
+  1. A minor collection frees a cycle of two or more objects.
+  2. A minor collection keeps a reachable object only because of a remembered link.
+  3. A dead old object keeps a young one alive.
+  4. A full collection frees a cycle that crosses the two spaces.
+  5. The collection frees nothing. At most two of the ten are like this.
+- Starting the collection that's asked about, with a prediction, is my answer. It's right just when the verdict is.
+- Until I've answered, editing, the other kind of collection and collecting with no prediction are refused, and the hints don't offer the first two. Changing my prediction, stepping and leaving cost nothing.
+- Once I've answered a number, its heap is an ordinary one, wherever it is in the history and however often I open it. Its verdicts aren't scored.
+- From a puzzle's opening through its later edits and collections, the screen has its number, my score, and either the question or that I've answered.
+- The score on the screen changes when I first reach my answer's summary, or step back or rewind out of that collection. Stepping back never takes an answer back, and scenes don't count.
+- Quitting by `q` or Ctrl-C leaves one line, such as `Puzzles: 1 of 3 right. Missed: 7, 12.`, which counts an answer whose collection is still running. With none missed there's no second sentence. There's no line if none is answered, or if a signal stops the program.
