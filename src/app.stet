@@ -6,6 +6,7 @@ import ./editing { Refusal }
 import ./heap { Heap, Name, Root, Slot, has_object, name_at }
 import ./marking { Kind }
 import ./prediction { Prediction }
+import ./puzzles { Number, Puzzle, last_number }
 import ./scenes { Scene }
 import ./timeline { Timeline }
 
@@ -16,16 +17,25 @@ pub type Mode =
   // The cursor is on an object that has two links.
   | link_to_cut
   | scene_menu(selected: Scene)
+  // The digits that have been typed so far.
+  | puzzle_number(digits: Text)
   | help
 
 // What has just happened.
 pub type Story =
   | opened(Scene)
+  | opened_puzzle
   | edited(caption: Text)
   | collecting(Frozen<Collection>, step: Size, prediction: Prediction?)
 
-// `prediction` is for the collection that's under way, or else for the next one.
-pub data Snapshot { heap: Heap, prediction: Prediction? = none, story: Story }
+// `prediction` is for the collection that's under way, or else for the next one. `puzzle` is the
+// one that the heap came from, however it has changed since.
+pub data Snapshot {
+  heap: Heap,
+  prediction: Prediction? = none,
+  story: Story,
+  puzzle: Frozen<Puzzle>?,
+}
 
 // The objects that the student expects to die.
 pub fn Snapshot.flags(self) -> Set<Name> { @prediction?.flags else Set<Name>() }
@@ -39,6 +49,8 @@ pub type App {
   timeline: Timeline<Snapshot>,
   pub readonly cursor: Place = :root(0),
   pub readonly mode: Mode = :command,
+  // The number after the last that was opened. It isn't part of the history.
+  pub readonly next_puzzle: Number = 1,
 }
   // What's saved as a step of a collection is the heap that the collector had at that step, and no
   // collection is ever cut short.
@@ -78,7 +90,9 @@ spec fn is_step(story: Story, collection: Collection, step: Int, prediction: Pre
 
 pub fn App.new(scene: Scene) -> App { App { timeline: Timeline.new(opening(scene)) } }
 
-fn opening(scene: Scene) -> Snapshot { Snapshot { heap: scene.heap(), story: :opened(scene) } }
+fn opening(scene: Scene) -> Snapshot {
+  Snapshot { heap: scene.heap(), story: :opened(scene), puzzle: none }
+}
 
 pub fn App.present(self) -> read Snapshot { @timeline.present() }
 
@@ -103,11 +117,11 @@ pub fn App.require_idle(self) {
 }
 
 fn App.record_edit(edit self, heap: Heap, caption: Str) {
-  @record(Snapshot { heap, prediction: @present().prediction, story: :edited(caption) })
+  @record(Snapshot { ..@present(), heap, story: :edited(caption) })
 }
 
 fn App.record_prediction(edit self, take prediction: Prediction?, caption: Str) {
-  @record(Snapshot { heap: @heap(), prediction, story: :edited(caption) })
+  @record(Snapshot { ..@present(), prediction, story: :edited(caption) })
 }
 
 // This replaces the steps ahead, so it's refused if they're the rest of a collection.
@@ -146,6 +160,15 @@ pub fn App.show_scene_menu(edit self, selected: Scene) { @mode = :scene_menu(sel
 pub fn App.open(edit self, scene: Scene) {
   @record(opening(scene))
   @cursor = :root(0)
+}
+
+pub fn App.ask_for_puzzle(edit self, digits: Str) { @mode = :puzzle_number(digits) }
+
+pub fn App.open_puzzle(edit self, number: Number) {
+  puzzle = puzzles.numbered(number)
+  @record(Snapshot { heap: puzzle.heap, story: :opened_puzzle, puzzle: Frozen.of(puzzle) })
+  @cursor = :root(0)
+  @next_puzzle = number % last_number + 1
 }
 
 pub fn App.create(edit self) {
@@ -267,6 +290,7 @@ pub fn App.start_collection(edit self, kind: Kind) {
       // A prediction is for one collection, so it's gone when that ends.
       prediction: if step.event is :ended { none } else { prediction },
       story: :collecting(collection, at, prediction),
+      puzzle: @present().puzzle,
     }))
   }
 

@@ -2,9 +2,12 @@
 import extra/tui { Key, Mods }
 import ./app { App }
 import ./cursor { Direction }
-import ./editing
+import ./editing { Refusal }
+import ./puzzles { Number, last_number }
 import ./scenes { Scene }
 import ./words { holder_name }
+
+const max_digits = 4
 
 pub type Next = carry_on | quit
 
@@ -28,7 +31,7 @@ pub fn press(edit app: App, key: Key) -> Next {
 
   match (app.mode, key) {
     (_, :escape) | (:help, _) => app.cancel()
-    (:command | :scene_menu(_), :char('q')) => return :quit
+    (:command | :scene_menu(_) | :puzzle_number(_), :char('q')) => return :quit
     (:command, _) => command(edit app, key)
     (:link_target(from), :enter) => app.finish_link(from, app.cursor)
     (:link_target(from), :char(name)) if is_name(name) =>
@@ -37,6 +40,7 @@ pub fn press(edit app: App, key: Key) -> Next {
     (:link_to_cut, :char(name)) if is_name(name) => app.finish_cut(app.place_named(name))
     (:link_to_cut, _) => {}
     (:scene_menu(selected), _) => choose_scene(edit app, selected, key)
+    (:puzzle_number(digits), _) => choose_puzzle(edit app, digits, key)
   }
 
   :carry_on
@@ -68,6 +72,7 @@ fn idle_command(edit app: App, key: Key) {
     :char('m') => app.start_collection(:minor)
     :char('f') => app.start_collection(:full)
     :char('s') => app.show_scene_menu(Scene.all[0])
+    :char('p') => app.ask_for_puzzle("")
     else => {}
   }
 }
@@ -80,6 +85,24 @@ fn choose_scene(edit app: App, selected: Scene, key: Key) {
     :char(digit) => if digit.to_digit(10) is some(number)
         and Scene.all.get(number - 1) is some(scene) {
       app.open(scene)
+    }
+    else => {}
+  }
+}
+
+fn choose_puzzle(edit app: App, digits: Str, key: Key) {
+  match key {
+    :char(digit) if digit is '0'..='9' and digits.size < max_digits =>
+      app.ask_for_puzzle("{digits}{digit}")
+    :backspace if not digits.is_empty() => app.ask_for_puzzle(digits[..digits.size - 1])
+    :enter if digits.is_empty() => app.open_puzzle(app.next_puzzle)
+    :enter => {
+      typed = digits.to_int() else panic("only digits are kept")
+      number = Number.of(typed) else fail Refusal {
+        reason: "There's no puzzle {typed}. They're numbered from 1 to {last_number}.",
+      }
+
+      app.open_puzzle(number)
     }
     else => {}
   }
@@ -109,6 +132,7 @@ pub fn question(app: App) -> Text? {
         .filter_map(slot => "{heap.name(try heap.target(slot))}")
       "Cut which link? Type {targets.join(" or ")}."
     }
+    :puzzle_number(digits) => "Open which puzzle, from 1 to {last_number}? {digits}_"
   }
 }
 
@@ -130,8 +154,9 @@ pub fn hints(app: App) -> [List<Hint>; 2] {
         hint("l", "link"),
         hint("x", "cut"),
         hint("d", "flag to die"),
-        hint("m", "minor GC"),
+        hint("m", "minor"),
         hint("f", "full GC"),
+        hint("p", "puzzle"),
       ],
       [hint("a", "all live")] + history_hints(app) + [hint("s", "scenes")] + general,
     ]
@@ -142,6 +167,14 @@ pub fn hints(app: App) -> [List<Hint>; 2] {
     :link_to_cut => [[hint("a-z", "cut the link to that object")], [cancel]]
     :scene_menu(_) => [
       [hint("1-{Scene.all.size}", "open that scene"), hint("↑↓", "select"), hint("Enter", "open")],
+      [cancel],
+    ]
+    :puzzle_number(digits) => [
+      if digits.is_empty() {
+        [hint("0-9", "type a number"), hint("Enter", "open puzzle {app.next_puzzle}")]
+      } else {
+        [hint("0-9", "type a number"), hint("Backspace", "delete a digit"), hint("Enter", "open")]
+      },
       [cancel],
     ]
     :help => [[], []]
@@ -170,7 +203,7 @@ pub const help = """
    ←↑↓→  select         1-4  select a root     A-Z  select an object
    n     new object     l    link from here    x    cut a link from here
    d     flag to die    a    predict that all will survive
-   s     open a scene   q    quit
+   s     open a scene   p    open a puzzle     q    quit
 
   Collecting
    m      start a minor collection      f  start a full collection

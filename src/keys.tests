@@ -123,7 +123,7 @@ test "stepping back undoes edits too, and an edit replaces what was ahead" {
 }
 
 test "the heap can't be edited or replaced in the middle of a collection" {
-  expect refusal("n1lam ", each('n', 'l', 'x', 'd', 'a', 'm', 'f', 's'))
+  expect refusal("n1lam ", each('n', 'l', 'x', 'd', 'a', 'm', 'f', 's', 'p'))
     .starts_with("The program is paused")
 }
 
@@ -230,6 +230,36 @@ test "every letter can be selected and linked to" {
 
 test "stepping back from a scene returns to the heap that it replaced" {
   expect after("nd1las2b").present() == after("nd1la").present()
+}
+
+fn number_after(typed: Str) -> Int? { Int(try after(typed).present().puzzle?.number) }
+
+test "a puzzle is opened by its number, of which a fifth digit is ignored" {
+  expect after("p41⏎").heap() == puzzles.numbered(41).heap
+  expect number_after(each("p123456⌫⏎", "p0123⏎", "p⌫9⌫1n2 ↓3⏎")) == 123
+}
+
+test "Enter alone opens the puzzle after the last one opened, whatever was stepped back over" {
+  expect number_after(each("p⏎", "p5⌫⏎", "p5⎋p⏎", "p9999⏎p⏎")) == 1
+  expect number_after("p41⏎{each("", "b", "s2", "bp7⎋")}p⏎") == 42
+  expect number_after("p41⏎p7⏎bp⏎") == 8
+}
+
+test "puzzle 0 is refused, and the number can then be corrected or taken back" {
+  expect refusal("p{each("0", "0000", "00001")}", '⏎').starts_with("There's no puzzle 0.")
+  expect number_after("p0⌫5⏎") == 5 and after("p123⏎p0⎋") == after("p123⏎")
+}
+
+test "a puzzle opens as a scene does" {
+  before = "s1{each("Bd", "Ba", "Cm⏎", "Bdm⏎r")}"
+  app = after("{before}p7⏎")
+  expect app.present().prediction is none and app.cursor == :root(0) and app.mode is :command
+  expect after("{before}p7⏎b").present() == after(before).present() and not app.has_future()
+}
+
+test "q quits while a puzzle's number is being typed" {
+  var app = after("p4")
+  expect press(edit app, :char('q')) == :quit
 }
 
 const session_keys = "nnnlllxxddmf   ⏎⏎⎋←→↓12ABCabc".char_list()

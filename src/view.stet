@@ -127,6 +127,11 @@ fn explanation(app: App) -> List<Run> {
       Run { text: "{scene.title}. ", style: bold },
       Run { text: scene.introduction() },
     ]
+    :opened_puzzle => [
+      Run {
+        text: "Flag each object that you expect to die with d, or press a if you expect all to survive.",
+      },
+    ]
     :edited(caption) => [Run { text: caption }]
     :collecting(collection, step, prediction) => {
       Explanation { text, warning } = explain(collection.value, step)
@@ -143,14 +148,22 @@ fn explanation(app: App) -> List<Run> {
   }
 }
 
+// The row above the explanation, which is there from a puzzle's opening on.
+fn puzzle_heading(app: App) -> Text? {
+  puzzle = try app.present().puzzle
+  "Puzzle {puzzle.number}. What will a {puzzle.kind.name} collection free?"
+}
+
 // A long explanation takes rows from the board, so that it's never cut short.
 fn show_explanation(app: App, columns: Size) {
+  heading = puzzle_heading(app)
   runs = explanation(app)
 
   // No flag on the board shows this prediction, so it has the last row here.
   has_reminder = app.present().expects_all_to_survive()
-  rows = max(tui.wrap(runs, columns - 2).size + Int(has_reminder), explanation_rows)
-  ui.column(height: :fixed(rows), padding: (1, 0), () => {
+  needed = Int(heading is not none) + tui.wrap(runs, columns - 2).size + Int(has_reminder)
+  ui.column(height: :fixed(max(needed, explanation_rows)), padding: (1, 0), () => {
+    if heading is some(text) { ui.label(text, style: bold) }
     ui.styled_text(runs)
     if has_reminder {
       ui.spacer()

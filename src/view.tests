@@ -159,6 +159,32 @@ test "s lists the scenes" {
   expect screen_after("s{down}").contains("▸ 2  An unreachable cycle")
 }
 
+test "p asks for a number, and says what Enter would open" {
+  expect screen_after("").contains("p puzzle") and not screen_after("m").contains("p puzzle")
+  expect said_after("p12") == "Open which puzzle, from 1 to 9999? 12_"
+  expect screen_after("p41\rp").contains("Enter open puzzle 42")
+  expect screen_after("p12{each("\x7f", "\x08")}") == screen_after("p1")
+}
+
+test "a puzzle's number and question are shown, until a scene opens" {
+  expect said_after("p7\r{each("", "a", "Bd", "s1b")}")
+    .starts_with("Puzzle 7. What will a full collection free?")
+  expect said_after("p3\r").starts_with("Puzzle 3. What will a minor collection free?")
+  expect not screen_after("p7\r{each("s1", "b")}").contains("Puzzle")
+}
+
+test "every puzzle opens with all of its arrows, and all of its words" {
+  set_time_limit(120s)
+  var screen = Screen { app: App.new(:empty) }, session = ui.Session.new((80, 24))
+  thousands = each(0..10)
+  for number in max(1000 * thousands, 1)..1000 * (thousands + 1) {
+    session.send_keys("bp{number}\r")
+    text = render(edit session, edit screen).text()
+    expect text.contains("Puzzle {number}.")
+    expect not text.contains("no room for") and not text.contains("…")
+  }
+}
+
 test "every scene fits the smallest terminal, at every step" {
   var screen = Screen { app: App.new(each(Scene.all)) }, session = ui.Session.new((80, 24))
   for key in each("m", "f", "am", "af").char_list() + List.filled(40, ' ') {
@@ -306,6 +332,7 @@ fn check_screen(edit session: ui.Session, edit screen: Screen) {
 
   said = match present.story {
     :opened(scene) => "{scene.title}. {scene.introduction()}"
+    :opened_puzzle => explanation(screen.app)[0].text
     :edited(caption) => "{caption}"
     :collecting(collection, step, prediction) => {
       Explanation { text, warning } = explain(collection.value, step)
