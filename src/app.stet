@@ -5,10 +5,12 @@ import ./cursor { Direction, Place }
 import ./editing { Refusal }
 import ./heap { Heap, Name, Root, Slot, has_object, name_at }
 import ./marking { Kind }
-import ./prediction { Prediction }
+import ./prediction { Prediction, judge }
 import ./puzzles { Number, Puzzle, last_number }
 import ./scenes { Scene }
+import ./score { Score }
 import ./timeline { Timeline }
+import ./words { collection_key }
 
 // What the program is waiting for.
 pub type Mode =
@@ -49,8 +51,9 @@ pub type App {
   timeline: Timeline<Snapshot>,
   pub readonly cursor: Place = :root(0),
   pub readonly mode: Mode = :command,
-  // The number after the last that was opened. It isn't part of the history.
+  // These two aren't part of the history, so stepping back doesn't change them.
   pub readonly next_puzzle: Number = 1,
+  pub readonly score: Score = Score.new(),
 }
   // What's saved as a step of a collection is the heap that the collector had at that step, and no
   // collection is ever cut short.
@@ -116,7 +119,27 @@ pub fn App.require_idle(self) {
   }
 }
 
+// The puzzle that's on the screen, if it's still waiting for its answer.
+pub fn App.unanswered(self) -> Frozen<Puzzle>? {
+  puzzle = try @present().puzzle
+  if @score.has_answer(puzzle.number) { none } else { puzzle }
+}
+
+// An edit would let the student answer for an easier heap. Each edit also begins with this, so that
+// it isn't refused for a lesser reason, and doesn't ask a question in vain.
+fn App.require_editable(self) {
+  if @unanswered() is not none {
+    fail Refusal { reason: "A puzzle's heap can't be edited until you've answered it." }
+  }
+}
+
+// The keys that start a collection, once there's a prediction.
+fn App.collection_keys(self) -> Str {
+  if @unanswered() is some(puzzle) { collection_key(puzzle.kind) } else { "m or f" }
+}
+
 fn App.record_edit(edit self, heap: Heap, caption: Str) {
+  @require_editable()
   @record(Snapshot { ..@present(), heap, story: :edited(caption) })
 }
 
@@ -172,6 +195,7 @@ pub fn App.open_puzzle(edit self, number: Number) {
 }
 
 pub fn App.create(edit self) {
+  @require_editable()
   var heap = copy @heap()
   (address, caption) = editing.create(edit heap)
   @record_edit(heap, caption)
@@ -179,6 +203,7 @@ pub fn App.create(edit self) {
 }
 
 pub fn App.begin_link(edit self) {
+  @require_editable()
   _ = editing.slot_for_link(@heap(), @cursor)
   if @heap().addresses().is_empty() {
     fail Refusal { reason: "There's nothing to link to. Press n to make an object." }
@@ -196,6 +221,7 @@ pub fn App.finish_link(edit self, from: Place, to: Place) {
 }
 
 pub fn App.begin_cut(edit self) {
+  @require_editable()
   match editing.links_from(@heap(), @cursor) {
     [] => fail Refusal {
       reason: "There's no link to cut here. Select the root or object that it starts from.",
@@ -226,7 +252,7 @@ pub fn App.toggle_flag(edit self) {
   name = @heap().name(editing.object_at(@heap(), @cursor))
   var flags = @present().flags()
   caption = if flags.add(name) {
-    "You expect {name} to die. Flag any others, and then press m or f to find out."
+    "You expect {name} to die. Flag any others, and then press {@collection_keys()} to find out."
   } else {
     _ = flags.swap_remove(name)
     "You no longer expect {name} to die."
@@ -254,14 +280,35 @@ pub fn App.toggle_all_survive(edit self) {
   } else {
     @record_prediction(
       Prediction { flags: Set() },
-      "You expect every object to survive. Press m or f to find out, or a to withdraw that.",
+      "You expect every object to survive. Press {@collection_keys()} to find out, or a to withdraw that.",
     )
   }
 }
 
-// Puts all of a collection's steps on the timeline, and goes to the first.
+// Any collection of a puzzle's heap would show some of its answer, so the first has to be the one
+// that's asked about, with a prediction.
+fn App.require_answer(self, kind: Kind) {
+  puzzle = @unanswered() else return
+  if kind != puzzle.kind {
+    fail Refusal {
+      reason: "This puzzle asks about a {puzzle.kind.name} collection, {collection_key(puzzle.kind)}. Answer that first.",
+    }
+  }
+
+  if @present().prediction is none {
+    fail Refusal {
+      reason: "Predict first: flag what will die with d, or press a if all will survive.",
+    }
+  }
+}
+
+// Puts all of a collection's steps on the timeline, and goes to the first. In a puzzle that's
+// waiting for its answer, this is the answer.
 pub fn App.start_collection(edit self, kind: Kind) {
-  claim fails == old @is_collecting()
+  claim fails
+    == (old @is_collecting()
+      or ((old self).unanswered() is some(puzzle)
+        and (kind != puzzle.kind or (old self).present().prediction is none)))
   claim @cursor == old @cursor and @heap() == (old self).heap()
 
   // The steps come from the heap alone, so the student's prediction can't change what's freed.
@@ -281,6 +328,7 @@ pub fn App.start_collection(edit self, kind: Kind) {
   }
 
   @require_idle()
+  @require_answer(kind)
   collection = Frozen.of(collect(@heap(), kind))
   prediction = @present().prediction
   var snapshots = List<Frozen<Snapshot>>()
@@ -292,6 +340,11 @@ pub fn App.start_collection(edit self, kind: Kind) {
       story: :collecting(collection, at, prediction),
       puzzle: @present().puzzle,
     }))
+  }
+
+  if @unanswered() is some(puzzle) {
+    verdict = judge(collection.value, collection.steps.size - 1, prediction)
+    @score.record(puzzle.number, verdict.is_right)
   }
 
   @timeline.record(snapshots)
@@ -325,9 +378,13 @@ pub fn App.step_forward(edit self) {
   }
 
   if not @timeline.has_future() {
-    fail Refusal {
-      reason: "There's no next step. Press m for a minor collection, or f for a full one.",
+    advice = if @unanswered() is none {
+      "Press m for a minor collection, or f for a full one."
+    } else {
+      "To answer, predict with d or a, and then press {@collection_keys()}."
     }
+
+    fail Refusal { reason: "There's no next step. {advice}" }
   }
 
   before = copy @heap()

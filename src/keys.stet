@@ -5,7 +5,7 @@ import ./cursor { Direction }
 import ./editing { Refusal }
 import ./puzzles { Number, last_number }
 import ./scenes { Scene }
-import ./words { holder_name }
+import ./words { collection_key, holder_name }
 
 const max_digits = 4
 
@@ -148,16 +148,7 @@ pub fn hints(app: App) -> [List<Hint>; 2] {
   match app.mode {
     :command if app.is_collecting() => [history_hints(app), general]
     :command => [
-      [
-        select,
-        hint("n", "new"),
-        hint("l", "link"),
-        hint("x", "cut"),
-        hint("d", "flag to die"),
-        hint("m", "minor"),
-        hint("f", "full GC"),
-        hint("p", "puzzle"),
-      ],
+      [select] + heap_hints(app) + [hint("p", "puzzle")],
       [hint("a", "all live")] + history_hints(app) + [hint("s", "scenes")] + general,
     ]
     :link_target(_) => [
@@ -179,6 +170,22 @@ pub fn hints(app: App) -> [List<Hint>; 2] {
     ]
     :help => [[], []]
   }
+}
+
+fn heap_hints(app: App) -> List<Hint> {
+  flag = hint("d", "flag to die")
+  if app.unanswered() is some(puzzle) {
+    return [flag, hint(collection_key(puzzle.kind), "answer with a {puzzle.kind.name} GC")]
+  }
+
+  [
+    hint("n", "new"),
+    hint("l", "link"),
+    hint("x", "cut"),
+    flag,
+    hint("m", "minor"),
+    hint("f", "full GC"),
+  ]
 }
 
 fn history_hints(app: App) -> List<Hint> {

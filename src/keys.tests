@@ -262,6 +262,37 @@ test "q quits while a puzzle's number is being typed" {
   expect press(edit app, :char('q')) == :quit
 }
 
+// Puzzle 7 asks about a full collection, which frees C, D, E, G and H. Root 4 has its only link.
+const right_for_7 = "CdDdEdGdHdf"
+
+test "until a puzzle is answered, edits and other collections are refused, each with its reason" {
+  expect refusal("p7⏎{each("", "a", "4", "A", "Bd")}", each('n', 'l', 'x'))
+    == "A puzzle's heap can't be edited until you've answered it."
+  expect refusal("p7⏎{each("", "a")}", 'm')
+    == "This puzzle asks about a full collection, f. Answer that first."
+  expect refusal("p3⏎a", 'f') == "This puzzle asks about a minor collection, m. Answer that first."
+  expect refusal(each("p7⏎", "p7⏎aa", "p7⏎BdBd", "p7⏎ab", "s1ap7⏎"), 'f')
+    .starts_with("Predict first")
+  expect refusal("p7⏎", ' ').ends_with("predict with d or a, and then press f.")
+}
+
+test "changing a prediction, stepping and leaving a puzzle cost nothing" {
+  expect after("p7⏎aBdbb  p8⏎as1BdDdm⏎").score.answers.is_empty()
+  expect after("p7⏎aBdp8⏎s1m⏎p7⏎{right_for_7}").score.answers == Map.of_pairs([(7, true)])
+}
+
+test "starting the collection is the answer, and only the first counts" {
+  again = each("r", "⏎p7⏎", "bbbbbbbp7⏎")
+  expect after("p7⏎af{each("", "⏎", "rbp7⏎{right_for_7}")}").score.answers
+    == Map.of_pairs([(7, false)])
+  expect after("p7⏎{right_for_7}{again}af").score.answers == Map.of_pairs([(7, true)])
+}
+
+test "an answered puzzle's heap is an ordinary one, wherever it is in the history" {
+  app = after("p7⏎p7⏎af{each("rbb", "r", "⏎p7⏎")}4xn1lam⏎")
+  expect app.heap().roots[3] is none and app.score.answers == Map.of_pairs([(7, false)])
+}
+
 const session_keys = "nnnlllxxddmf   ⏎⏎⎋←→↓12ABCabc".char_list()
 
 test "after any session, stepping back shows every heap again, exactly" (choices: List<u8>) {

@@ -10,7 +10,7 @@ import ./narration { Explanation, explain }
 import ./picture { Picture }
 import ./prediction { judge }
 import ./scenes { Scene }
-import ./words { capitalized }
+import ./words { capitalized, collection_key }
 
 const min_rows = 24
 
@@ -127,11 +127,7 @@ fn explanation(app: App) -> List<Run> {
       Run { text: "{scene.title}. ", style: bold },
       Run { text: scene.introduction() },
     ]
-    :opened_puzzle => [
-      Run {
-        text: "Flag each object that you expect to die with d, or press a if you expect all to survive.",
-      },
-    ]
+    :opened_puzzle => [Run { text: puzzle_introduction(app) }]
     :edited(caption) => [Run { text: caption }]
     :collecting(collection, step, prediction) => {
       Explanation { text, warning } = explain(collection.value, step)
@@ -148,10 +144,23 @@ fn explanation(app: App) -> List<Run> {
   }
 }
 
+// This is the same for every puzzle, so it can't give an answer away.
+fn puzzle_introduction(app: App) -> Text {
+  puzzle = app.unanswered()
+    else return "Edit and collect this heap as you like. Predictions are judged, but not scored."
+  "Flag each object that you expect to die with d, or press a if you expect all to survive. Then press {collection_key(puzzle.kind)} to answer. Only your first answer counts."
+}
+
 // The row above the explanation, which is there from a puzzle's opening on.
 fn puzzle_heading(app: App) -> Text? {
   puzzle = try app.present().puzzle
-  "Puzzle {puzzle.number}. What will a {puzzle.kind.name} collection free?"
+  state = if app.unanswered() is none {
+    "You've answered this one."
+  } else {
+    "What will a {puzzle.kind.name} collection free?"
+  }
+
+  "Puzzle {puzzle.number}. {state}"
 }
 
 // A long explanation takes rows from the board, so that it's never cut short.

@@ -173,6 +173,20 @@ test "a puzzle's number and question are shown, until a scene opens" {
   expect not screen_after("p7\r{each("s1", "b")}").contains("Puzzle")
 }
 
+test "the question gives way to a note that it's answered, wherever the puzzle is in the history" {
+  said = said_after("p7\rp7\raf{each("", "\r", "\rnm", "r", "rb", "rbb", "\rp7\r")}")
+  expect said.starts_with("Puzzle 7. You've answered this one.")
+  expect not said.contains("What will") and not said.contains("to answer")
+}
+
+test "until a puzzle is answered, the only collection that's suggested is the one it asks about" {
+  expect said_after("p7\r").contains("Then press f to answer.")
+  expect said_after("p3\rBd").contains("then press m to find out.")
+  expect said_after("p7\ra").contains("Press f to find out")
+  expect screen_after("p7\r").contains("select  d flag to die  f answer with a full GC  p puzzle")
+  expect screen_after("p7\raf\r").contains("x cut  d flag to die  m minor  f full GC  p puzzle")
+}
+
 test "every puzzle opens with all of its arrows, and all of its words" {
   set_time_limit(120s)
   var screen = Screen { app: App.new(:empty) }, session = ui.Session.new((80, 24))
@@ -332,7 +346,7 @@ fn check_screen(edit session: ui.Session, edit screen: Screen) {
 
   said = match present.story {
     :opened(scene) => "{scene.title}. {scene.introduction()}"
-    :opened_puzzle => explanation(screen.app)[0].text
+    :opened_puzzle => puzzle_introduction(screen.app)
     :edited(caption) => "{caption}"
     :collecting(collection, step, prediction) => {
       Explanation { text, warning } = explain(collection.value, step)

@@ -1,5 +1,6 @@
 // The phrases that explanations have in common.
 import ./heap { Address, Heap, Slot }
+import ./marking { Kind }
 
 // Returns "A", "A and B" or "A, B and C".
 pub fn listed(items: [Text]) -> Text {
@@ -39,6 +40,12 @@ pub fn links(heap: Heap, slots: [Slot]) -> Text {
   })
 
   groups.join(" ")
+}
+
+// The key that starts this kind of collection.
+pub table collection_key(kind: Kind) -> Str {
+  :minor => "m"
+  :full  => "f"
 }
 
 pub fn capitalized(phrase: Str) -> Text { phrase[..1].upper_ascii() + phrase[1..] }
