@@ -46,6 +46,11 @@ pub fn Snapshot.expects_all_to_survive(self) -> Bool {
   @prediction is some(prediction) and prediction.flags.is_empty()
 }
 
+// A collection's last step only sums it up, so by then the heap can be edited again.
+fn Snapshot.is_collecting(self) -> Bool {
+  @story is :collecting(collection, step, _) and step + 1 < collection.steps.size
+}
+
 // Edits and the steps of collections are on one timeline, so stepping back also undoes edits.
 pub type App {
   timeline: Timeline<Snapshot>,
@@ -105,10 +110,7 @@ pub fn App.has_past(self) -> Bool { @timeline.has_past() }
 
 pub fn App.has_future(self) -> Bool { @timeline.has_future() }
 
-// A collection's last step only sums it up, so by then the heap can be edited again.
-pub fn App.is_collecting(self) -> Bool {
-  @present().story is :collecting(collection, step, _) and step + 1 < collection.steps.size
-}
+pub fn App.is_collecting(self) -> Bool { @present().is_collecting() }
 
 // Refuses whatever the student can't do in the middle of a collection.
 pub fn App.require_idle(self) {
@@ -389,6 +391,7 @@ pub fn App.step_forward(edit self) {
 
   before = copy @heap()
   @timeline.step_forward()
+  if not @timeline.present().is_collecting() { @score.release() }
   if @present().story is :collecting(_, _, _) { @cursor = @cursor.followed(before, @heap()) }
 }
 
@@ -404,6 +407,7 @@ pub fn App.step_back(edit self) {
   if not @timeline.has_past() { fail Refusal { reason: "There's no earlier step." } }
   before = copy @present()
   @timeline.step_back()
+  if not @timeline.present().is_collecting() { @score.release() }
   if before.story is :collecting(_, _, _) { @cursor = @cursor.followed(before.heap, @heap()) }
 }
 
@@ -417,6 +421,7 @@ pub fn App.finish_collection(edit self) {
   }
 
   before = copy @heap()
+  @score.release()
   while @is_collecting() { @timeline.step_forward() }
   @cursor = @cursor.followed(before, @heap())
 }
@@ -438,6 +443,7 @@ pub fn App.rewind(edit self) {
   }
 
   before = copy @heap()
+  @score.release()
   for _ in 0..=step { @timeline.step_back() }
   @cursor = @cursor.followed(before, @heap())
 }

@@ -160,7 +160,7 @@ fn puzzle_heading(app: App) -> Text? {
     "What will a {puzzle.kind.name} collection free?"
   }
 
-  "Puzzle {puzzle.number}. {state}"
+  "Puzzle {puzzle.number}. Score: {app.score.shown()}. {state}"
 }
 
 // A long explanation takes rows from the board, so that it's never cut short.

@@ -168,14 +168,16 @@ test "p asks for a number, and says what Enter would open" {
 
 test "a puzzle's number and question are shown, until a scene opens" {
   expect said_after("p7\r{each("", "a", "Bd", "s1b")}")
-    .starts_with("Puzzle 7. What will a full collection free?")
-  expect said_after("p3\r").starts_with("Puzzle 3. What will a minor collection free?")
+    .starts_with("Puzzle 7. Score: 0 of 0 right. What will a full collection free?")
+  expect said_after("p3\r")
+    .starts_with("Puzzle 3. Score: 0 of 0 right. What will a minor collection free?")
   expect not screen_after("p7\r{each("s1", "b")}").contains("Puzzle")
 }
 
 test "the question gives way to a note that it's answered, wherever the puzzle is in the history" {
   said = said_after("p7\rp7\raf{each("", "\r", "\rnm", "r", "rb", "rbb", "\rp7\r")}")
-  expect said.starts_with("Puzzle 7. You've answered this one.")
+  expect said.starts_with("Puzzle 7. Score: ")
+    and said.contains(" right. You've answered this one.")
   expect not said.contains("What will") and not said.contains("to answer")
 }
 
@@ -185,6 +187,42 @@ test "until a puzzle is answered, the only collection that's suggested is the on
   expect said_after("p7\ra").contains("Press f to find out")
   expect screen_after("p7\r").contains("select  d flag to die  f answer with a full GC  p puzzle")
   expect screen_after("p7\raf\r").contains("x cut  d flag to die  m minor  f full GC  p puzzle")
+}
+
+const right_for_7 = "CdDdEdGdHdf"
+
+fn score_after(typed: Str) -> Text {
+  rest = said_after(typed).cut_text("Score: ").1 else return "none"
+  rest.cut('.').0
+}
+
+test "the score doesn't change until the answer's summary, and then stays changed" {
+  var typed = "p7\r{right_for_7}"
+  while not screen_after(typed).contains("[done]") {
+    expect score_after(typed) == "0 of 0 right"
+    typed.add(" ")
+  }
+
+  for later in ["", "b", "r", "r ", "rbbbbbb ", "nm", "p8\r"] {
+    expect score_after(typed + later) == "1 of 1 right"
+  }
+
+  expect score_after("{typed}rbbbbbb") == "none"
+}
+
+test "leaving an answer's collection by any way changes the score, and trying again doesn't" {
+  expect score_after("p7\raf{each("b", " bb", " r", "\r", "b ")}") == "0 of 1 right"
+  expect score_after("p7\raf{each(" b", "n", "p8", "?r")}") == "0 of 0 right"
+  said = said_after("p7\raf r{right_for_7}\r")
+  expect said.contains("0 of 1 right") and said.ends_with("Your prediction was exactly right.")
+}
+
+test "a puzzle that was opened twice is answered in both places" {
+  typed = "p7\rp7\r{right_for_7}\rrbbbbbb"
+  expect said_after(typed).contains("You've answered")
+    and screen_after("{typed}b").contains("An empty heap")
+  expect said_after("{typed}4x").contains("The link from root 4 to A is cut.")
+  expect score_after("{typed}4x{each("m", "f", "af")}\r") == "1 of 1 right"
 }
 
 test "every puzzle opens with all of its arrows, and all of its words" {
