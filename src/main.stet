@@ -15,7 +15,8 @@ data Options is cli.Cli {}
 // How long the program has to finish after a signal such as SIGTERM.
 const time_to_stop = 5s
 
-// Takes over the terminal, runs the view until it ends, and then puts the terminal back.
+// Takes over the terminal, runs the view until it ends, and then puts the terminal back and leaves
+// the score on it.
 fn run_on_screen() -> ui.Ending {
   var state = Screen { app: App.new(:neighbors) }
   (ending, received) = terminal.full_screen(time_to_stop, screen => with ScreenIo = screen.io() {
@@ -27,7 +28,12 @@ fn run_on_screen() -> ui.Ending {
   })
 
   // If a signal stopped the program, it exits by that signal once main has returned.
-  if received is some(signal) { Signals.exit_with_signal(signal) }
+  if received is some(signal) {
+    Signals.exit_with_signal(signal)
+  } else if state.app.score.report() is some(line) {
+    Console.print(line)
+  }
+
   ending
 }
 

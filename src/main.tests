@@ -32,6 +32,39 @@ test "the terminal is put back after SIGTERM" {
   expect Terminal.mode is :normal and Signals.exit_signal == :term
 }
 
+// Runs the program, and returns what it prints after it has left the alternate screen.
+fn left_after(typed: Str) -> Text {
+  run_as_written()
+  Stdin.after(1s, typed)
+  _ = main()
+  output = Stdout.out.utf8_lossy()
+  output.cut_text("\x1b[?1049l").1 else panic("it didn't leave the alternate screen")
+}
+
+test "quitting leaves no line if no puzzle was answered" {
+  expect left_after(each("q", "p\rp41\rbp\rq", "p7\rnlxmfams1BdDdm\rq", "p7\ra\x03")) == ""
+}
+
+test "quitting leaves the score, which stepping back doesn't change" {
+  expect left_after("p7\rCdDdEdGdHdf\rrbbbbbb {each("q", "\x03", "sq", "p1q")}")
+    == "Puzzles: 1 of 1 right.\n"
+}
+
+test "the line counts an answer whose collection is still running" {
+  expect left_after("p12\ram\rp3\rBdDdm\rp7\raf{each("\x03", "q", "?\x03")}")
+    == "Puzzles: 1 of 3 right. Missed: 7, 12.\n"
+}
+
+test "answering a to each of the first ten scores 2" {
+  typed = "mmmmmmfmff".char_list().map(key => "p\ra{key}\r").join("")
+  expect left_after("{typed}q") == "Puzzles: 2 of 10 right. Missed: 1, 2, 3, 4, 5, 7, 9, 10.\n"
+}
+
+test "a signal leaves no line" {
+  Signals.after(2s, :term)
+  expect left_after("p7\raf\r") == ""
+}
+
 test "it says so if there's no terminal" {
   Terminal.attached = false
   expect main() == 1 and Log.lines.any(line => line.contains("can't use the terminal"))

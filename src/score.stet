@@ -35,3 +35,26 @@ pub fn Score.shown(self) -> Tally {
     answered: @answers.count((number, _) => number != @withheld),
   }
 }
+
+// The puzzles that were answered wrongly, from the lowest up.
+fn Score.missed(self) -> List<Number> {
+  @answers.keys().filter(number => @answers.get(number) == false).sorted()
+}
+
+// The line that's left on the terminal, if there's anything to say. It counts a withheld answer.
+pub fn Score.report(self) -> Text? {
+  if @answers.is_empty() { return none }
+  missed = @missed()
+  line = "Puzzles: {Tally { right: @answers.size - missed.size, answered: @answers.size }}."
+  if missed.is_empty() { return line }
+  "{line} Missed: {missed.map(number => "{number}").join(", ")}."
+}
+
+test "the report lists what was missed in the order of the numbers, and not of their digits" {
+  var score = Score.new()
+  expect score.report() is none
+  score.record(3, true)
+  expect score.report() == "Puzzles: 1 of 1 right."
+  for number in [100, 7, 12] { score.record(number, false) }
+  expect score.report() == "Puzzles: 1 of 4 right. Missed: 7, 12, 100."
+}
