@@ -70,6 +70,11 @@ pub fn reached(links: [Link], from: [Text]) -> Set<Text> {
   found
 }
 
+pub fn survivors_in(heap: Heap, is_minor: Bool) -> Set<Text> {
+  assumed_alive = if is_minor { root_names + old_objects_in(heap) } else { root_names }
+  reached(links_in(heap), assumed_alive)
+}
+
 pub const address_labels: List<Text> = [
   "y1", "y2", "y3", "y4", "y5", "y6", "o1", "o2", "o3", "o4", "o5", "o6", "o7", "o8",
 ]

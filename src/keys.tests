@@ -2,10 +2,10 @@ import ./app { Snapshot, Story }
 import ./collector { collect }
 import ./cursor { Place }
 import ./heap { Heap }
-import ./helpers { Link, links_in, objects_in }
+import ./helpers { Link, links_in, objects_in, survivors_in }
 import ./marking { Kind }
 import ./sketch { sketch }
-import ./student { Action, Actions, picked }
+import ./student { Action, Actions, Favorite, Move, Moves, keys_to_open, picked, right_answer }
 
 table key_for(char: Char) -> Key {
   '⏎'  => :enter
@@ -328,25 +328,37 @@ fn has_effect(app: App, key: Char) -> Bool {
   tried != app
 }
 
-test "a key for stepping is offered just when it works, and a refusal suggests only keys that do" (
-  scene: Scene,
-  actions: Actions,
-) {
+fn check_suggestions(scene: Scene, moves: [Move]) {
   var app = App.new(scene)
-  for action in actions {
+  for move in moves {
     offered = hints(app).flat_map(row => row.map(shown => shown.key))
-    for (name, key) in [("Space", ' '), ("b", 'b'), ("Enter", '⏎'), ("r", 'r')] {
+    for (name, key) in [("Space", ' '), ("b", 'b'), ("Enter", '⏎'), ("r", 'r'), ("p", 'p')] {
       expect offered.has(name) == has_effect(app, key)
     }
 
-    for key in action.keys(app.heap()) {
+    for key in move.keys(app.heap()) {
       _ = press(edit app, key) catch refused {
+        expect refused.reason.char_count() < 80
         if refused.reason.cut_text("Press ").1 is some(advice) {
           expect has_effect(app, advice.char_list()[0])
         }
       }
     }
   }
+}
+
+test "a key for stepping is offered just when it works, and a refusal suggests only keys that do" (
+  scene: Scene,
+  actions: Actions,
+) {
+  check_suggestions(scene, actions.map(action => Move.act(action)))
+}
+
+test "hints and refusals suggest only keys that work among puzzles too" (
+  scene: Scene,
+  moves: Moves,
+) {
+  check_suggestions(scene, moves)
 }
 
 // One entry in a model of the history. Outside a collection, both counts are 0.
@@ -356,6 +368,7 @@ data Entry {
   all_survive: Bool = false,
   steps_taken: Int = 0,
   steps_left: Int = 0,
+  puzzle: Int? = none,
 }
 
 // Returns the links that an action should leave, or none if it should be refused.
@@ -432,33 +445,113 @@ fn recorded(present: Entry, action: Action, shown: Heap) -> List<Entry> {
   [next]
 }
 
+data Model {
+  history: List<Entry>,
+  at: Int = 0,
+  last_opened: Int = 0,
+  answers: Map<Int, Bool> = Map(),
+  // The answers that the score on the screen counts.
+  shown: Map<Int, Bool> = Map(),
+}
+
+fn Model.record(edit self, entries: [Entry], puzzle: Int?) {
+  if entries.is_empty() { return }
+  @at += 1
+  @history.truncate(@at)
+  for entry in entries { @history.push(Entry { ..entry, puzzle }) }
+}
+
+// Scores an action if it answers a puzzle, and returns false if the puzzle forbids it.
+fn Model.submit(edit self, action: Action) -> Bool {
+  present = @history[@at]
+  number = present.puzzle else return true
+  if @answers.has(number) { return true }
+  if action is :make | :link(_, _) | :cut(_, _) { return false }
+  :start(kind) = action else return true
+  puzzle = puzzles.numbered(number)
+  if kind != puzzle.kind or (present.flags.is_empty() and not present.all_survive) { return false }
+  survivors = survivors_in(puzzle.heap, kind is :minor)
+  @answers[number] =
+    present.flags == Set.of(objects_in(puzzle.heap).filter(name => not survivors.has(name)))
+  true
+}
+
+// Takes an action in both the app and the model.
+fn Model.act(edit self, edit app: App, action: Action) {
+  present = copy @history[@at]
+  for key in action.keys(present.heap) {
+    _ = press(edit app, key) catch _ {}
+  }
+
+  if @submit(action) {
+    puzzle = if action is :open(_) { none } else { present.puzzle }
+    @record(recorded(present, action, app.heap()), puzzle)
+  }
+
+  match action {
+    :forward => @at = min(@at + 1, @history.size - 1)
+    :back => @at = max(@at - 1, 0)
+    :finish => while @history[@at].steps_left > 0 { @at += 1 }
+    :rewind => @at -= @history[@at].steps_taken
+    else => {}
+  }
+
+  if @history[@at].steps_left == 0 { @shown = @answers }
+  @check(app)
+}
+
+fn Model.open_puzzle(edit self, edit app: App, number: Favorite?) {
+  if @history[@at].steps_left > 0 {
+    expect press(edit app, :char('p')) fails _
+    return
+  }
+
+  for key in keys_to_open(number) { _ = press(edit app, key) }
+  @last_opened = if number is some(chosen) { chosen } else { @last_opened + 1 }
+  @record([Entry { heap: puzzles.numbered(@last_opened).heap }], @last_opened)
+  @check(app)
+}
+
+fn Model.check(self, app: App) {
+  present = @history[@at]
+  expect app.heap() == present.heap and app.has_future() == (@at + 1 < @history.size)
+  expect Set.of(app.present().flags().map(name => "{name}")) == present.flags
+  expect (app.present().prediction is not none)
+    == (present.all_survive or not present.flags.is_empty())
+  expect app.is_collecting() == (present.steps_left > 0)
+  expect app.present().puzzle.map(puzzle => Int(puzzle.number)) == present.puzzle
+  expect "{app.score.shown()}" == score_of(@shown)
+
+  var missed = ""
+  for number in 1..=70 {
+    if @answers.get(number) == false { missed.add(", {number}") }
+  }
+
+  ending = if missed.is_empty() { "" } else { " Missed:{missed[1..]}." }
+  expect (app.score.report() else "Puzzles: 0 of 0 right.")
+    == "Puzzles: {score_of(@answers)}.{ending}"
+  expect (app.score.report() is none) == @answers.is_empty()
+}
+
+fn score_of(answers: Map<Int, Bool>) -> Text {
+  "{answers.values().count(is_right => is_right)} of {answers.size} right"
+}
+
 test "edits, predictions and the history agree with a model" (scene: Scene, actions: Actions) {
-  var app = App.new(scene), history: List<Entry> = [Entry { heap: scene.heap() }], at = 0
-  for action in actions {
-    for key in action.keys(history[at].heap) {
-      _ = press(edit app, key) catch _ {}
-    }
+  var app = App.new(scene), model = Model { history: [Entry { heap: scene.heap() }] }
+  for action in actions { model.act(edit app, action) }
+}
 
-    entries = recorded(history[at], action, app.heap())
-    if not entries.is_empty() {
-      at += 1
-      history.truncate(at)
-      history.append(entries)
+test "puzzles and the score agree with the model" (scene: Scene, moves: Moves) {
+  var app = App.new(scene), model = Model { history: [Entry { heap: scene.heap() }] }
+  for move in moves {
+    match move {
+      :act(action) => model.act(edit app, action)
+      :open_puzzle(number) => model.open_puzzle(edit app, number)
+      :predict_and_start(kind) => for action in right_answer(app.heap(), kind) {
+        model.act(edit app, action)
+      }
     }
-
-    match action {
-      :forward => at = min(at + 1, history.size - 1)
-      :back => at = max(at - 1, 0)
-      :finish => while history[at].steps_left > 0 { at += 1 }
-      :rewind => at -= history[at].steps_taken
-      else => {}
-    }
-
-    expect app.heap() == history[at].heap and app.has_future() == (at + 1 < history.size)
-    expect Set.of(app.present().flags().map(name => "{name}")) == history[at].flags
-    expect (app.present().prediction is not none)
-      == (history[at].all_survive or not history[at].flags.is_empty())
-    expect app.is_collecting() == (history[at].steps_left > 0)
   }
 }
 

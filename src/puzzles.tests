@@ -3,6 +3,7 @@
 import codec
 import sha256
 import ./helpers { Link, links_in, objects_in, old_objects_in, reached, remembered_in, root_names }
+import ./helpers { survivors_in }
 
 // The five kinds that every ten has.
 type Lesson = young_cycle | remembered_link | dead_old | cycle_across | nothing_freed
@@ -17,7 +18,7 @@ fn lessons_in(puzzle: Puzzle) -> List<Lesson> {
   young = objects_in(puzzle.heap).filter(name => not tenured.has(name))
   reachable = reached(links, root_names)
   is_minor = puzzle.kind is :minor
-  kept = if is_minor { reached(links, root_names + tenured) } else { reachable }
+  kept = survivors_in(puzzle.heap, is_minor)
   freed = objects_in(puzzle.heap).filter(name => not kept.has(name))
   freed_in_cycles = links.filter(
     ((holder, target)) => freed.has(holder) and holder != target and leads_to(links, target, holder)

@@ -2,7 +2,7 @@
 // objects that exist.
 import extra/tui { Key }
 import ./heap { Address, Heap, Root }
-import ./helpers { objects_in }
+import ./helpers { objects_in, survivors_in }
 import ./marking { Kind }
 import ./scenes { Scene }
 
@@ -23,6 +23,33 @@ pub type Action =
   | open(Scene)
 
 pub type Actions = List<Action> where it.size <= 60
+
+// These are few, so that a puzzle is often opened again. They ask about both kinds of collection.
+pub type Favorite = Int where 6 <= it <= 7
+
+// What a student who also tries the puzzles does. With no number, it's the next puzzle.
+pub type Move = act(Action) | open_puzzle(Favorite?) | predict_and_start(Kind)
+
+pub type Moves = List<Move> where it.size <= 60
+
+pub fn keys_to_open(number: Favorite?) -> List<Key> {
+  digits = if number is some(chosen) { "{chosen}" } else { "" }
+
+  // In the middle of a collection p is refused, and the Enter then finishes the collection.
+  "p{digits}".char_list().map(char => Key.char(char)) + [Key.enter]
+}
+
+// Predicts just what a collection would free, and starts it. If all were already expected to
+// survive and they do, this withdraws that instead.
+pub fn right_answer(heap: Heap, kind: Kind) -> List<Action> {
+  survivors = survivors_in(heap, kind is :minor)
+  var actions: List<Action> = [:all_survive]
+  for at, name in objects_in(heap) {
+    if not survivors.has(name) { actions.push(:flag(at)) }
+  }
+
+  actions + [Action.start(kind)]
+}
 
 // In an empty heap, this is the name of an object that doesn't exist.
 pub fn picked(heap: Heap, number: Address) -> Text {
@@ -57,4 +84,12 @@ pub fn Action.keys(self, heap: Heap) -> List<Key> {
   }
 
   typed.char_list().map(char => Key.char(char)) + [Key.escape]
+}
+
+pub fn Move.keys(self, heap: Heap) -> List<Key> {
+  match self {
+    :act(action) => action.keys(heap)
+    :open_puzzle(number) => keys_to_open(number)
+    :predict_and_start(kind) => right_answer(heap, kind).flat_map(action => action.keys(heap))
+  }
 }

@@ -2,8 +2,9 @@
 
 import ./heap { Name, heap_size }
 import ./marking { Kind }
+import ./puzzles
 import ./reader { read_board }
-import ./student { Action, Actions }
+import ./student { Action, Actions, Moves, right_answer }
 
 const down = "\x1b[B"
 const all_survive = "Prediction: all will survive."
@@ -311,7 +312,7 @@ type Keys = List<u8> where it.size <= 200
 
 // Types any of the keys that do something, apart from q.
 fn type_at_random(edit session: ui.Session, edit screen: Screen, choices: Keys) {
-  typed = "nnlllxxdmmf    \r\rbrs?1234ABCDEFGabcdefg\x1b".char_list()
+  typed = "nnlllxxdmmf    \r\rbrsp?01234ABCDEFGabcdefg\x1b".char_list()
   for choice in choices {
     session.send_keys("{typed[choice % typed.size]}")
     _ = render(edit session, edit screen)
@@ -392,8 +393,20 @@ fn check_screen(edit session: ui.Session, edit screen: Screen) {
     }
   }
 
+  heading = if present.puzzle is some(puzzle) {
+    state = if screen.app.score.answers.has(puzzle.number) {
+      "You've answered this one."
+    } else {
+      "What will a {puzzle.kind.name} collection free?"
+    }
+
+    "Puzzle {puzzle.number}. Score: {screen.app.score.shown()}. {state}"
+  } else {
+    ""
+  }
+
   reminder = if present.prediction?.flags == Set<Name>() { all_survive } else { "" }
-  expect said_on(frame.text(), frame.rows) == "{said} {reminder}".words().list().join(" ")
+  expect said_on(frame.text(), frame.rows) == "{heading} {said} {reminder}".words().list().join(" ")
 }
 
 fn act(edit session: ui.Session, edit screen: Screen, action: Action) {
@@ -426,6 +439,34 @@ test "whatever the student does, the screen shows the heap and all that's said o
   var session = ui.Session.new(if is_large { (160, 50) } else { (80, 24) })
   for action in actions + [Action.finish] { act(edit session, edit screen, action) }
   watch(edit session, edit screen, kind)
+}
+
+test "whatever the student does among puzzles, the screen shows the heap and all that's said" (
+  scene: Scene,
+  moves: Moves,
+) {
+  var screen = Screen { app: App.new(scene) }, session = ui.Session.new((80, 24))
+  for move in moves {
+    for key in move.keys(screen.app.heap()) { session.send_event(:key(key, :plain)) }
+    check_screen(edit session, edit screen)
+  }
+}
+
+test "any puzzle is shown truly at each step, and a right answer is scored" (
+  number: puzzles.Number,
+) {
+  var screen = Screen { app: App.new(:empty) }, session = ui.Session.new((80, 24))
+  session.send_keys("p{number}\r")
+  check_screen(edit session, edit screen)
+  for action in right_answer(screen.app.heap(), puzzles.numbered(number).kind) {
+    expect screen.app.unanswered() is not none
+      and not render(edit session, edit screen).text().contains("no room for")
+    act(edit session, edit screen, action)
+  }
+
+  while screen.app.is_collecting() { act(edit session, edit screen, :forward) }
+  said = said_on(render(edit session, edit screen).text(), 24)
+  expect said.contains("1 of 1 right") and said.ends_with("Your prediction was exactly right.")
 }
 
 test "a full heap is shown truly at every step, wherever the cursor is" {
