@@ -5,7 +5,7 @@ import ./cursor { Direction, Place }
 import ./editing { Refusal }
 import ./heap { Heap, Name, Root, Slot, has_object, name_at }
 import ./marking { Kind }
-import ./prediction { Prediction, judge }
+import ./prediction { Prediction, is_foreseen, judge }
 import ./puzzles { Number, Puzzle, last_number }
 import ./scenes { Scene }
 import ./score { Score }
@@ -74,14 +74,73 @@ pub type App {
   claim every method {
     if fails { identical(self, old self) }
   }
+  // A puzzle stays with its heap, and nothing of its answer is in the history until it's answered.
+  claim every at in 0..@timeline.snapshots.size {
+    keeps_its_puzzle(@timeline.snapshots, at)
+      and is_unspoiled(@timeline.snapshots[at].value, @score)
+  }
+  // An answer is never changed or taken back.
+  claim every method {
+    every number: Number {
+      if (old @score).has_answer(number) {
+        @score.answers.get(number) == (old @score).answers.get(number)
+      }
+    }
+  }
+  // An answer only ever comes from the prediction that was standing on that puzzle's own heap.
+  claim every method {
+    every number: Number {
+      if not (old @score).has_answer(number) and @score.answers.get(number) is some(is_right) {
+        is_answer((old self).present(), @present(), number, is_right)
+      }
+    }
+  }
+  // The score on the screen never changes in the middle of a collection, or as one starts, and at
+  // any other time it has every answer.
+  claim every method {
+    if @is_collecting() { @score.shown() == (old @score).shown() }
+  }
+  claim @score.withheld is none or @timeline.present().is_collecting()
+
+// Only opening a puzzle or a scene changes which puzzle a heap belongs to, and a puzzle opens with
+// no prediction.
+spec fn keeps_its_puzzle(history: [Frozen<Snapshot>], at: Int) -> Bool {
+  snapshot = history.get(at) else return false
+  match snapshot.story {
+    :opened(_) => snapshot.puzzle is none
+    :opened_puzzle => snapshot.puzzle is not none and snapshot.prediction is none
+    else => history.get(at - 1) is some(previous) and identical(snapshot.puzzle, previous.puzzle)
+  }
+}
+
+// A puzzle that has no answer yet is neither edited nor collected.
+spec fn is_unspoiled(snapshot: Snapshot, score: Score) -> Bool {
+  puzzle = snapshot.puzzle else return true
+  score.has_answer(puzzle.number)
+    or (snapshot.heap == puzzle.heap and snapshot.story is not :collecting(_, _, _))
+}
+
+// Whether going from one snapshot to the other starts the collection that this puzzle asks about,
+// with a prediction that's right or wrong as given.
+spec fn is_answer(before: Snapshot, after: Snapshot, number: Number, is_right: Bool) -> Bool {
+  before.puzzle is some(puzzle)
+    and puzzle.number == number
+    and before.prediction is some(made)
+    and after.story is :collecting(collection, 0, _)
+    and collection.kind == puzzle.kind
+    and collection.before == puzzle.heap
+    and is_right == is_foreseen(collection.value, made.flags)
+}
 
 // If this snapshot is a step, the collection is of the heap that was saved just before its first
-// step, and the snapshot has that step's heap. Unless it's the last step, the next one follows it.
+// step, when no other was under way, and the snapshot has that step's heap. Unless it's the last
+// step, the next one follows it.
 spec fn is_faithful(history: [Frozen<Snapshot>], at: Int) -> Bool {
   snapshot = history.get(at) else return false
   :collecting(collection, step, prediction) = snapshot.story else return true
   step < at
     and collection.before == history[at - step - 1].heap
+    and not history[at - step - 1].is_collecting()
     and step < collection.steps.size
     and snapshot.heap == collection.steps[step].heap
     and (step + 1 == collection.steps.size
@@ -152,6 +211,8 @@ fn App.record_prediction(edit self, take prediction: Prediction?, caption: Str) 
 // This replaces the steps ahead, so it's refused if they're the rest of a collection.
 fn App.record(edit self, take snapshot: Snapshot) {
   proved require snapshot.story is not :collecting(_, _, _)
+  proved require keeps_its_puzzle([@timeline.snapshots[@timeline.position], Frozen.of(snapshot)], 1)
+  proved require is_unspoiled(snapshot, @score)
 
   @require_idle()
   @timeline.record([Frozen.of(snapshot)])
@@ -190,6 +251,11 @@ pub fn App.open(edit self, scene: Scene) {
 pub fn App.ask_for_puzzle(edit self, digits: Str) { @mode = :puzzle_number(digits) }
 
 pub fn App.open_puzzle(edit self, number: Number) {
+  claim fails == old @is_collecting()
+  claim if succeeds {
+    @present().puzzle is some(opened) and opened.number == number and @heap() == opened.heap
+  }
+
   puzzle = puzzles.numbered(number)
   @record(Snapshot { heap: puzzle.heap, story: :opened_puzzle, puzzle: Frozen.of(puzzle) })
   @cursor = :root(0)
@@ -312,6 +378,7 @@ pub fn App.start_collection(edit self, kind: Kind) {
       or ((old self).unanswered() is some(puzzle)
         and (kind != puzzle.kind or (old self).present().prediction is none)))
   claim @cursor == old @cursor and @heap() == (old self).heap()
+  claim if succeeds { @unanswered() is none }
 
   // The steps come from the heap alone, so the student's prediction can't change what's freed.
   spec expected = collect(old @heap(), kind)
@@ -430,6 +497,7 @@ pub fn App.finish_collection(edit self) {
 pub fn App.rewind(edit self) {
   claim never panics
   claim keeps_selection(self, old self)
+  claim if succeeds { not @is_collecting() }
   claim match (old self).present().story {
     :collecting(collection, step, _) => succeeds
       and is_at(self, old self, old @timeline.position - step - 1)

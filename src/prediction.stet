@@ -11,7 +11,7 @@ pub data Prediction { flags: Set<Name> }
 pub data Verdict { text: Text = "", is_right: Bool = true }
 
 // Whether the flags are on just the objects that the collection freed.
-spec fn is_foreseen(collection: Collection, flags: Set<Name>) -> Bool {
+pub spec fn is_foreseen(collection: Collection, flags: Set<Name>) -> Bool {
   every address: Address {
     if collection.before.cells[address] is some(object) {
       flags.has(object.name) == not has_object(collection.after, object.name)

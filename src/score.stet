@@ -7,6 +7,7 @@ pub type Score {
   // The answer whose collection is still being watched, which the screen mustn't count yet.
   pub readonly withheld: Number? = none,
 }
+  claim if @withheld is some(number) { @answers.has(number) }
 
 pub data Tally { right: Size, answered: Size }
 
@@ -20,7 +21,8 @@ pub fn Score.has_answer(self, number: Number) -> Bool { @answers.has(number) }
 
 // The answer is withheld until `release` is called.
 pub fn Score.record(edit self, number: Number, is_right: Bool) {
-  proved require not @has_answer(number)
+  proved require not @has_answer(number) and @withheld is none
+  claim @shown() == (old self).shown()
 
   @answers[number] = is_right
   @withheld = number
@@ -30,6 +32,10 @@ pub fn Score.release(edit self) { @withheld = none }
 
 // The score on the screen.
 pub fn Score.shown(self) -> Tally {
+  claim if @withheld is none {
+    result.answered == @answers.size and result.right == @answers.count((_, is_right) => is_right)
+  }
+
   Tally {
     right: @answers.count((number, is_right) => is_right and number != @withheld),
     answered: @answers.count((number, _) => number != @withheld),
@@ -38,6 +44,9 @@ pub fn Score.shown(self) -> Tally {
 
 // The puzzles that were answered wrongly, from the lowest up.
 fn Score.missed(self) -> List<Number> {
+  claim every number: Number { result.has(number) == (@answers.get(number) == false) }
+  claim result.is_sorted()
+
   @answers.keys().filter(number => @answers.get(number) == false).sorted()
 }
 
