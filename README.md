@@ -50,9 +50,19 @@ Each box is a root or a cell of memory. An object has a letter, an age and two p
 | Space or `.` | Step forward |
 | `b`, `,` or Backspace (Ctrl-H too) | Step back, through edits too |
 | Enter, `r` | Finish the collection, or rewind to just before it |
+| `p`, then a number and Enter | Open a puzzle. With no number, it's the one after the last that you opened |
 | `s`, `?`, `q` | Scenes, help, quit |
 
 With no prediction there's no verdict, so you can just watch. A selected object stays selected when the collector moves it. If it's freed, the selection goes to root 1.
+
+## Puzzles
+There are 9999, and a number gives the same one on every machine, so a teacher can set "41 to 50". Each is a heap and a question: what will a minor collection free, or a full one? Every ten (1 to 10, 11 to 20, and so on) has a dead young cycle, an object that only a remembered link saves, one that a dead old object keeps alive, a dead cycle across the two spaces, and one or two collections that free nothing.
+
+Predict with `d` or `a`, and then start the collection that's asked about. That's your answer, and only the first one for each number counts. Until then you can't edit the heap or collect it in any other way, but you can change your mind or leave. Afterward it's an ordinary heap.
+
+The score changes when you reach the collection's summary, or go back out of it. Quitting with `q` or Ctrl-C leaves it on the terminal, and nothing is saved:
+
+    Puzzles: 1 of 3 right. Missed: 7, 12.
 
 ## The collector
 There are 4 roots, 6 young cells and 8 old ones. A collection marks depth first, frees what's unmarked, and slides the survivors together. An object is promoted when it survives its second collection, or later if old space is full. A minor collection starts from the roots and the remembered links, which are the pointers from old space to young space. A full one starts from the roots alone, and collects both spaces.
@@ -72,7 +82,9 @@ For whatever the student does:
 - **Stepping back restores the heap exactly.** No action alters the history up to the present, and a refused one changes nothing. Stepping only moves among the saved heaps, and a rewind goes to the one that the collection started from.
 - **A prediction is judged right just if it names exactly the objects that were freed,** even if that's none. That's the final verdict, which is given just if there was a prediction. Without one there are no remarks along the way either. The wording, and which remarks are made, are only tested.
 - **Taking off the last flag doesn't predict that all will survive.** Making that prediction clears the flags, and withdrawing it leaves no prediction. Any prediction is gone when its collection ends.
-- **A collection never passes the selection from one object to another.** After starting, stepping either way, finishing or rewinding, the same object is selected, or root 1 if that object is gone. A selected root or empty cell stays selected, and stepping through an edit or a scene leaves the selection in its place.
+- **A collection never passes the selection from one object to another.** After starting, stepping either way, finishing or rewinding, the same object is selected, or root 1 if that object is gone. A selected root or empty cell stays selected, and stepping through an edit, a scene or a puzzle's opening leaves the selection in its place.
+- **Each puzzle is scored once, by a prediction on its own heap.** An answer is recorded when the collection that's asked about is started with a prediction, and at no other time. It's right just if that names exactly what's freed, and it's never changed or taken back. A puzzle opens with no prediction, and until it's answered, nowhere in the history is it edited or collected. That no two numbers share a heap, and that no wording gives an answer away, are only tested.
+- **The score doesn't spoil a collection.** The score that's worked out for the screen doesn't change as a collection starts or while it runs, and at any other time it counts every answer. The list of missed puzzles has just the wrong answers, in order. Putting these into words, and the count in the last line, are only tested.
 - **Any plain key closes the help,** and leaves the heap and the cursor as they were. Keys with a modifier, such as Ctrl-A, are only tested.
 
 Apart from the one about crashes, these proofs are about calls that return. They stop short of what the other keys do, the edits, the words and the drawing.
@@ -83,6 +95,8 @@ An edit that stored a pointer to an empty cell would panic, and so would an inde
 ## What's only tested
 - That no keys cause a crash outside the collector, which key does what, that a key for stepping is offered just when it works, and that only `q` works in a terminal that's too small.
 - That edits and flags do what they say and are saved in the history, and that a prediction stays through edits and is dropped by a scene. A generated student's actions are compared with a model.
+- The puzzles, all 9999 of them: that each can be made, its size, that no two are alike, that every ten has each kind, that none has changed, and that each opens with all its arrows at 80×24.
+- Typing a puzzle's number, which one is next, that an answered puzzle can be edited, and the line that's left on quitting. A generated student's answers and score are compared with the model too.
 - The order of marking, on examples, and each survivor's final age and cell, which are compared with a model on generated heaps.
 - The explanations. A test reads each sentence of a collection back, and checks its names, addresses, paths and cycles against the heap. It fails on a sentence that it doesn't know.
-- The screen. A test reads every box, address, mark and flag, and follows each arrow to its end. It checks which arrows are highlighted, and that the explanation, the warning, the verdict and a prediction that all will survive are shown in full.
+- The screen. A test reads every box, address, mark and flag, and follows each arrow to its end. It checks which arrows are highlighted, and that the explanation, the warning, the verdict, a puzzle's number, question and score, and a prediction that all will survive are shown in full.

@@ -216,6 +216,7 @@ pub const help = """
    m      start a minor collection      f  start a full collection
    Space  step forward                  b  step back, even through edits
    Enter  finish the collection         r  rewind to just before it
+   To answer a puzzle, predict and then collect. Only a first answer counts.
 
   Press any key to go back.
   """

@@ -56,7 +56,15 @@ fn main() {
   wait_for(terminal, edit screen, "step 3 of 10")
   terminal.add("\x08".bytes)
   wait_for(terminal, edit screen, "step 2 of 10")
-  terminal.add("q".bytes)
+
+  // The puzzles are the ones that the tests see, and the score is left on the ordinary screen.
+  terminal.add("rp12\ram\rp3\rBdDdm\r".bytes)
+  wait_for(terminal, edit screen, "Puzzle 3. Score: 1 of 2 right. You've answered this one.")
+  terminal.add("p9999\r".bytes)
+  wait_for(terminal, edit screen, "Puzzle 9999. Score: 1 of 2 right. What will a ")
+  terminal.add("p7\rafq".bytes)
+  wait_for(terminal, edit screen, "Puzzles: 1 of 3 right. Missed: 7, 12.")
+  if screen.frame(0).text().contains("YOUNG SPACE") { panic("the heap is still on the screen") }
 
   // Read to the end, since it can't end while the terminal's buffer is full.
   while tasks.limit_waits(10s, () => terminal.next()) is not none {}
