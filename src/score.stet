@@ -64,6 +64,10 @@ test "the report lists what was missed in the order of the numbers, and not of t
   expect score.report() is none
   score.record(3, true)
   expect score.report() == "Puzzles: 1 of 1 right."
-  for number in [100, 7, 12] { score.record(number, false) }
+  for number in [100, 7, 12] {
+    score.release()
+    score.record(number, false)
+  }
+
   expect score.report() == "Puzzles: 1 of 4 right. Missed: 7, 12, 100."
 }

@@ -226,14 +226,21 @@ test "a puzzle that was opened twice is answered in both places" {
   expect score_after("{typed}4x{each("m", "f", "af")}\r") == "1 of 1 right"
 }
 
-test "every puzzle opens with all of its arrows, and all of its words" {
+test "every puzzle opens with all of its arrows, and with the same words as any other of its kind" {
   set_time_limit(120s)
   var screen = Screen { app: App.new(:empty) }, session = ui.Session.new((80, 24))
   thousands = each(0..10)
   for number in max(1000 * thousands, 1)..1000 * (thousands + 1) {
     session.send_keys("bp{number}\r")
     text = render(edit session, edit screen).text()
-    expect text.contains("Puzzle {number}.")
+    (kind, key) = if puzzles.numbered(number).kind is :minor {
+      ("minor", "m")
+    } else {
+      ("full", "f")
+    }
+
+    expect said_on(text, 24)
+      == "Puzzle {number}. Score: 0 of 0 right. What will a {kind} collection free? Flag each object that you expect to die with d, or press a if you expect all to survive. Then press {key} to answer. Only your first answer counts."
     expect not text.contains("no room for") and not text.contains("…")
   }
 }
