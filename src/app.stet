@@ -411,6 +411,7 @@ pub fn App.start_collection(edit self, kind: Kind) {
     }))
   }
 
+  prove snapshots[0].heap == @heap()
   if @unanswered() is some(puzzle) {
     verdict = judge(collection.value, collection.steps.size - 1, prediction)
     @score.record(puzzle.number, verdict.is_right)
