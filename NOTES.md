@@ -1,7 +1,7 @@
 # Notes
 
 ## Open questions
-None.
+- Should `w` work in a puzzle that I haven't answered? Its ticket doesn't mention puzzles, but it would show me the answer before I'm scored, which breaks rule 9. So it's refused there until I've answered.
 
 ## What must always hold
 1. A collection never frees an object that I can reach from a root.
@@ -13,6 +13,8 @@ None.
 7. I get a verdict just when I made a prediction, and it's right just when the collector freed exactly what I said it would, even if that's nothing. My prediction never changes what it frees.
 8. A collection never passes my selection from one object to another.
 9. My score counts each puzzle once, by the prediction that I made on its own heap before the program had shown me any of its answer.
+10. What `w` says of an object is what each collection, started now, would do to it, and every link in its path is in the heap.
+11. Asking with `w` leaves the heap, my prediction, my selection and the history as they were.
 
 ## Other rules
 - The remembered set is always exact: a link is in it for just as long as it goes from old space to young space.
@@ -29,7 +31,7 @@ None.
 - A prediction is either some flags, or that all will survive. Making one is a step in the history. It stays through edits, lasts for one collection, and is dropped when a scene or a puzzle opens.
 - Predicting that all will survive clears the flags, and withdrawing it doesn't bring them back. Flagging an object replaces it, and taking off the last flag leaves no prediction.
 - That prediction is on the screen for as long as it stands. It's refused in the middle of a collection, and on a heap with no objects.
-- While a link or a cut is waiting for a letter, `a` means object A, and `p` object P.
+- While a link or a cut is waiting for a letter, `a` means object A, `p` object P, and `w` object W.
 - No scene's introduction gives away its answer, and nor does a puzzle's wording.
 - A selected object stays selected when the collector moves it, and when I step back or rewind over that move. When it's freed, the selection goes to root 1, and stepping back leaves it there.
 - A selected root or empty cell stays selected, and an object that arrives in that cell is then the selected object.
@@ -38,6 +40,13 @@ None.
 - Any key closes the help and does nothing else, except that Ctrl-C still quits, Ctrl-Z suspends and Ctrl-L redraws.
 - While the terminal is too small to show the heap, keys don't reach it, and q always quits.
 - Nothing is saved between runs.
+
+## Rules for asking why
+- `w` gives the first reason that's true of the selected object: a root reaches it, it's old, a dead old object reaches it, or both collections free it. At a collection's summary, it speaks of the heap as it now is.
+- The first and third show a shortest path. Of equally short ones, it's the one from the lowest root or old cell, and then the one that follows a first pointer before a second.
+- The last names every object that points to it, itself included, from the lowest cell up.
+- The answer takes the explanation's place until my next key, even one that's refused, does nothing or has a modifier. That key does its usual job. A puzzle's row and a prediction that all will survive stay on the screen.
+- It's refused on a root, on an empty cell and in the middle of a collection.
 
 ## Rules for puzzles
 - A puzzle's number is from 1 to 9999. Backspace deletes a digit, a fifth is ignored, and leading zeros count as digits. 0 is refused, and the number can then be corrected. Esc cancels, and `q` quits.
@@ -51,7 +60,7 @@ None.
   4. A full collection frees a cycle that crosses the two spaces.
   5. The collection frees nothing. At most two of the ten are like this.
 - Starting the collection that's asked about, with a prediction, is my answer. It's right just when the verdict is.
-- Until I've answered, editing, the other kind of collection and collecting with no prediction are refused, and the hints don't offer the first two. Changing my prediction, stepping and leaving cost nothing.
+- Until I've answered, editing, asking why, the other kind of collection and collecting with no prediction are refused, and the hints don't offer the first three. Changing my prediction, stepping and leaving cost nothing.
 - Once I've answered a number, its heap is an ordinary one, wherever it is in the history and however often I open it. Its verdicts aren't scored.
 - From a puzzle's opening through its later edits and collections, the screen has its number, my score, and either the question or that I've answered.
 - The score on the screen changes when I first reach my answer's summary, or step back or rewind out of that collection. Stepping back never takes an answer back, and scenes don't count.
