@@ -5,6 +5,7 @@ import ./heap { Address, Heap, Slot, field_count, is_young, label, promotion_age
 import ./heap { Field, is_reachable, young_size }
 import ./marking { Marking, Visit, is_remembered, mark, remembered_links }
 import ./marking { is_exact, is_held_by_old, target_survives }
+import ./search { shortest_walk }
 import ./words { agreeing, capitalized, holder_name, holder_names, links, names }
 
 // `warning` is empty unless a dead old object is keeping a young one alive.
@@ -136,17 +137,8 @@ fn freeing(heap: Heap, address: Address) -> Text {
 
 // Returns a shortest walk from an object back to itself, which is at both ends of it.
 fn cycle_through(heap: Heap, start: Address) -> List<Address>? {
-  var walks = Deque<List<Address>>(), seen = Set<Address>()
-  walks.push_back([start])
-  while walks.pop_front() is some(walk) {
-    for pointer in heap.object(walk[walk.size - 1]).fields {
-      target = pointer else continue
-      if target == start { return walk + [target] }
-      if seen.add(target) { walks.push_back(walk + [target]) }
-    }
-  }
-
-  none
+  targets = heap.object(start).fields.filter_map(pointer => pointer)
+  [start] + try shortest_walk(heap, targets, start)
 }
 
 fn keeping(before: Heap, after: Heap, from: Address, to: Address) -> Text {
