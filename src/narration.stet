@@ -6,7 +6,7 @@ import ./heap { Field, is_reachable, young_size }
 import ./marking { Marking, Visit, is_remembered, mark, remembered_links }
 import ./marking { is_exact, is_held_by_old, target_survives }
 import ./search { shortest_walk }
-import ./words { agreeing, capitalized, holder_name, holder_names, links, names }
+import ./words { agreeing, capitalized, holder_name, holder_names, links, names, walk_names }
 
 // `warning` is empty unless a dead old object is keeping a young one alive.
 pub data Explanation { text: Text, warning: Text = "" }
@@ -128,8 +128,7 @@ fn freeing(heap: Heap, address: Address) -> Text {
   pointers = heap.pointers_to(address)
   if pointers.is_empty() { return "{lead} Nothing pointed to it." }
   if cycle_through(heap, address) is some(cycle) {
-    stops = cycle.map(stop => "{heap.name(stop)}").join(" → ")
-    return "{lead} It was in a cycle, {stops}, but a cycle that no root reaches is still garbage."
+    return "{lead} It was in a cycle, {walk_names(heap, cycle)}, but a cycle that no root reaches is still garbage."
   }
 
   "{lead} Only {holder_names(heap, pointers)} pointed to it, and a pointer from unmarked garbage doesn't count."

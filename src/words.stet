@@ -12,6 +12,11 @@ pub fn names(heap: Heap, addresses: [Address]) -> Text {
   listed(addresses.map(address => "{heap.name(address)}"))
 }
 
+// Returns "A → C → D".
+pub fn walk_names(heap: Heap, walk: [Address]) -> Text {
+  walk.map(address => "{heap.name(address)}").join(" → ")
+}
+
 // Picks the singular or the plural.
 pub fn agreeing(count: Size, one: Str, many: Str) -> Text {
   if count == 1 { one } else { many }
