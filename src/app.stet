@@ -3,13 +3,14 @@
 import ./collector { Collection, collect }
 import ./cursor { Direction, Place }
 import ./editing { Refusal }
-import ./heap { Heap, Name, Root, Slot, has_object, name_at }
+import ./heap { Address, Heap, Name, Root, Slot, has_object, name_at }
 import ./marking { Kind }
 import ./prediction { Prediction, is_foreseen, judge }
 import ./puzzles { Number, Puzzle, last_number }
 import ./scenes { Scene }
 import ./score { Score }
 import ./timeline { Timeline }
+import ./why { Reason, reason_for }
 import ./words { collection_key }
 
 // What the program is waiting for.
@@ -351,6 +352,17 @@ pub fn App.toggle_all_survive(edit self) {
       "You expect every object to survive. Press {@collection_keys()} to find out, or a to withdraw that.",
     )
   }
+}
+
+// Returns the selected object, and why it would live or die.
+pub fn App.ask_why(self) -> (Address, Reason) {
+  @require_idle()
+  if @unanswered() is not none {
+    fail Refusal { reason: "That would give the puzzle away. Answer it first, and then ask why." }
+  }
+
+  address = editing.object_at(@heap(), @cursor)
+  (address, reason_for(@heap(), address))
 }
 
 // Any collection of a puzzle's heap would show some of its answer, so the first has to be the one

@@ -3,13 +3,15 @@ import extra/tui { Key, Mods }
 import ./app { App }
 import ./cursor { Direction }
 import ./editing { Refusal }
+import ./heap { Address }
 import ./puzzles { Number, last_number }
 import ./scenes { Scene }
+import ./why { Reason }
 import ./words { collection_key, holder_name }
 
 const max_digits = 4
 
-pub type Next = carry_on | quit
+pub type Next = carry_on | tell_why(Address, Reason) | quit
 
 // Only keys without a modifier have an action, but some terminals send Ctrl-H for Backspace.
 pub table plain_key(key: Key, mods: Mods) -> Key? {
@@ -32,6 +34,10 @@ pub fn press(edit app: App, key: Key) -> Next {
   match (app.mode, key) {
     (_, :escape) | (:help, _) => app.cancel()
     (:command | :scene_menu(_) | :puzzle_number(_), :char('q')) => return :quit
+    (:command, :char('w')) => {
+      (address, reason) = app.ask_why()
+      return :tell_why(address, reason)
+    }
     (:command, _) => command(edit app, key)
     (:link_target(from), :enter) => app.finish_link(from, app.cursor)
     (:link_target(from), :char(name)) if is_name(name) =>

@@ -10,6 +10,7 @@ import ./narration { Explanation, explain }
 import ./picture { Picture }
 import ./prediction { judge }
 import ./scenes { Scene }
+import ./why
 import ./words { capitalized, collection_key }
 
 const min_rows = 24
@@ -29,6 +30,8 @@ pub data Screen {
   app: App,
   // Why the last key was refused. It's empty if it wasn't.
   notice: Text = "",
+  // What the last key was told, if it asked why. This takes the place of the explanation.
+  why: Text? = none,
 }
 
 // This runs again after every key, so it changes the state only inside a handler.
@@ -51,6 +54,7 @@ fn ask_for_room() {
 fn handle_keys(edit screen: Screen) {
   ui.intercept_keys(event => {
     :key(pressed, mods) = event else return false
+    screen.why = none
     key = keys.plain_key(pressed, mods) else {
       // Any key closes the help. This one is passed on too, for Ctrl-C, Ctrl-Z and Ctrl-L.
       if screen.app.mode is :help { screen.app.cancel() }
@@ -63,7 +67,12 @@ fn handle_keys(edit screen: Screen) {
       return true
     }
 
-    if next is :quit { ui.quit() }
+    match next {
+      :carry_on => {}
+      :tell_why(address, reason) => screen.why = why.in_words(screen.app.heap(), address, reason)
+      :quit => ui.quit()
+    }
+
     true
   })
 }
@@ -71,7 +80,7 @@ fn handle_keys(edit screen: Screen) {
 fn show_heap(screen: Screen, columns: Size) {
   ui.canvas((edit frame) => board.draw(edit frame, Picture.of(screen.app)))
   ui.canvas(height: :fixed(1), (edit frame) => draw_status(edit frame, screen.app.present().story))
-  show_explanation(screen.app, columns)
+  show_explanation(screen, columns)
   [first_hints, other_hints] = keys.hints(screen.app)
   show_keys(first_hints)
   if screen.notice.is_empty() {
@@ -164,9 +173,10 @@ fn puzzle_heading(app: App) -> Text? {
 }
 
 // A long explanation takes rows from the board, so that it's never cut short.
-fn show_explanation(app: App, columns: Size) {
+fn show_explanation(screen: Screen, columns: Size) {
+  app = screen.app
   heading = puzzle_heading(app)
-  runs = explanation(app)
+  runs: List<Run> = if screen.why is some(text) { [Run { text }] } else { explanation(app) }
 
   // No flag on the board shows this prediction, so it has the last row here.
   has_reminder = app.present().expects_all_to_survive()

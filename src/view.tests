@@ -1,10 +1,10 @@
 // A Session runs the view with no terminal.
 
-import ./heap { Name, heap_size }
+import ./heap { Address, Name, heap_size }
 import ./marking { Kind }
 import ./puzzles
 import ./reader { read_board }
-import ./student { Action, Actions, Moves, right_answer }
+import ./student { Action, Actions, Moves, picked, right_answer }
 
 const down = "\x1b[B"
 const all_survive = "Prediction: all will survive."
@@ -245,6 +245,67 @@ test "every puzzle opens with all of its arrows, and with the same words as any 
   }
 }
 
+fn both_keep(name: Char, path: Str) -> Text {
+  "Both a minor and a full collection would keep {name}, because a root reaches it: {path}"
+}
+
+fn both_free(name: Char, pointing: Str) -> Text {
+  "Both a minor and a full collection would free {name}. {pointing} to it."
+}
+
+const only_full = "A full one would free it, since no root reaches it."
+
+test "w says that both collections keep or free an object, until Esc" {
+  expect said_after("s1Cw") == both_keep('C', "root 1 → A → C")
+  expect said_after("s1CwDw") == both_free('D', "Only B, which is garbage, points")
+  expect said_after("s1CwDwBw") == both_free('B', "Nothing points")
+  expect screen_after("s1CwDwBw\x1b") == screen_after("s1B")
+}
+
+test "w says why only a full collection frees an object" {
+  expect said_after("s4Aw") == both_keep('A', "root 1 → E → A")
+  expect said_after("s4AwDw")
+    == "A minor collection would keep D, because the dead old object F reaches it: F → C → D. {only_full}"
+  expect said_after("s4AwDwFw") == "A minor collection would keep F, because it's old. {only_full}"
+  expect said_after("s4AwDwFwm\rm\rDw")
+    == "A minor collection would keep D, because it's old. {only_full}"
+}
+
+test "w names all the garbage that points to an object" {
+  expect said_after("s2Cw") == both_free('C', "Only E, which is garbage, points")
+  expect said_after("s2Cwlcw") == both_free('C', "Only C and E, which are garbage, point")
+}
+
+test "w shows the shortest path, from the lowest root, by a first pointer" {
+  expect said_after("s13lcw") == both_keep('C', "root 3 → C")
+  expect said_after("s13lcw2lcw") == both_keep('C', "root 2 → C")
+  expect said_after("s8nnnn1lalcldAlbldw") == both_keep('D', "root 1 → A → C → D")
+}
+
+test "asking why keeps the prediction, and the steps ahead" {
+  expect said_after("s1BdDdbw") == both_free('D', "Only B, which is garbage, points")
+  expect screen_after("s1BdDdbw ") == screen_after("s1BdDd")
+  expect said_after("s1BdDdbw m\r").ends_with("Your prediction was exactly right.")
+}
+
+test "at a summary, w speaks of the heap as it now is, and r still rewinds" {
+  expect screen_after("s1wCmw").contains("The program is paused")
+  expect said_after("s1wCmw\rw") == both_keep('C', "root 1 → A → C")
+  expect screen_after("s1wCmw\rwr") == screen_after("s1Cm\rr")
+}
+
+test "the longest path is shown whole, with the prediction and the same board" {
+  typed = "s7nnnn2xAldlfGlilhBlklllmlna"
+  text = screen_after("{typed}w")
+  expect text.contains("root 1 → C → E → A → D → F → G → I → H → J → B → K → L → M → N")
+  expect text.contains(all_survive) and text.lines()[..18] == screen_after(typed).lines()[..18]
+}
+
+test "in an answered puzzle, the answer goes between the puzzle's row and the prediction" {
+  expect said_after("p7\rafrAw")
+    == "Puzzle 7. Score: 0 of 1 right. You've answered this one. {both_keep('A', "root 4 → A")} {all_survive}"
+}
+
 test "every scene fits the smallest terminal, at every step" {
   var screen = Screen { app: App.new(each(Scene.all)) }, session = ui.Session.new((80, 24))
   for key in each("m", "f", "am", "af").char_list() + List.filled(40, ' ') {
@@ -319,7 +380,7 @@ type Keys = List<u8> where it.size <= 200
 
 // Types any of the keys that do something, apart from q.
 fn type_at_random(edit session: ui.Session, edit screen: Screen, choices: Keys) {
-  typed = "nnlllxxdmmf    \r\rbrsp?01234ABCDEFGabcdefg\x1b".char_list()
+  typed = "nnlllxxdmmf    \r\rbrspww?01234ABCDEFGabcdefg\x1b".char_list()
   for choice in choices {
     session.send_keys("{typed[choice % typed.size]}")
     _ = render(edit session, edit screen)
@@ -378,6 +439,37 @@ test "whatever was going on, only q does anything while the heap can't be seen" 
   session.send_keys("q")
   _ = render(edit session, edit screen)
   expect session.has_quit()
+}
+
+test "whatever was going on, the key after w does just what it would have done" (
+  scene: Scene,
+  actions: Actions,
+  object: Address,
+  key: tui.Key,
+  mods: tui.Mods,
+) {
+  var screen = Screen { app: App.new(scene) }, session = ui.Session.new((80, 24))
+  for action in actions + [Action.finish] { act(edit session, edit screen, action) }
+  session.send_keys(picked(screen.app.heap(), object))
+  _ = render(edit session, edit screen)
+  var expected = copy screen
+  session.send_keys("w")
+  text = render(edit session, edit screen).text()
+  expect screen.app == expected.app
+  if screen.app.heap().addresses().is_empty() { return }
+  said = screen.why else panic("w was refused")
+  expect said.lines().all(line => text.contains(line))
+
+  session.send_event(:key(key, mods))
+  _ = render(edit session, edit screen)
+  session.send_event(:key(key, mods))
+  _ = render(edit session, edit expected)
+  expect screen == expected
+}
+
+test "a key that's refused, does nothing or has a modifier also brings the explanation back" {
+  key = each("Q", "z", "\x01", "\x08")
+  expect screen_after("s1Cw{key}") == screen_after("s1C{key}")
 }
 
 // Checks that the screen has the present heap, the arrows that matter now, and all that's said.
