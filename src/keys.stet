@@ -155,7 +155,7 @@ pub fn hints(app: App) -> [List<Hint>; 2] {
     :command if app.is_collecting() => [history_hints(app), general]
     :command => [
       [select] + heap_hints(app) + [hint("p", "puzzle")],
-      [hint("a", "all live")] + history_hints(app) + [hint("s", "scenes")] + general,
+      prediction_hints(app) + history_hints(app) + [hint("s", "scenes")] + general,
     ]
     :link_target(_) => [
       [hint("a-z", "link to that object"), select, hint("Enter", "link")],
@@ -194,9 +194,20 @@ fn heap_hints(app: App) -> List<Hint> {
   ]
 }
 
+fn prediction_hints(app: App) -> List<Hint> {
+  var shown: List<Hint> = [hint("a", "all live")]
+  if app.unanswered() is none { shown.push(hint("w", "why")) }
+  shown
+}
+
 fn history_hints(app: App) -> List<Hint> {
+  // A summary's row can have every hint at once, and has to fit in 80 columns.
+  is_summary = app.present().story is :collecting(_, _, _) and not app.is_collecting()
   var shown = List<Hint>()
-  if app.has_future() { shown.push(hint("Space", "step forward")) }
+  if app.has_future() {
+    shown.push(hint("Space", if is_summary { "step" } else { "step forward" }))
+  }
+
   if app.has_past() { shown.push(hint("b", "step back")) }
   if app.is_collecting() { shown.push(hint("Enter", "finish")) }
   if app.present().story is :collecting(_, _, _) { shown.push(hint("r", "rewind")) }
@@ -216,6 +227,7 @@ pub const help = """
    ←↑↓→  select         1-4  select a root     A-Z  select an object
    n     new object     l    link from here    x    cut a link from here
    d     flag to die    a    predict that all will survive
+   w     ask why the selected object would live or die
    s     open a scene   p    open a puzzle     q    quit
 
   Collecting

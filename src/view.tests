@@ -337,7 +337,15 @@ test "the hints fit, and offer only the steps that can be taken" {
   expect screen_after("").contains("a all live") and not screen_after("m").contains("a all live")
   expect screen_after("").contains("s scenes") and not screen_after("m").contains("s scenes")
   expect screen_after("m\rnb")
-    .contains("a all live  Space step forward  b step back  r rewind  s scenes  ? help  q quit")
+    .contains("a all live  w why  Space step  b step back  r rewind  s scenes  ? help  q quit")
+  expect screen_after("nnb")
+    .contains("a all live  w why  Space step forward  b step back  s scenes  ? help  q quit")
+}
+
+test "the hints offer w, except during a collection or an unanswered puzzle, and the help has it" {
+  expect screen_after(each("", "s1C", "s1Cw", "s1m\r", "p7\raf\r")).contains("w why")
+  expect not screen_after(each("s1m", "s1l", "p7\r", "p7\rAd")).contains("w why")
+  expect screen_after("?").contains("w     ask why the selected object would live or die")
 }
 
 test "b isn't suggested when there's no earlier step" {

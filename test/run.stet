@@ -49,6 +49,16 @@ fn main() {
   terminal.add("s1Cm\rd".bytes)
   wait_for(terminal, edit screen, "You expect C to die.")
 
+  terminal.add("s4Dw".bytes)
+  wait_for(terminal, edit screen, "F → C → D. A full one would free it")
+  terminal.add("\x1b".bytes)
+  wait_for(terminal, edit screen, "No root reaches old F")
+
+  // The longest path that a heap can have.
+  terminal.add("s7nnnn2xAldlfGlilhBlklllmlnaw".bytes)
+  wait_for(terminal, edit screen, "root 1 → C → E → A → D → F → G → I → H → J → B → K → L → M → N")
+  wait_for(terminal, edit screen, "Prediction: all will survive.")
+
   // Ctrl-A closes the help, and Ctrl-H steps back.
   terminal.add("s1m  ?".bytes)
   wait_for(terminal, edit screen, "Press any key")
@@ -62,7 +72,9 @@ fn main() {
   wait_for(terminal, edit screen, "Puzzle 3. Score: 1 of 2 right. You've answered this one.")
   terminal.add("p9999\r".bytes)
   wait_for(terminal, edit screen, "Puzzle 9999. Score: 1 of 2 right. What will a ")
-  terminal.add("p7\rafq".bytes)
+  terminal.add("p7\rAw".bytes)
+  wait_for(terminal, edit screen, "That would give the puzzle away.")
+  terminal.add("afq".bytes)
   wait_for(terminal, edit screen, "Puzzles: 1 of 3 right. Missed: 7, 12.")
   if screen.frame(0).text().contains("YOUNG SPACE") { panic("the heap is still on the screen") }
 
