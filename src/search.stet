@@ -1,8 +1,8 @@
 // Finds a shortest way through the heap, for the explanations.
 part walks
 
-import ./heap { Address, Field, Heap, heap_size }
-import ./marking { Chain, follow_chain }
+import ./heap { Address, Field, Heap, Root, follow, heap_size }
+import ./marking { Chain, Kind, follow_chain, should_survive, target_survives }
 
 // Returns the objects on a shortest walk from any of `starts` to `end`, with both ends. Of equally
 // short walks, it's the one from the earliest start, and then the one that follows a first pointer

@@ -78,7 +78,7 @@ spec fn is_settled(heap: Heap, marking: Marking, kind: Kind, slot: Slot) -> Bool
   is_spared(marking, kind, target)
 }
 
-proof fn old_survives(heap: Heap, kind: Kind, address: Address) {
+pub proof fn old_survives(heap: Heap, kind: Kind, address: Address) {
   require not kind.collects(address)
   claim should_survive(heap, kind, address)
 

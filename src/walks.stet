@@ -1,5 +1,5 @@
-// What the claims mean by a walk, and the lemma that shows that the search misses none. None of
-// this runs.
+// What the claims mean by a walk, and the lemmas that show that the search misses none, and that
+// relate walks to survival. None of this runs.
 part of search
 
 pub spec fn points_to(heap: Heap, holder: Address, target: Address) -> Bool {
@@ -59,5 +59,41 @@ proof fn chain_is_covered(
 
   if fields.size > 0 {
     chain_is_covered(heap, starts, walks, seen, sizes, first, fields[..fields.size - 1])
+  }
+}
+
+// What a survivor leads to survives too.
+pub proof fn walk_survives(heap: Heap, kind: Kind, walk: [Address]) {
+  require is_walk(heap, walk) and should_survive(heap, kind, walk[0])
+  claim should_survive(heap, kind, walk[walk.size - 1])
+
+  if walk.size > 1 {
+    walk_survives(heap, kind, walk[..walk.size - 1])
+    prove every field: Field {
+      if heap.target(:field(walk[walk.size - 2], field)) == walk[walk.size - 1] {
+        should_survive(heap, kind, walk[walk.size - 1])
+      }
+    } by {
+      target_survives(heap, kind, :field(walk[walk.size - 2], field), walk[walk.size - 1])
+    }
+  }
+}
+
+// A path from a root is a chain from the object that the root points to.
+pub proof fn path_is_chain(heap: Heap, root: Root, fields: [Field]) {
+  claim follow(heap, root, fields)
+    == if heap.roots[root] is some(first) { follow_chain(heap, first, fields) } else { none }
+
+  if fields.size > 0 { path_is_chain(heap, root, fields[..fields.size - 1]) }
+}
+
+// A chain can't lead from an empty cell to an object.
+pub proof fn chain_starts_at_an_object(heap: Heap, first: Address, fields: [Field]) {
+  claim if follow_chain(heap, first, fields) is some(end) and heap.is_used(end) {
+    heap.is_used(first)
+  }
+
+  if fields.size > 0 {
+    chain_starts_at_an_object(heap, first, fields[..fields.size - 1])
   }
 }
