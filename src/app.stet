@@ -10,7 +10,7 @@ import ./puzzles { Number, Puzzle, last_number }
 import ./scenes { Scene }
 import ./score { Score }
 import ./timeline { Timeline }
-import ./why { Reason, reason_for }
+import ./why { Reason, is_first_true, reason_for }
 import ./words { collection_key }
 
 // What the program is waiting for.
@@ -356,6 +356,15 @@ pub fn App.toggle_all_survive(edit self) {
 
 // Returns the selected object, and why it would live or die.
 pub fn App.ask_why(self) -> (Address, Reason) {
+  claim succeeds
+    == (not @is_collecting()
+      and @unanswered() is none
+      and @cursor is :cell(selected)
+      and @heap().is_used(selected))
+  claim if succeeds {
+    @cursor == :cell(result.0) and is_first_true(result.1, @heap(), result.0)
+  }
+
   @require_idle()
   if @unanswered() is not none {
     fail Refusal { reason: "That would give the puzzle away. Answer it first, and then ask why." }

@@ -6,7 +6,7 @@ import ./editing { Refusal }
 import ./heap { Address }
 import ./puzzles { Number, last_number }
 import ./scenes { Scene }
-import ./why { Reason }
+import ./why { Reason, is_first_true }
 import ./words { collection_key, holder_name }
 
 const max_digits = 4
@@ -29,6 +29,18 @@ pub fn press(edit app: App, key: Key) -> Next {
       and app.mode is :command
       and app.cursor == old app.cursor
       and identical(app.present(), (old app).present())
+  }
+
+  // Asking why changes nothing, whether it's answered or refused.
+  claim if old app.mode is :command and key == :char('w') {
+    identical(app, old app) and (fails or result is :tell_why(_, _))
+  }
+
+  // What's told is true of the selected object, and never gives a puzzle's answer away.
+  claim if succeeds and result is :tell_why(address, reason) {
+    app.cursor == :cell(address)
+      and is_first_true(reason, app.heap(), address)
+      and if app.present().puzzle is some(puzzle) { app.score.has_answer(puzzle.number) }
   }
 
   match (app.mode, key) {
