@@ -37,6 +37,7 @@ Each box is a root or a cell of memory. An object has a letter, an age and two p
 1. The first scene is open. Type `Bd` and `Dd` to flag B and D as the ones that will die.
 2. Press `m` for a minor collection, and then Space to step forward and `b` to step back. Enter skips to the end, where your prediction is judged.
 3. Type `s4`, `m` and Enter to see a dead old object keep two young ones alive. Then type `r`, `f` and Enter to rewind, and watch a full collection free them.
+4. Type `r`, and then `Dw` to ask why D lives through one kind of collection and not the other.
 
 | Key | What it does |
 |-|-|
@@ -46,6 +47,7 @@ Each box is a root or a cell of memory. An object has a letter, an age and two p
 | `x` | Cut a link from the selected root or object |
 | `d` | Flag or unflag an object that you expect to die |
 | `a` | Predict that all will survive, in place of any flags, or withdraw that |
+| `w` | Ask why the selected object would live or die |
 | `m`, `f` | Start a minor or a full collection |
 | Space or `.` | Step forward |
 | `b`, `,` or Backspace (Ctrl-H too) | Step back, through edits too |
@@ -55,10 +57,19 @@ Each box is a root or a cell of memory. An object has a letter, an age and two p
 
 With no prediction there's no verdict, so you can just watch. A selected object stays selected when the collector moves it. If it's freed, the selection goes to root 1.
 
+## Asking why
+`w` says what a minor collection and a full one, started now, would each do with the selected object. It gives the first of these reasons that's true:
+1. A root reaches it, so both keep it. You see a shortest path, such as `root 1 → A → C`.
+2. It's old, so only a full collection frees it.
+3. A dead old object reaches it, so only a full collection frees it. You see a shortest path from old space, such as `F → C → D`.
+4. Both free it. You see which garbage points to it, if any does.
+
+The answer stays until your next key, which does its usual job. You can ask before a collection or at its summary, but not in the middle of one, nor in a puzzle that you haven't answered.
+
 ## Puzzles
 There are 9999, and a number gives the same one on every machine, so a teacher can set "41 to 50". Each is a heap and a question: what will a minor collection free, or a full one? Every ten (1 to 10, 11 to 20, and so on) has a dead young cycle, an object that only a remembered link saves, one that a dead old object keeps alive, a dead cycle across the two spaces, and one or two collections that free nothing.
 
-Predict with `d` or `a`, and then start the collection that's asked about. That's your answer, and only the first one for each number counts. Until then you can't edit the heap or collect it in any other way, but you can change your mind or leave. Afterward it's an ordinary heap.
+Predict with `d` or `a`, and then start the collection that's asked about. That's your answer, and only the first one for each number counts. Until then you can't edit the heap, ask why with `w` or collect it in any other way, but you can change your mind or leave. Afterward it's an ordinary heap.
 
 The score changes when you reach the collection's summary, or go back out of it. Quitting with `q` or Ctrl-C leaves it on the terminal, and nothing is saved:
 
@@ -75,6 +86,7 @@ For every heap, and both kinds of collection:
 - **A step does one thing.** Marking changes nothing, a sweep step frees one object, and a survivor's turn ages that object and moves no other. It's promoted then just if it's due and there's room. That each survivor gets one turn, and which cell it goes to, are only tested.
 - **A collection ends, and doesn't crash.**
 - **A dead old object's effect is pointed out.** A step has a warning just when it marks or ages a young object that only dead old ones keep alive. The summary has one just when there's such an object, and the old objects that it blames are all dead. Its list of the dead in old space has all of them, and no others. That the words are made from the right lists, name the right objects and get to the screen is only tested.
+- **The reason for an object's fate is true.** It's the first of the four that is, and it agrees with what each kind of collection does to that object. Every link in its path is in the heap, and no path is shorter. An old object that it calls dead is dead, and the garbage that it names is garbage, and is all that points to the object. The choice among equally short paths, and the words, are only tested.
 
 For whatever the student does:
 - **The history has the collector's own steps.** Starting a collection saves each of its steps in order, whatever is predicted. The picture that's made for the board has the saved heap, but drawing it is only tested.
@@ -85,6 +97,7 @@ For whatever the student does:
 - **A collection never passes the selection from one object to another.** After starting, stepping either way, finishing or rewinding, the same object is selected, or root 1 if that object is gone. A selected root or empty cell stays selected, and stepping through an edit, a scene or a puzzle's opening leaves the selection in its place.
 - **Each puzzle is scored once, by a prediction on its own heap.** An answer is recorded when the collection that's asked about is started with a prediction, and at no other time. It's right just if that names exactly what's freed, and it's never changed or taken back. A puzzle opens with no prediction, and until it's answered, nowhere in the history is it edited or collected. That no two numbers share a heap, and that no wording gives an answer away, are only tested.
 - **The score doesn't spoil a collection.** The score that's worked out for the screen doesn't change as a collection starts or while it runs, and at any other time it counts every answer. The list of missed puzzles has just the wrong answers, in order. Putting these into words, and the count in the last line, are only tested.
+- **Asking why changes nothing, and spoils no puzzle.** `w` leaves the heap, the prediction, the selection, the history and the score as they were. Its reason is for the selected object in the present heap. Asking is refused just on a root, on an empty cell, in the middle of a collection and in an unanswered puzzle. That the answer gets to the screen, and goes at the next key, is only tested.
 - **Any plain key closes the help,** and leaves the heap and the cursor as they were. Keys with a modifier, such as Ctrl-A, are only tested.
 
 Apart from the one about crashes, these proofs are about calls that return. They stop short of what the other keys do, the edits, the words and the drawing.
@@ -99,4 +112,5 @@ An edit that stored a pointer to an empty cell would panic, and so would an inde
 - Typing a puzzle's number, which one is next, that an answered puzzle can be edited, and the line that's left on quitting. A generated student's answers and score are compared with the model too.
 - The order of marking, on examples, and each survivor's final age and cell, which are compared with a model on generated heaps.
 - The explanations. A test reads each sentence of a collection back, and checks its names, addresses, paths and cycles against the heap. It fails on a sentence that it doesn't know.
+- What `w` says, word for word, which is compared on generated heaps with a model that tries every path, and with both collections.
 - The screen. A test reads every box, address, mark and flag, and follows each arrow to its end. It checks which arrows are highlighted, and that the explanation, the warning, the verdict, a puzzle's number, question and score, and a prediction that all will survive are shown in full.
