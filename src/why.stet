@@ -72,10 +72,6 @@ pub fn reason_for(heap: Heap, address: Address) -> Reason {
     }
   } by {
     path_is_chain(heap, path.root, path.fields)
-    if heap.roots[path.root] is some(first) {
-      spec chain = Chain { first, fields: path.fields }
-      prove follow_chain(heap, chain.first, chain.fields) == address
-    }
   }
 
   if from_a_root is some(walk) {
