@@ -79,28 +79,27 @@ The score changes when you reach the collection's summary, or go back out of it.
 There are 4 roots, 6 young cells and 8 old ones. A collection marks depth first, frees what's unmarked, and slides the survivors together. An object is promoted when it survives its second collection, or later if old space is full. A minor collection starts from the roots and the remembered links, which are the pointers from old space to young space. A full one starts from the roots alone, and collects both spaces.
 
 ## What's proved
+The proofs are about what the program works out. **Putting that into words, drawing it, and which key does what are only tested,** except where a rule below names a key. The collector is proved to finish without crashing, but the rest of the program isn't, so its rules hold as long as it doesn't crash or hang.
+
 For every heap, and both kinds of collection:
-- **Nothing reachable is ever freed.** At every step, every path of pointers from a root leads to the object that it did at the start.
-- **Every pointer keeps its target,** at every step and even in garbage, unless that target has been freed. A survivor never loses a link, even if only a dead old object keeps it alive. No pointer ever leads to an empty cell, and no two objects share a letter.
-- **Exactly the right objects survive.** After a full collection, they're those that a root reaches. After a minor one, they're those, all of old space, and whatever old space reaches. The remembered set is exactly the pointers from old space to young space.
-- **A step does one thing.** Marking changes nothing, a sweep step frees one object, and a survivor's turn ages that object and moves no other. It's promoted then just if it's due and there's room. That each survivor gets one turn, and which cell it goes to, are only tested.
-- **A collection ends, and doesn't crash.**
-- **A dead old object's effect is pointed out.** A step has a warning just when it marks or ages a young object that only dead old ones keep alive. The summary has one just when there's such an object, and the old objects that it blames are all dead. Its list of the dead in old space has all of them, and no others. That the words are made from the right lists, name the right objects and get to the screen is only tested.
-- **The reason for an object's fate is true.** It's the first of the four that is, and it agrees with what each kind of collection does to that object. Every link in its path is in the heap, and no path is shorter. An old object that it calls dead is dead, and the garbage that it names is garbage, and is all that points to the object. The choice among equally short paths, and the words, are only tested.
+- **Nothing reachable is ever freed.** At every step, each path from a root leads to the same object as it did at the start.
+- **Every pointer keeps its target,** even in garbage, unless that target is freed. A survivor never loses a link. No pointer leads to an empty cell, and no two objects share a letter.
+- **Exactly the right objects survive.** A full collection keeps those that a root reaches. A minor one also keeps all of old space, and whatever old space reaches. The remembered links are exactly the pointers from old space to young space.
+- **A step does one thing.** A marking step leaves the heap as it is, and a sweep step frees one object. A survivor's turn ages that object, moves no other, and promotes it exactly when it's due and there's room. That each marked object gets its marking step, that each survivor gets one turn, and which cell it goes to, are only tested.
+- **You're warned when only dead old objects keep a young one alive.** The warning comes at the steps that mark and age that object, in the summary, and at no other time. The old objects that the summary blames are dead, and the search for garbage in old space finds all of it and nothing else. Which objects each sentence then names is only tested.
+- **The reason for an object's fate is true.** It's the first of the four reasons that applies, and it matches what each kind of collection does. Its path is in the heap, and none is shorter. What it calls dead or garbage is so, and when both collections free the object, it lists everything that points to it. The choice among equally short paths is only tested.
 
-For whatever the student does:
-- **The history has the collector's own steps.** Starting a collection saves each of its steps in order, whatever is predicted. The picture that's made for the board has the saved heap, but drawing it is only tested.
-- **A collection is never cut short.** From any of its steps, the next one in the history is its own, and finishing goes to its summary, with the same prediction.
-- **Stepping back restores the heap exactly.** No action alters the history up to the present, and a refused one changes nothing. Stepping only moves among the saved heaps, and a rewind goes to the one that the collection started from.
-- **A prediction is judged right just if it names exactly the objects that were freed,** even if that's none. That's the final verdict, which is given just if there was a prediction. Without one there are no remarks along the way either. The wording, and which remarks are made, are only tested.
+Whatever you do:
+- **You step through the collector's own steps.** They're all saved in order, and your prediction doesn't change them.
+- **A collection is never cut short.** From any of its steps, you can step on or finish, and get to its summary with the same prediction.
+- **Stepping back restores the heap exactly.** Nothing alters the steps behind you, and a refused action changes nothing. A rewind goes to the heap that the collection started from.
+- **A prediction is judged right exactly when it names all the freed objects and no others,** even if none is freed. With a prediction you always get that verdict. Without one you get no verdict, and no remarks along the way. Which remarks a prediction gets is only tested.
 - **Taking off the last flag doesn't predict that all will survive.** Making that prediction clears the flags, and withdrawing it leaves no prediction. Any prediction is gone when its collection ends.
-- **A collection never passes the selection from one object to another.** After starting, stepping either way, finishing or rewinding, the same object is selected, or root 1 if that object is gone. A selected root or empty cell stays selected, and stepping through an edit, a scene or a puzzle's opening leaves the selection in its place.
-- **Each puzzle is scored once, by a prediction on its own heap.** An answer is recorded when the collection that's asked about is started with a prediction, and at no other time. It's right just if that names exactly what's freed, and it's never changed or taken back. A puzzle opens with no prediction, and until it's answered, nowhere in the history is it edited or collected. That no two numbers share a heap, and that no wording gives an answer away, are only tested.
-- **The score doesn't spoil a collection.** The score that's worked out for the screen doesn't change as a collection starts or while it runs, and at any other time it counts every answer. The list of missed puzzles has just the wrong answers, in order. Putting these into words, and the count in the last line, are only tested.
-- **Asking why changes nothing, and spoils no puzzle.** `w` leaves the heap, the prediction, the selection, the history and the score as they were. Its reason is for the selected object in the present heap. Asking is refused just on a root, on an empty cell, in the middle of a collection and in an unanswered puzzle. That the answer gets to the screen, and goes at the next key, is only tested.
-- **Any plain key closes the help,** and leaves the heap and the cursor as they were. Keys with a modifier, such as Ctrl-A, are only tested.
-
-Apart from the one about crashes, these proofs are about calls that return. They stop short of what the other keys do, the edits, the words and the drawing.
+- **A collection never passes the selection from one object to another.** Whichever way you go through it, the same object stays selected, or root 1 is selected if that object is gone. A selected root or empty cell stays selected. Stepping through anything else leaves the selection in its place.
+- **Each puzzle is scored once, by a prediction on its own heap.** A puzzle opens with no prediction, and can't be edited or collected until you answer. You answer only by starting the collection that's asked about, with a prediction. The answer is right exactly when that prediction is, and it's never changed or taken back.
+- **The score doesn't spoil a collection.** It doesn't change as a collection starts or while it runs, and at any other time it counts every answer. The missed puzzles are exactly your wrong answers, in order. The count in the line that's left on quitting is only tested.
+- **Asking why changes nothing, and spoils no puzzle.** Asking with `w` leaves the heap, the prediction, the selection, the history and the score as they were. The reason is for the selected object, in the heap as it now is. You can ask anywhere except on a root, on an empty cell, in the middle of a collection or in an unanswered puzzle. That the answer goes at the next key is only tested.
+- **An ordinary key closes the help,** and leaves the heap and the selection as they were. Keys with Ctrl are only tested. Alt and a letter closes it, but also does that letter's job, which is a bug (see REVIEWS.md).
 
 ## What's checked as it runs
 An edit that stored a pointer to an empty cell would panic, and so would an index that's out of range. The interface then goes back to how it was before that key. No test has caused one.
@@ -109,7 +108,7 @@ An edit that stored a pointer to an empty cell would panic, and so would an inde
 - That no keys cause a crash outside the collector, which key does what, that a key for stepping is offered just when it works, and that only `q` works in a terminal that's too small.
 - That edits and flags do what they say and are saved in the history, and that a prediction stays through edits and is dropped by a scene. A generated student's actions are compared with a model.
 - The puzzles, all 9999 of them: that each can be made, its size, that no two are alike, that every ten has each kind, that none has changed, and that each opens with all its arrows at 80×24.
-- Typing a puzzle's number, which one is next, that an answered puzzle can be edited, and the line that's left on quitting. A generated student's answers and score are compared with the model too.
+- Typing a puzzle's number, which one is next, that a puzzle's wording doesn't give its answer away, that an answered puzzle can be edited, and the line that's left on quitting. A generated student's answers and score are compared with the model too.
 - The order of marking, on examples, and each survivor's final age and cell, which are compared with a model on generated heaps.
 - The explanations. A test reads each sentence of a collection back, and checks its names, addresses, paths and cycles against the heap. It fails on a sentence that it doesn't know.
 - What `w` says, word for word, which is compared on generated heaps with a model that tries every path, and with both collections.
