@@ -1,7 +1,7 @@
 # Notes
 
 ## Open questions
-- Should `w` work in a puzzle that I haven't answered? Its ticket doesn't mention puzzles, but it would show me the answer before I'm scored, which breaks rule 9. So it's refused there until I've answered.
+None.
 
 ## What must always hold
 1. A collection never frees an object that I can reach from a root.
@@ -26,7 +26,7 @@
 - Linking from a root overwrites it. An object can't have a third link, or two to the same object.
 - New objects take letters in turn round the alphabet, and skip those in use.
 - In the middle of a collection, the heap can't be edited and neither a scene nor a puzzle can be opened.
-- Opening a scene or a puzzle is a step in the history, and selects root 1. An edit, a collection, a scene or a puzzle discards the steps ahead of it.
+- Opening a scene or a puzzle is a step in the history, and selects root 1. An edit, a collection, a scene or a puzzle discards the steps ahead of it, and so does making, changing or withdrawing a prediction.
 - A collection's summary lists all the garbage that's left in old space, including any that it has just promoted.
 - A prediction is either some flags, or that all will survive. Making one is a step in the history. It stays through edits, lasts for one collection, and is dropped when a scene or a puzzle opens.
 - Predicting that all will survive clears the flags, and withdrawing it doesn't bring them back. Flagging an object replaces it, and taking off the last flag leaves no prediction.

@@ -55,7 +55,7 @@ Each box is a root or a cell of memory. An object has a letter, an age and two p
 | `p`, then a number and Enter | Open a puzzle. With no number, it's the one after the last that you opened |
 | `s`, `?`, `q` | Scenes, help, quit |
 
-With no prediction there's no verdict, so you can just watch. A selected object stays selected when the collector moves it. If it's freed, the selection goes to root 1.
+With no prediction there's no verdict, so you can just watch. A selected object stays selected when the collector moves it. If it's freed, the selection goes to root 1. After you've stepped back, a prediction discards the steps ahead, as an edit does.
 
 ## Asking why
 `w` says what a minor collection and a full one, started now, would each do with the selected object. It gives the first of these reasons that's true:

@@ -122,6 +122,11 @@ test "stepping back undoes edits too, and an edit replaces what was ahead" {
   expect not after("nm⏎rn").has_future()
 }
 
+test "making, changing or withdrawing a prediction also replaces what was ahead" {
+  before = "n{each("", "d", "a")}nbA"
+  expect after(before).has_future() and not after("{before}{each("d", "a")}").has_future()
+}
+
 test "the heap can't be edited or replaced in the middle of a collection" {
   expect refusal("n1lam ", each('n', 'l', 'x', 'd', 'a', 'm', 'f', 's', 'p'))
     .starts_with("The program is paused")
