@@ -58,6 +58,23 @@ test "x cuts an only link at once, and asks which of two" {
   expect after("nnnAlbAlcAxc").heap() == sketch([0, 0, 0], 0, "A>B")
 }
 
+test "the letter after x cuts an only link, and doesn't also step back" {
+  expect links_in(after("s2Ax").heap()).has(("A", "B")) and question(after("s2Ax")) is not none
+  cut = links_in(after("s2Axb").heap())
+  expect not cut.has(("A", "B")) and cut.has(("B", "A"))
+  expect after("s2Axbb").heap() == Scene.cycle.heap()
+}
+
+test "the letter after x doesn't replace the flags" {
+  app = after("s1BdDd1xa")
+  expect app.heap().roots[0] is none and app.present().flags() == Set.of(['B', 'D'])
+}
+
+test "the letter after x doesn't quit" {
+  var app = after("nm⏎".repeat(16) + "n1lq1x")
+  expect press(edit app, :char('q')) == :carry_on and links_in(app.heap()).is_empty()
+}
+
 test "Esc takes back a question" {
   expect after("nnl←←⎋") == after("nn")
   expect after("nnlaBlbx⎋") == after("nnlaBlb")
