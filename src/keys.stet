@@ -3,7 +3,7 @@ import extra/tui { Key, Mods }
 import ./app { App }
 import ./cursor { Direction }
 import ./editing { Refusal }
-import ./heap { Address }
+import ./heap { Address, name_at }
 import ./puzzles { Number, last_number }
 import ./scenes { Scene }
 import ./why { Reason, is_first_true }
@@ -29,6 +29,17 @@ pub fn press(edit app: App, key: Key) -> Next {
       and app.mode is :command
       and app.cursor == old app.cursor
       and identical(app.present(), (old app).present())
+  }
+
+  // A link or a cut that isn't refused always asks, so the student knows what the next key means.
+  claim if old app.mode is :command and key is :char('l' | 'x') {
+    identical(app.present(), (old app).present())
+      and (fails or app.mode is :link_target(_) | :link_to_cut)
+  }
+
+  // Whatever key is then pressed does no command's job.
+  claim if old app.mode is :link_target(_) | :link_to_cut {
+    (fails or result is :carry_on) and changes_only_links(old app, app)
   }
 
   // Asking why changes nothing, whether it's answered or refused.
@@ -62,6 +73,19 @@ pub fn press(edit app: App, key: Key) -> Next {
   }
 
   :carry_on
+}
+
+// Whether the objects, the prediction and the score are as they were, and no other question is
+// asked. If there's a new step, it's an edit at the end of the history.
+spec fn changes_only_links(before: App, after: App) -> Bool {
+  (after.mode is :command or after.mode == before.mode)
+    and identical(after.score, before.score)
+    and identical(after.present().prediction, before.present().prediction)
+    and every address: Address {
+      name_at(after.heap(), address) == name_at(before.heap(), address)
+    }
+    and (identical(after.present(), before.present())
+      or (after.present().story is :edited(_) and not after.has_future()))
 }
 
 fn command(edit app: App, key: Key) {
