@@ -15,6 +15,7 @@ None.
 9. My score counts each puzzle once, by the prediction that I made on its own heap before the program had shown me any of its answer.
 10. What `w` says of an object is what each collection, started now, would do to it, and every link in its path is in the heap.
 11. Asking with `w` leaves the heap, my prediction, my selection and the history as they were.
+12. A key that answers a question or closes the help never also acts as a command.
 
 ## Other rules
 - The remembered set is always exact: a link is in it for just as long as it goes from old space to young space.
@@ -31,6 +32,7 @@ None.
 - A prediction is either some flags, or that all will survive. Making one is a step in the history. It stays through edits, lasts for one collection, and is dropped when a scene or a puzzle opens.
 - Predicting that all will survive clears the flags, and withdrawing it doesn't bring them back. Flagging an object replaces it, and taking off the last flag leaves no prediction.
 - That prediction is on the screen for as long as it stands. It's refused in the middle of a collection, and on a heap with no objects.
+- `x` asks which link even if there's only one, and is refused at once if there's none. Where there are two, Enter does nothing. A letter that isn't a target's is refused, and the question stays.
 - While a link or a cut is waiting for a letter, `a` means object A, `p` object P, and `w` object W.
 - No scene's introduction gives away its answer, and nor does a puzzle's wording.
 - A selected object stays selected when the collector moves it, and when I step back or rewind over that move. When it's freed, the selection goes to root 1, and stepping back leaves it there.

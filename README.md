@@ -44,7 +44,8 @@ Each box is a root or a cell of memory. An object has a letter, an age and two p
 | Arrows, `1` to `4`, `A` to `Z` | Select a place, a root, or an object by its capital letter |
 | `n` | Make an object in young space |
 | `l`, then a letter, or arrows and Enter | Link the selected root or object to an object |
-| `x` | Cut a link from the selected root or object |
+| `x`, then a letter | Cut the link from the selected root or object to that object. Enter cuts an only link too |
+| Esc | Take back a question |
 | `d` | Flag or unflag an object that you expect to die |
 | `a` | Predict that all will survive, in place of any flags, or withdraw that |
 | `w` | Ask why the selected object would live or die |

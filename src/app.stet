@@ -11,13 +11,13 @@ import ./scenes { Scene }
 import ./score { Score }
 import ./timeline { Timeline }
 import ./why { Reason, is_first_true, reason_for }
-import ./words { collection_key }
+import ./words { agreeing, collection_key }
 
 // What the program is waiting for.
 pub type Mode =
   | command
   | link_target(from: Place)
-  // The cursor is on an object that has two links.
+  // The cursor is on a root or an object that has a link.
   | link_to_cut
   | scene_menu(selected: Scene)
   // The digits that have been typed so far.
@@ -291,20 +291,30 @@ pub fn App.finish_link(edit self, from: Place, to: Place) {
 
 pub fn App.begin_cut(edit self) {
   @require_editable()
-  match editing.links_from(@heap(), @cursor) {
-    [] => fail Refusal {
+  if @links_to_cut().is_empty() {
+    fail Refusal {
       reason: "There's no link to cut here. Select the root or object that it starts from.",
     }
-    [only] => @cut(only)
-    else => @mode = :link_to_cut
   }
+
+  @mode = :link_to_cut
+}
+
+pub fn App.links_to_cut(self) -> List<Slot> { editing.links_from(@heap(), @cursor) }
+
+// Does nothing if there's a choice of links.
+pub fn App.cut_only_link(edit self) {
+  if @links_to_cut() is [only] { @cut(only) }
 }
 
 pub fn App.finish_cut(edit self, to: Place) {
   heap = @heap()
   target = editing.object_at(heap, to)
-  slot = editing.links_from(heap, @cursor).first_where(slot => heap.target(slot) == target)
-    else fail Refusal { reason: "Neither link leads to {heap.name(target)}." }
+  links = @links_to_cut()
+  slot = links.first_where(slot => heap.target(slot) == target) else fail Refusal {
+    reason: "{agreeing(links.size, "The link doesn't lead", "Neither link leads")} to {heap.name(target)}.",
+  }
+
   @cut(slot)
 }
 

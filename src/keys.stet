@@ -67,6 +67,7 @@ pub fn press(edit app: App, key: Key) -> Next {
       app.finish_link(from, app.place_named(name))
     (:link_target(_), _) => if direction_of(key) is some(direction) { app.move_cursor(direction) }
     (:link_to_cut, :char(name)) if is_name(name) => app.finish_cut(app.place_named(name))
+    (:link_to_cut, :enter) => app.cut_only_link()
     (:link_to_cut, _) => {}
     (:scene_menu(selected), _) => choose_scene(edit app, selected, key)
     (:puzzle_number(digits), _) => choose_puzzle(edit app, digits, key)
@@ -170,9 +171,9 @@ pub fn question(app: App) -> Text? {
       "What should {holder_name(heap, slot)} point to? Type an object's letter, or move to it and press Enter."
     }
     :link_to_cut => {
-      targets = editing.links_from(heap, app.cursor)
-        .filter_map(slot => "{heap.name(try heap.target(slot))}")
-      "Cut which link? Type {targets.join(" or ")}."
+      targets = app.links_to_cut().filter_map(slot => "{heap.name(try heap.target(slot))}")
+      or_enter = if targets.size == 1 { ", or press Enter" } else { "" }
+      "Cut which link? Type {targets.join(" or ")}{or_enter}."
     }
     :puzzle_number(digits) => "Open which puzzle, from 1 to {last_number}? {digits}_"
   }
@@ -197,7 +198,7 @@ pub fn hints(app: App) -> [List<Hint>; 2] {
       [hint("a-z", "link to that object"), select, hint("Enter", "link")],
       [cancel],
     ]
-    :link_to_cut => [[hint("a-z", "cut the link to that object")], [cancel]]
+    :link_to_cut => [cut_hints(app), [cancel]]
     :scene_menu(_) => [
       [hint("1-{Scene.all.size}", "open that scene"), hint("↑↓", "select"), hint("Enter", "open")],
       [cancel],
@@ -212,6 +213,12 @@ pub fn hints(app: App) -> [List<Hint>; 2] {
     ]
     :help => [[], []]
   }
+}
+
+fn cut_hints(app: App) -> List<Hint> {
+  var shown: List<Hint> = [hint("a-z", "cut the link to that object")]
+  if app.links_to_cut().size == 1 { shown.push(hint("Enter", "cut the only link")) }
+  shown
 }
 
 fn heap_hints(app: App) -> List<Hint> {

@@ -52,8 +52,11 @@ test "a root that's linked again is overwritten" {
     and app.present().story == :edited("Root 1 now points to B instead of A.")
 }
 
-test "x cuts an only link at once, and asks which of two" {
-  expect after("n1la1x").heap() == sketch([0], 0, "")
+test "x asks which link, and Enter cuts an only link but neither of two" {
+  expect question(after("n1la1x")) == "Cut which link? Type A, or press Enter."
+  expect after("n1la1x{each("⏎", "a", "A")}").heap() == sketch([0], 0, "")
+  expect after("nnnAlbAlcAxbx⏎").heap() == sketch([0, 0, 0], 0, "")
+  expect after("nnnAlbAlcAx⏎") == after("nnnAlbAlcAx")
   expect question(after("nnnAlbAlcAx")) == "Cut which link? Type B or C."
   expect after("nnnAlbAlcAxc").heap() == sketch([0, 0, 0], 0, "A>B")
 }
@@ -73,6 +76,13 @@ test "the letter after x doesn't replace the flags" {
 test "the letter after x doesn't quit" {
   var app = after("nm⏎".repeat(16) + "n1lq1x")
   expect press(edit app, :char('q')) == :carry_on and links_in(app.heap()).is_empty()
+}
+
+test "any other letter after x is refused, and the question stays until Esc" {
+  expect refusal("s1Ax", 'q') == "There's no object Q."
+  expect refusal("s1Ax", 'd') == "The link doesn't lead to D."
+  expect after("s1Ax⎋") == after("s1A")
+  expect refusal("s1C", 'x').starts_with("There's no link to cut here.")
 }
 
 test "Esc takes back a question" {
@@ -179,7 +189,7 @@ test "a flag replaces a, and taking it off leaves no prediction" {
 }
 
 test "a stays through edits, lasts for one collection, and is dropped by a scene" {
-  expect after("s1a{each("n", "3lb", "1x", "m  ", "m⏎r", "s2b")}")
+  expect after("s1a{each("n", "3lb", "1x⏎", "m  ", "m⏎r", "s2b")}")
     .present()
     .expects_all_to_survive()
   expect after("s1a{each("m⏎", "s1", "b")}").present().prediction is none
@@ -311,7 +321,7 @@ test "starting the collection is the answer, and only the first counts" {
 }
 
 test "an answered puzzle's heap is an ordinary one, wherever it is in the history" {
-  app = after("p7⏎p7⏎af{each("rbb", "r", "⏎p7⏎")}4xn1lam⏎")
+  app = after("p7⏎p7⏎af{each("rbb", "r", "⏎p7⏎")}4x⏎n1lam⏎")
   expect app.heap().roots[3] is none and app.score.answers == Map.of_pairs([(7, false)])
 }
 
@@ -415,18 +425,20 @@ data Entry {
 
 // Returns the links that an action should leave, or none if it should be refused.
 fn links_after(heap: Heap, action: Action) -> List<Link>? {
+  var links = links_in(heap)
   (holder, target) = match action {
     :link(holder, target) | :cut(holder, target) => (holder, target)
+    :cut_by_enter(holder) => {
+      [only] = links.filter(link => link.0 == holder.name(heap)) else return none
+      return links.filter(link => link != only)
+    }
     else => return none
   }
 
   chosen = (holder.name(heap), picked(heap, target))
-  var links = links_in(heap)
   own = links.filter(link => link.0 == chosen.0)
   if action is :cut(_, _) {
-    // An only link is cut without a question.
-    cut = if own.size == 1 { own[0] } else { chosen }
-    links.remove(try links.find(cut))
+    links.remove(try links.find(chosen))
     return links
   }
 
@@ -464,7 +476,7 @@ fn recorded(present: Entry, action: Action, shown: Heap) -> List<Entry> {
       expected[address] = (shown.name(address), 0)
       expect names_and_ages(shown) == expected and links_in(shown) == links_in(heap)
     }
-    :link(_, _) | :cut(_, _) => {
+    :link(_, _) | :cut(_, _) | :cut_by_enter(_) => {
       links = links_after(heap, action) else return []
       expect names_and_ages(shown) == names_and_ages(heap)
         and links_in(shown).sorted() == links.sorted()
@@ -508,7 +520,7 @@ fn Model.submit(edit self, action: Action) -> Bool {
   present = @history[@at]
   number = present.puzzle else return true
   if @answers.has(number) { return true }
-  if action is :make | :link(_, _) | :cut(_, _) { return false }
+  if action is :make | :link(_, _) | :cut(_, _) | :cut_by_enter(_) { return false }
   :start(kind) = action else return true
   puzzle = puzzles.numbered(number)
   if kind != puzzle.kind or (present.flags.is_empty() and not present.all_survive) { return false }
@@ -533,7 +545,8 @@ fn Model.act(edit self, edit app: App, action: Action) {
   match action {
     :forward => @at = min(@at + 1, @history.size - 1)
     :back => @at = max(@at - 1, 0)
-    :finish => while @history[@at].steps_left > 0 { @at += 1 }
+    // In the middle of a collection x is refused, and the Enter then finishes the collection.
+    :finish | :cut_by_enter(_) => while @history[@at].steps_left > 0 { @at += 1 }
     :rewind => @at -= @history[@at].steps_taken
     else => {}
   }

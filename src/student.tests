@@ -13,6 +13,7 @@ pub type Action =
   | make
   | link(Holder, Address)
   | cut(Holder, Address)
+  | cut_by_enter(Holder)
   | flag(Address)
   | all_survive
   | start(Kind)
@@ -72,18 +73,20 @@ pub fn Action.keys(self, heap: Heap) -> List<Key> {
     :make => "n"
     :link(holder, target) => "{holder.name(heap).trim_prefix("root ")}l{picked(heap, target)}"
     :cut(holder, target) => "{holder.name(heap).trim_prefix("root ")}x{picked(heap, target)}"
+    :cut_by_enter(holder) => "{holder.name(heap).trim_prefix("root ")}x\r"
     :flag(object) => "{picked(heap, object)}d"
     :all_survive => "a"
     :start(:minor) => "m"
     :start(:full) => "f"
     :forward => " "
     :back => "b"
-    :finish => return [:enter]
+    :finish => "\r"
     :rewind => "r"
     :open(scene) => "s{Int(scene) + 1}"
   }
 
-  typed.char_list().map(char => Key.char(char)) + [Key.escape]
+  typed.char_list().map(char => if char == '\r' { Key.enter } else { Key.char(char) })
+    + [Key.escape]
 }
 
 pub fn Move.keys(self, heap: Heap) -> List<Key> {

@@ -115,6 +115,32 @@ test "a question is shown with the keys that answer it" {
   expect linking.contains("What should A point to?") and linking.contains("a-z link to that object")
   cutting = screen_after("nnlaBlbx")
   expect cutting.contains("Cut which link? Type A or B.") and cutting.contains("a-z cut the link")
+  expect not cutting.contains("Enter")
+  only = screen_after("nlax")
+  expect only.contains("Cut which link? Type A, or press Enter.")
+    and only.contains("a-z cut the link to that object  Enter cut the only link")
+}
+
+test "a cut leaves the flags to be judged" {
+  expect said_after("s1BdDd1xam\r")
+    .starts_with("The minor collection freed A, B, C and D. You were right about 3 of 5 objects.")
+}
+
+test "a cut that's refused and then canceled leaves no step in the history" {
+  var screen = Screen { app: App.new(:neighbors) }, session = ui.Session.new((80, 24))
+  for (typed, shown) in [
+    ("Axq", ["There's no object Q.", "Cut which link? Type C, or press Enter."]),
+    ("d", ["The link doesn't lead to D.", "Cut which link? Type C, or press Enter."]),
+    ("\x1b", ["┃y3   ··┃", "w why  s scenes"]),
+    ("x\r", ["The link from A to C is cut.", "b step back"]),
+    ("Bx\r", ["Cut which link? Type C or D.", "┃y3   y4┃"]),
+    ("\x1b", ["The link from A to C is cut.", "┃y3   y4┃"]),
+    ("Cx", ["There's no link to cut here.", "The link from A to C is cut."]),
+  ] {
+    session.send_keys(typed)
+    text = render(edit session, edit screen).text()
+    expect shown.all(words => text.contains(words)) and not text.contains("⚑")
+  }
 }
 
 test "stepping back draws the same screen again" {
@@ -222,8 +248,8 @@ test "a puzzle that was opened twice is answered in both places" {
   typed = "p7\rp7\r{right_for_7}\rrbbbbbb"
   expect said_after(typed).contains("You've answered")
     and screen_after("{typed}b").contains("An empty heap")
-  expect said_after("{typed}4x").contains("The link from root 4 to A is cut.")
-  expect score_after("{typed}4x{each("m", "f", "af")}\r") == "1 of 1 right"
+  expect said_after("{typed}4x\r").contains("The link from root 4 to A is cut.")
+  expect score_after("{typed}4x\r{each("m", "f", "af")}\r") == "1 of 1 right"
 }
 
 test "every puzzle opens with all of its arrows, and with the same words as any other of its kind" {
@@ -295,7 +321,7 @@ test "at a summary, w speaks of the heap as it now is, and r still rewinds" {
 }
 
 test "the longest path is shown whole, with the prediction and the same board" {
-  typed = "s7nnnn2xAldlfGlilhBlklllmlna"
+  typed = "s7nnnn2x\rAldlfGlilhBlklllmlna"
   text = screen_after("{typed}w")
   expect text.contains("root 1 → C → E → A → D → F → G → I → H → J → B → K → L → M → N")
   expect text.contains(all_survive) and text.lines()[..18] == screen_after(typed).lines()[..18]

@@ -55,7 +55,7 @@ fn main() {
   wait_for(terminal, edit screen, "No root reaches old F")
 
   // The longest path that a heap can have.
-  terminal.add("s7nnnn2xAldlfGlilhBlklllmlnaw".bytes)
+  terminal.add("s7nnnn2x\rAldlfGlilhBlklllmlnaw".bytes)
   wait_for(terminal, edit screen, "root 1 → C → E → A → D → F → G → I → H → J → B → K → L → M → N")
   wait_for(terminal, edit screen, "Prediction: all will survive.")
 
