@@ -2,6 +2,7 @@
 import sockets { FakeSignals }
 import system { FakeEnv, FakeLog, FakeStdin, FakeStdout }
 import unix { FakeTerminal }
+import extra/tui
 
 with Env = FakeEnv.new(),
   Log = FakeLog.new(),
@@ -63,6 +64,41 @@ test "answering a to each of the first ten scores 2" {
 test "a signal leaves no line" {
   Signals.after(2s, :term)
   expect left_after("p7\raf\r") == ""
+}
+
+// Runs the program on bursts of keys that come a second apart, and returns its last screen. It
+// mustn't have quit by then.
+fn screen_after(bursts: [Str]) -> Text {
+  run_as_written()
+  start = Stdout.out.size
+  for at, burst in bursts { Stdin.after(1s * (at + 1), burst) }
+  Stdin.after(1s * (bursts.size + 2), "\x03")
+  expect main() == 130
+  var pane = tui.Pane.new(80, 24, 0)
+  _ = pane.push(Stdout.out[start..].cut_bytes("\x1b[?1049l").0)
+  pane.frame(0).text()
+}
+
+fn alt(key: Str) -> Text { "\x1b{key}" }
+
+test "Alt and a key only closes the help" {
+  expect screen_after(["Bd?", alt(each("q", "n", "f", "\x7f"))]) == screen_after(["Bd"])
+}
+
+test "Alt-q leaves a link waiting" {
+  expect screen_after(["1l", alt("q"), "e"]).contains("Root 1 now points to E instead of A.")
+}
+
+test "Alt-m doesn't answer a puzzle, from the help or outside it" {
+  expect screen_after(["p3\ra?", alt("m"), alt("m")]) == screen_after(["p3\ra"])
+}
+
+test "Alt-m leaves no score" { expect left_after("p3\ra?{alt("m")}{alt("m")}q") == "" }
+
+test "Alt-n brings the explanation back after w, and makes no object" {
+  expect screen_after(["Cw", alt("n")]) == screen_after(["C"])
+  expect screen_after(["Cw", alt("n"), "wn"]) == screen_after(["n"])
+  expect screen_after(["Cw", alt("n"), "wn"]).contains("F is born at y6")
 }
 
 test "it says so if there's no terminal" {
