@@ -73,7 +73,7 @@ fn screen_after(bursts: [Str]) -> Text {
   start = Stdout.out.size
   for at, burst in bursts { Stdin.after(1s * (at + 1), burst) }
   Stdin.after(1s * (bursts.size + 2), "\x03")
-  expect main() == 130
+  expect main() == 130 and Stdin.scheduled.is_empty()
   var pane = tui.Pane.new(80, 24, 0)
   _ = pane.push(Stdout.out[start..].cut_bytes("\x1b[?1049l").0)
   pane.frame(0).text()
@@ -99,6 +99,35 @@ test "Alt-n brings the explanation back after w, and makes no object" {
   expect screen_after(["Cw", alt("n")]) == screen_after(["C"])
   expect screen_after(["Cw", alt("n"), "wn"]) == screen_after(["n"])
   expect screen_after(["Cw", alt("n"), "wn"]).contains("F is born at y6")
+}
+
+// The bytes of every key with Alt, apart from Esc, which is read as Esc twice. Terminals have two
+// ways to add Alt to a key such as an arrow.
+fn keys_with_alt() -> List<Text> {
+  ascii = List.filled_by(128, code => "{Char(u8(code))}").filter(key => key != "\x1b")
+  (ascii + ["é", "\x1b[A", "\x1b[C", "\x1bOB", "\x1b[3~"]).map(key => alt(key))
+    + ["\x1b[1;3B", "\x1b[1;3D", "\x1b[1;7C", "\x1b[3;3~"]
+}
+
+test "every key with Alt closes the help or clears the answer to w, and does nothing else" {
+  (before, opening) = each(("BdDdb", "?"), ("p3\ra", "?"), ("m ", "?"), ("BdDdb", "w"))
+  expected = screen_after([before])
+  for key in keys_with_alt() { expect screen_after([before + opening, key]) == expected }
+}
+
+test "anywhere else, every key with Alt does nothing" {
+  before = each("BdDdb", "p3\ra", "m ", "1l\x1b[B", "Ax", "s", "p1", "Q")
+  expected = screen_after([before])
+  for key in keys_with_alt() { expect screen_after([before, key]) == expected }
+}
+
+test "no key with Alt quits while the terminal is too small" {
+  Terminal.columns = 79
+  expect screen_after(keys_with_alt()).contains("at least 80×24")
+}
+
+test "Esc on its own takes back a question, and the next key is a command" {
+  expect screen_after([each("1l", "Ax", "s", "p1", "?", "Cw"), "\x1b", "n"]) == screen_after(["n"])
 }
 
 test "it says so if there's no terminal" {
