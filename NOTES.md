@@ -40,6 +40,7 @@ None.
 - The selection stays in its place when I step through edits, scenes and puzzles.
 - If the window is too short for every arrow, the board says how many are left out. Those of the selected object, or of the current step, are always drawn, and each box always shows its pointers' addresses.
 - Any key closes the help and does nothing else, except that Ctrl-C still quits, Ctrl-Z suspends and Ctrl-L redraws.
+- A key with Alt does nothing but close the help or clear `w`'s answer. It leaves a question waiting, and a refusal on the screen.
 - While the terminal is too small to show the heap, keys don't reach it, and q always quits.
 - Nothing is saved between runs.
 

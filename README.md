@@ -58,6 +58,8 @@ Each box is a root or a cell of memory. An object has a letter, an age and two p
 
 With no prediction there's no verdict, so you can just watch. A selected object stays selected when the collector moves it. If it's freed, the selection goes to root 1. After you've stepped back, a prediction discards the steps ahead, as an edit does.
 
+A key with Alt closes the help or clears `w`'s answer, and does nothing else. A terminal sends it as Esc and then that key, so **Esc with another key less than 50 ms behind it counts as Alt.** The exception is Alt-Esc, which counts as Esc twice.
+
 ## Asking why
 `w` says what a minor collection and a full one, started now, would each do with the selected object. It gives the first of these reasons that's true:
 1. A root reaches it, so both keep it. You see a shortest path, such as `root 1 → A → C`.
@@ -100,7 +102,8 @@ Whatever you do:
 - **Each puzzle is scored once, by a prediction on its own heap.** A puzzle opens with no prediction, and can't be edited or collected until you answer. You answer only by starting the collection that's asked about, with a prediction. The answer is right exactly when that prediction is, and it's never changed or taken back.
 - **The score doesn't spoil a collection.** It doesn't change as a collection starts or while it runs, and at any other time it counts every answer. The missed puzzles are exactly your wrong answers, in order. The count in the line that's left on quitting is only tested.
 - **Asking why changes nothing, and spoils no puzzle.** Asking with `w` leaves the heap, the prediction, the selection, the history and the score as they were. The reason is for the selected object, in the heap as it now is. You can ask anywhere except on a root, on an empty cell, in the middle of a collection or in an unanswered puzzle. That the answer goes at the next key is only tested.
-- **An ordinary key closes the help,** and leaves the heap and the selection as they were. Keys with Ctrl are only tested. Alt and a letter closes it, but also does that letter's job, which is a bug (see REVIEWS.md).
+- **The key after `l` or `x` is never a command.** Unless it's refused, each of those asks a question and leaves the heap as it is. While the question waits, no ordinary key quits, steps, asks anything else, or changes the objects, the prediction or the score. Which link is then made or cut is only tested.
+- **An ordinary key closes the help,** and leaves the heap and the selection as they were. Keys with Ctrl or Alt are only tested.
 
 ## What's checked as it runs
 An edit that stored a pointer to an empty cell would panic, and so would an index that's out of range. The interface then goes back to how it was before that key. No test has caused one.

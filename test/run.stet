@@ -67,8 +67,14 @@ fn main() {
   terminal.add("\x08".bytes)
   wait_for(terminal, edit screen, "step 2 of 10")
 
+  // Alt-q only closes the help, and then leaves a cut waiting.
+  terminal.add("rs2?".bytes)
+  wait_for(terminal, edit screen, "Press any key")
+  terminal.add("\x1bqAx\x1bqb".bytes)
+  wait_for(terminal, edit screen, "The link from A to B is cut.")
+
   // The puzzles are the ones that the tests see, and the score is left on the ordinary screen.
-  terminal.add("rp12\ram\rp3\rBdDdm\r".bytes)
+  terminal.add("p12\ram\rp3\rBdDdm\r".bytes)
   wait_for(terminal, edit screen, "Puzzle 3. Score: 1 of 2 right. You've answered this one.")
   terminal.add("p9999\r".bytes)
   wait_for(terminal, edit screen, "Puzzle 9999. Score: 1 of 2 right. What will a ")
