@@ -169,6 +169,20 @@ pub fn DrawnBoard.missing(self) -> Int {
   @pointers.count(pointer => pointer.address != "··" and pointer.ends is none)
 }
 
+// The arrows that are drawn, each as in "A→C" or "1→A".
+pub fn DrawnBoard.arrows(self) -> List<Text> {
+  @pointers.filter_map(pointer => {
+    holder = match pointer.slot {
+      :root(root) => @roots[root]
+      :field(address, _) => @cells[address]
+    }
+
+    ends = try pointer.ends
+    target = try @cells.first_where(cell => ends == [cell.label])
+    "{holder.title[..1]}→{target.title[..1]}"
+  })
+}
+
 pub fn DrawnBoard.heavy_slots(self) -> Set<Slot> {
   Set.of(@pointers.filter(pointer => pointer.is_heavy).map(pointer => pointer.slot))
 }

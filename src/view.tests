@@ -14,10 +14,12 @@ fn render(edit session: ui.Session, edit screen: Screen) -> tui.Frame {
 }
 
 // Returns the text on the screen after these keys are typed.
-fn screen_after(typed: Str, size: (Int, Int) = (80, 24)) -> Text {
+fn screen_after(typed: Str, size: (Int, Int) = (80, 24)) -> Text { frame_after(typed, size).text() }
+
+fn frame_after(typed: Str, size: (Int, Int) = (80, 24)) -> tui.Frame {
   var screen = Screen { app: App.new(:empty) }, session = ui.Session.new(size)
   session.send_keys(typed)
-  render(edit session, edit screen).text()
+  render(edit session, edit screen)
 }
 
 // Returns the words between the status line and the two rows of hints.
@@ -408,6 +410,18 @@ test "a full heap's explanations are never cut short, and the step's arrows are 
     if not screen.app.is_collecting() { break }
     session.send_keys(" ")
   }
+}
+
+test "a survivor's turn draws the arrows into it and out of it, whether it moves or not" {
+  (typed, steps, said, arrows) = each(
+    ("p203\rAam", 10, "Now remembered, as old to young: A→C.", "F→A A→C"),
+    ("p61\ram", 11, "A survives, and is now age 1. It stays at y1", "D→A A→G A→F"),
+    ("p61\ram", 14, "D has reached age 2, so it's promoted", "G→D D→A"),
+    ("p318\ram", 7, "A survives, and is now age 1. It stays at y1", "E→A A→I"),
+  )
+  frame = frame_after(typed + " ".repeat(steps))
+  expect said_on(frame.text(), 24).contains(said)
+  for arrow in arrows.words() { expect read_board(frame).arrows().has(arrow) }
 }
 
 type Keys = List<u8> where it.size <= 200
