@@ -6,9 +6,10 @@ import ./helpers { Recipe, name_in }
 import ./marking { Kind }
 import ./reader { DrawnBoard, read_board }
 
-// Draws a picture on the board of the smallest terminal, and reads it back.
-fn seen(picture: Picture) -> DrawnBoard {
-  var frame = Frame.new((80, 17))
+// Draws a picture on the board of the smallest terminal, and reads it back. A long explanation
+// leaves the board fewer rows.
+fn seen(picture: Picture, rows: Int = 17) -> DrawnBoard {
+  var frame = Frame.new((80, rows))
   board.draw(edit frame, picture)
   drawn = read_board(frame)
   drawn.expect_to_show(picture.heap)
@@ -105,5 +106,22 @@ test "a step points out what it's about, and the marks that have been made so fa
     }
 
     previous = step.heap
+  }
+}
+
+// With 13, the wires have three rows: one for the arrows into an object, and one for each out of
+// it.
+type FewRows = Int where 13 <= it <= 17
+
+test "however crowded the board is, the arrows of the selection and of each step are drawn" (
+  recipe: Recipe,
+  place: Place,
+  kind: Kind,
+  rows: FewRows,
+) {
+  seen(around(recipe.heap(), place), rows).expect_arrows_at(place)
+  collection = collect(recipe.heap(), kind)
+  for at, step in collection.steps {
+    seen(of_step(collection, at), rows).expect_arrows_of(step.event)
   }
 }

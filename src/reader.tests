@@ -1,6 +1,8 @@
 // Reads a drawn board as a student would, by looking in each box and following each wire with a
 // finger. It finds everything on the screen, and knows nothing of the layout.
 import extra/tui { Color, Frame, Run }
+import ./collector { Event }
+import ./cursor { Place }
 import ./heap { Address, Heap, Slot }
 import ./helpers { address_labels, parse_links, remembered_in }
 
@@ -185,6 +187,30 @@ pub fn DrawnBoard.arrows(self) -> List<Text> {
 
 pub fn DrawnBoard.heavy_slots(self) -> Set<Slot> {
   Set.of(@pointers.filter(pointer => pointer.is_heavy).map(pointer => pointer.slot))
+}
+
+// Checks that no arrow into this box or out of it is left out.
+pub fn DrawnBoard.expect_arrows_at(self, place: Place) {
+  for pointer in @pointers.filter(pointer => pointer.address != "··" and pointer.ends is none) {
+    holder: Place = match pointer.slot {
+      :root(root) => :root(root)
+      :field(address, _) => :cell(address)
+    }
+
+    expect holder != place
+    if place is :cell(address) { expect pointer.address != address_labels[address] }
+  }
+}
+
+// Checks that no arrow that this step is about is left out.
+pub fn DrawnBoard.expect_arrows_of(self, event: Event) {
+  match event {
+    :visited(visit) => {
+      expect @pointers.any(pointer => pointer.slot == visit.slot and pointer.ends is not none)
+    }
+    :kept(_, to) => @expect_arrows_at(:cell(to))
+    :began | :freed(_) | :ended => {}
+  }
 }
 
 // Checks that the board shows this heap: each object, each address and each arrow.

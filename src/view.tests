@@ -526,6 +526,12 @@ fn check_screen(edit session: ui.Session, edit screen: Screen) {
   present = screen.app.present()
   drawn = read_board(frame)
   drawn.expect_to_show(present.heap)
+  if screen.app.is_collecting() and present.story is :collecting(collection, step, _) {
+    drawn.expect_arrows_of(collection.steps[step].event)
+  } else {
+    drawn.expect_arrows_at(screen.app.cursor)
+  }
+
   expect drawn.heavy_slots() == Set.of(Picture.of(screen.app).highlighted)
   expect drawn.cells.map(cell => cell.is_flagged)
     == present.heap.cells.map(cell => cell is some(object) and present.flags().has(object.name))
@@ -621,4 +627,26 @@ test "a full heap is shown truly at every step, wherever the cursor is" {
   session.send_keys(keys_for_a_full_heap() + each("1", "A", "H", "I", "N", "a"))
   check_screen(edit session, edit screen)
   watch(edit session, edit screen, each(Kind.all))
+}
+
+// A puzzle's row, a warning and a prediction all take rows from the board here, as H is promoted
+// with a pointer from every object. It and the two that it points to are kept only by the dead.
+test "the longest explanations leave room for the step's arrows" {
+  var screen = Screen { app: App.new(:empty) }, session = ui.Session.new((80, 24))
+  emptied = "p7\raf\r4x\rf\r" + "nm\r".repeat(17)
+  var typed = "{emptied}nnnnnn1lalblcldlelfm\rm\rnFlgm\rm\rn2lhm\rnnnnn1x\r2x\r"
+  for name in "ABCDEFGIJKLM".chars { typed.add("{name}lh") }
+  session.send_keys(typed + "GliHljHlkIllJlm" + each("a", "AdBdCdHdIdJd"))
+  check_screen(edit session, edit screen)
+  expect screen.app.heap().addresses().size == heap_size - 1
+  watch(edit session, edit screen, each(Kind.all))
+}
+
+test "each step of the first hundred puzzles has its arrows" {
+  set_time_limit(120s)
+  var screen = Screen { app: App.new(:empty) }, session = ui.Session.new((80, 24))
+  number = each(1..=100)
+  session.send_keys("p{number}\ra{collection_key(puzzles.numbered(number).kind)}")
+  check_screen(edit session, edit screen)
+  while screen.app.is_collecting() { act(edit session, edit screen, :forward) }
 }
