@@ -16,6 +16,7 @@ None.
 10. What `w` says of an object is what each collection, started now, would do to it, and every link in its path is in the heap.
 11. Asking with `w` leaves the heap, my prediction, my selection and the history as they were.
 12. A key that answers a question or closes the help never also acts as a command.
+13. The arrows of the current step, or of my selection, are always drawn.
 
 ## Other rules
 - The remembered set is always exact: a link is in it for just as long as it goes from old space to young space.
@@ -38,7 +39,8 @@ None.
 - A selected object stays selected when the collector moves it, and when I step back or rewind over that move. When it's freed, the selection goes to root 1, and stepping back leaves it there.
 - A selected root or empty cell stays selected, and an object that arrives in that cell is then the selected object.
 - The selection stays in its place when I step through edits, scenes and puzzles.
-- If the window is too short for every arrow, the board says how many are left out. Those of the selected object, or of the current step, are always drawn, and each box always shows its pointers' addresses.
+- If the window is too short for every arrow, the board says how many are left out. Each box always shows its pointers' addresses.
+- A marking step's arrow is the link that it follows. A survivor's turn has every arrow into it and out of it, whether it moves or not, but highlights only those that a move rewrites. Outside a collection and at its summary, it's all the selection's arrows that are always drawn.
 - Any key closes the help and does nothing else, except that Ctrl-C still quits, Ctrl-Z suspends and Ctrl-L redraws.
 - A key with Alt does nothing but close the help or clear `w`'s answer. It leaves a question waiting, and a refusal on the screen.
 - While the terminal is too small to show the heap, keys don't reach it, and q always quits.

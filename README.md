@@ -31,7 +31,7 @@ It needs a UTF-8 terminal of at least 80×24, and uses more room if there is any
      Space step forward  b step back  Enter finish  r rewind
      ? help  q quit
 
-Each box is a root or a cell of memory. An object has a letter, an age and two pointers, which hold addresses such as `y3` or `o1`. Arrows that join lead to the same object, and others only cross.
+Each box is a root or a cell of memory. An object has a letter, an age and two pointers, which hold addresses such as `y3` or `o1`. Arrows that join lead to the same object, and others only cross. If the window is too short for every arrow, the board says how many are left out, and always draws those of the current step or of your selection.
 
 ## Try it
 1. The first scene is open. Type `Bd` and `Dd` to flag B and D as the ones that will die.
@@ -116,4 +116,4 @@ An edit that stored a pointer to an empty cell would panic, and so would an inde
 - The order of marking, on examples, and each survivor's final age and cell, which are compared with a model on generated heaps.
 - The explanations. A test reads each sentence of a collection back, and checks its names, addresses, paths and cycles against the heap. It fails on a sentence that it doesn't know.
 - What `w` says, word for word, which is compared on generated heaps with a model that tries every path, and with both collections.
-- The screen. A test reads every box, address, mark and flag, and follows each arrow to its end. It checks which arrows are highlighted, and that the explanation, the warning, the verdict, a puzzle's number, question and score, and a prediction that all will survive are shown in full.
+- The screen. A test reads every box, address, mark and flag, and follows each arrow to its end. It checks which arrows are highlighted, that those of the step or the selection are never left out, and that the explanation, the warning, the verdict, a puzzle's number, question and score, and a prediction that all will survive are shown in full.

@@ -18,6 +18,8 @@ pub data Picture {
   focus: Place? = none,
   tone: Tone = :selected,
   highlighted: List<Slot> = [],
+  // The pointers that have to be drawn, even if they aren't highlighted.
+  needed: List<Slot> = [],
   flags: Set<Name> = Set(),
   marked: List<Name> = [],
   // The pointers that have led the collector to an unmarked object.
@@ -39,9 +41,13 @@ pub fn Picture.of(app: App) -> Picture {
 
 // Highlights a place, and the pointers into it and out of it.
 pub fn around(heap: Heap, place: Place) -> Picture {
-  var highlighted = editing.links_from(heap, place)
-  if place is :cell(address) { highlighted.append(heap.pointers_to(address)) }
-  Picture { heap, focus: place, highlighted }
+  Picture { heap, focus: place, highlighted: pointers_at(heap, place) }
+}
+
+fn pointers_at(heap: Heap, place: Place) -> List<Slot> {
+  var slots = editing.links_from(heap, place)
+  if place is :cell(address) { slots.append(heap.pointers_to(address)) }
+  slots
 }
 
 fn of_step(collection: Collection, at: Size) -> Picture {
@@ -69,6 +75,7 @@ fn of_step(collection: Collection, at: Size) -> Picture {
       // Slots are known by their addresses, so the traced ones are out of date once objects move.
       picture.traced.clear()
       picture.focus = :cell(to)
+      picture.needed = pointers_at(step.heap, :cell(to))
       if from != to {
         picture.highlighted = step.heap.pointers_to(to)
         picture.ghost = Ghost { address: from, name: step.heap.name(to), fate: "moved" }

@@ -6,8 +6,8 @@ import extra/tui { Frame, Style }
 import ./heap { Address, Slot }
 import ./layout { Layout, Pin }
 
-// A heavy wire gets room before the others.
-pub data Wire { slot: Slot, target: Address, style: Style, is_heavy: Bool }
+// A wire that's needed gets room before the others.
+pub data Wire { slot: Slot, target: Address, style: Style, is_heavy: Bool, is_needed: Bool }
 
 data Bundle { target: Address, wires: List<Wire>, left: Int, right: Int, side: Side }
 
@@ -48,7 +48,7 @@ fn bundles(layout: Layout, wires: [Wire]) -> List<Bundle> {
   })
 }
 
-// Short bundles go first, so that long ones arch over them. What's heavy matters only if that
+// Short bundles go first, so that long ones arch over them. What's needed matters only if that
 // leaves some out, so that wires don't jump about as the cursor moves.
 fn route(all: [Bundle], rows: Size) -> List<Track> {
   shortest_first = all.sorted_by(bundle => bundle.right - bundle.left)
@@ -58,7 +58,7 @@ fn route(all: [Bundle], rows: Size) -> List<Track> {
   }
 
   place(
-    all.sorted_by(bundle => (not bundle.wires.any(wire => wire.is_heavy), bundle.left)),
+    all.sorted_by(bundle => (not bundle.wires.any(wire => wire.is_needed), bundle.left)),
     rows,
     1,
   )
