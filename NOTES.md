@@ -17,6 +17,7 @@ None.
 11. Asking with `w` leaves the heap, my prediction, my selection and the history as they were.
 12. A key that answers a question or closes the help never also acts as a command.
 13. The arrows of the current step, or of my selection, are always drawn.
+14. Nothing that I'm told before I answer a puzzle gives its answer away.
 
 ## Other rules
 - The remembered set is always exact: a link is in it for just as long as it goes from old space to young space.
@@ -35,7 +36,7 @@ None.
 - That prediction is on the screen for as long as it stands. It's refused in the middle of a collection, and on a heap with no objects.
 - `x` asks which link even if there's only one, and is refused at once if there's none. Where there are two, Enter does nothing. A letter that isn't a target's is refused, and the question stays.
 - While a link or a cut is waiting for a letter, `a` means object A, `p` object P, and `w` object W.
-- No scene's introduction gives away its answer, and nor does a puzzle's wording.
+- No scene's introduction gives away its answer.
 - A selected object stays selected when the collector moves it, and when I step back or rewind over that move. When it's freed, the selection goes to root 1, and stepping back leaves it there.
 - A selected root or empty cell stays selected, and an object that arrives in that cell is then the selected object.
 - The selection stays in its place when I step through edits, scenes and puzzles.

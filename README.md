@@ -112,7 +112,8 @@ An edit that stored a pointer to an empty cell would panic, and so would an inde
 - That no keys cause a crash outside the collector, which key does what, that a key for stepping is offered just when it works, and that only `q` works in a terminal that's too small.
 - That edits and flags do what they say and are saved in the history, and that a prediction stays through edits and is dropped by a scene. A generated student's actions are compared with a model.
 - The puzzles, all 9999 of them: that each can be made, its size, that no two are alike, that every ten has each kind, that none has changed, and that each opens with all its arrows at 80×24.
-- Typing a puzzle's number, which one is next, that a puzzle's wording doesn't give its answer away, that an answered puzzle can be edited, and the line that's left on quitting. A generated student's answers and score are compared with the model too.
+- Typing a puzzle's number, which one is next, that an answered puzzle can be edited, and the line that's left on quitting. A generated student's answers and score are compared with the model too.
+- That no caption, hint or refusal gives a puzzle's answer away. The same keys are pressed in a puzzle and in one with the same question and objects but another answer, and all that's below the board has to match in words and style. That's done for each object of the first 50 puzzles, and with generated keys in others.
 - The order of marking, on examples, and each survivor's final age and cell, which are compared with a model on generated heaps.
 - The explanations. A test reads each sentence of a collection back, and checks its names, addresses, paths and cycles against the heap. It fails on a sentence that it doesn't know.
 - What `w` says, word for word, which is compared on generated heaps with a model that tries every path, and with both collections.

@@ -1,0 +1,130 @@
+// Nothing that's said before a puzzle is answered may depend on its answer. So these tests press
+// the same keys in a puzzle and in its twin, which has the same question and objects but another
+// answer, and expect the same words in the same styles. They know nothing of the wording.
+import extra/term_ui as ui
+import extra/tui { Key, Run }
+import ./app { App }
+import ./helpers { objects_in, old_objects_in, survivors_in }
+import ./keys
+import ./puzzles { Number, Puzzle, last_number }
+import ./scenes { Scene }
+import ./student { Moves }
+import ./view { Screen }
+import ./words { collection_key }
+
+fn answer_to(puzzle: Puzzle) -> List<Text> {
+  survivors = survivors_in(puzzle.heap, puzzle.kind is :minor)
+  objects_in(puzzle.heap).filter(name => not survivors.has(name))
+}
+
+fn twin_of(puzzle: Puzzle) -> Puzzle {
+  var twin = copy puzzle
+  loop {
+    twin = puzzles.numbered(twin.number % last_number + 1)
+    if twin.kind == puzzle.kind
+        and objects_in(twin.heap) == objects_in(puzzle.heap)
+        and old_objects_in(twin.heap) == old_objects_in(puzzle.heap)
+        and answer_to(twin) != answer_to(puzzle) {
+      return twin
+    }
+  }
+}
+
+type Player { number: Number, screen: Screen, session: ui.Session }
+
+fn Player.new(app: App, number: Number) -> Player {
+  var screen = Screen { app }
+  screen.app.open_puzzle(number)
+  Player { number, screen, session: ui.Session.new((80, 24)) }
+}
+
+// Returns all that's then below the board, or all of the help, without the puzzle's number or the
+// next one's.
+fn Player.told_after(edit self, key: Key) -> List<List<Run>> {
+  @session.send_event(:key(key, :plain))
+  edit screen = @screen
+  frame =
+    @session.render((edit provider) => with ui.View = edit provider { view.show(edit screen) })
+  status = frame.text().lines().find_where(line => line.starts_with("── ")) else 0
+  frame.runs()[status..].map(row => row.map(run => Run {
+    ..run,
+    text: run.text
+      .replace("Puzzle {@number}.", "Puzzle N.")
+      .replace("open puzzle {@number % last_number + 1}", "open puzzle N")
+      .trim_end(),
+  }))
+}
+
+// Whether a key would answer the puzzle or open another, after which twins may rightly differ.
+fn parts_twins(app: App, key: Key) -> Bool {
+  match (app.mode, key) {
+    (:command, :char(char)) => app.unanswered() is some(puzzle)
+      and app.present().prediction is not none
+      and "{char}" == collection_key(puzzle.kind)
+    (:puzzle_number(digits), :enter) => digits.to_int() != 0
+    else => false
+  }
+}
+
+fn check_twins(app: App, puzzle: Puzzle, pressed: [Key]) {
+  var one = Player.new(app, puzzle.number), other = Player.new(app, twin_of(puzzle).number)
+  for key in [Key.escape] + pressed {
+    if parts_twins(one.screen.app, key) { continue }
+    expect one.told_after(key) == other.told_after(key)
+    expect one.screen.app.cursor == other.screen.app.cursor
+    expect one.screen.app.score == app.score and other.screen.app.score == app.score
+  }
+}
+
+fn keys_in(typed: Str) -> List<Key> {
+  typed.char_list().map(char => match char {
+    '⏎' => Key.enter
+    '⎋' => Key.escape
+    '←' => Key.left
+    '→' => Key.right
+    '↑' => Key.up
+    '↓' => Key.down
+    else => Key.char(char)
+  })
+}
+
+// Each of these is refused in an unanswered puzzle, or does nothing.
+const in_vain = "wnlxmf r⏎Z5"
+
+test "a puzzle and its twin say the same of each object and root, and of the right answer" {
+  set_time_limit(120s)
+  puzzle = puzzles.numbered(each(1..=50))
+  var typed = "1wdlx2wdlx3wdlx4wdlx→→→→→→wdlx"
+  for name in objects_in(puzzle.heap) { typed.add("{name}{in_vain}d{in_vain}daa") }
+
+  // One of these two predictions is right for the puzzle, and wrong for its twin.
+  for prediction in ["a", answer_to(puzzle).map(name => "{name}d").join("")] {
+    typed.add("{prediction}{in_vain}b ?⎋p0⏎⎋s1b")
+  }
+
+  check_twins(App.new(:neighbors), puzzle, keys_in("{in_vain}{typed}"))
+}
+
+type Choices = List<u8> where it.size <= 100
+
+// The moves that come first never get as far as these.
+type Unseen = Number where 100 <= it <= 9000
+
+test "whatever came before and whatever is pressed, a puzzle and its twin say the same" (
+  scene: Scene,
+  moves: Moves,
+  number: Unseen,
+  choices: Choices,
+) {
+  var app = App.new(scene)
+  for move in moves {
+    for key in move.keys(app.heap()) {
+      _ = keys.press(edit app, key) catch _ {}
+    }
+  }
+
+  app.finish_collection()
+  offered = keys_in("{in_vain}ddddwwaabb ?sp⎋⎋←→↑↓01234ABCDEFGHIJ")
+  pressed = choices.map(choice => offered[choice % offered.size])
+  check_twins(app, puzzles.numbered(number), pressed)
+}
