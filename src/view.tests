@@ -515,6 +515,48 @@ test "whatever was going on, the key after w does just what it would have done" 
   expect screen == expected
 }
 
+// Generated keys seldom include any one letter, so the next tests try all of these.
+fn every_key() -> List<tui.Key> {
+  named: List<tui.Key> = [
+    :enter,
+    :tab,
+    :backspace,
+    :escape,
+    :up,
+    :down,
+    :left,
+    :right,
+    :home,
+    :end,
+    :page_up,
+    :page_down,
+    :insert,
+    :delete,
+    :function(1),
+    :char('é'),
+  ]
+  named + List.filled_by(95, at => tui.Key.char(Char(u8(32 + at))))
+}
+
+// Returns what's drawn after these keys and one more, the state, and whether the program has quit.
+fn outcome(typed: Str, key: tui.Key, mods: tui.Mods = :plain) -> (Text, Screen, Bool) {
+  var screen = Screen { app: App.new(:neighbors) }, session = ui.Session.new((80, 24))
+  session.send_keys(typed)
+  session.send_event(:key(key, mods))
+  text = render(edit session, edit screen).text()
+  (text, screen, session.has_quit())
+}
+
+test "every key clears the answer to w, whether it works there or is refused" {
+  before = each("C", "BdDdb", "nA", "Cm\r", "p7\rafrA")
+  for key in every_key() { expect outcome("{before}w", key) == outcome(before, key) }
+}
+
+test "every key with any modifiers clears the answer to w" {
+  mods = each(tui.Mods.all)
+  for key in every_key() { expect outcome("Cw", key, mods) == outcome("C", key, mods) }
+}
+
 test "a key that's refused, does nothing or has a modifier also brings the explanation back" {
   key = each("Q", "z", "\x01", "\x08")
   expect screen_after("s1Cw{key}") == screen_after("s1C{key}")
