@@ -130,6 +130,10 @@ test "Esc on its own takes back a question, and the next key is a command" {
   expect screen_after([each("1l", "Ax", "s", "p1", "?", "Cw"), "\x1b", "n"]) == screen_after(["n"])
 }
 
+test "keypad 5 with Num Lock off closes the help, and clears the answer to w" {
+  expect screen_after([each("C?", "Cw"), "\x1b[E"]) == screen_after(["C"])
+}
+
 test "it says so if there's no terminal" {
   Terminal.attached = false
   expect main() == 1 and Log.lines.any(line => line.contains("can't use the terminal"))
