@@ -134,6 +134,31 @@ test "keypad 5 with Num Lock off closes the help, and clears the answer to w" {
   expect screen_after([each("C?", "Cw"), "\x1b[E"]) == screen_after(["C"])
 }
 
+// The sequences that a terminal might send for a key, whether or not the library has a name for it.
+fn key_sequences() -> List<Text> {
+  letters = "ABCDEFGHIJKLMNOPQRSTUVWXYZabcdefghijklmnopqrstuvwxyz".char_list()
+
+  // Esc [ I and Esc [ O report the window's focus, and Esc [ M begins a report of the mouse.
+  letters.filter(last => last is not 'I' | 'O' | 'M').map(last => "\x1b[{last}")
+    + letters.flat_map(last => ["\x1bO{last}", "\x1b[1;5{last}"])
+    + List.filled_by(40, number => "\x1b[{number}~")
+}
+
+test "any key's sequence closes the help, and does nothing else" {
+  before = each("BdDdb", "m ")
+  expected = screen_after([before])
+  for key in key_sequences() { expect screen_after(["{before}?", key]) == expected }
+}
+
+test "any key's sequence clears the answer to w" {
+  for key in key_sequences() { expect screen_after(["Cw", key]) == screen_after(["C", key]) }
+}
+
+test "anywhere else, a key that has no name does nothing" {
+  before = each("BdDdb", "p3\ra", "m ", "1l\x1b[B", "Ax", "s", "p1", "Q")
+  expect screen_after([before, "\x1b[E", "\x1bOE", "\x1b[1;3E"]) == screen_after([before])
+}
+
 test "it says so if there's no terminal" {
   Terminal.attached = false
   expect main() == 1 and Log.lines.any(line => line.contains("can't use the terminal"))
