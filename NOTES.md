@@ -15,7 +15,7 @@ None.
 9. My score counts each puzzle once, by the prediction that I made on its own heap before the program had shown me any of its answer.
 10. What `w` says of an object is what each collection, started now, would do to it, and every link in its path is in the heap.
 11. Asking with `w` leaves the heap, my prediction, my selection and the history as they were.
-12. A key that answers a question or closes the help never also acts as a command.
+12. A key that answers a question or closes the help never also acts as a command. Ctrl-C, Ctrl-Z and Ctrl-L aren't commands, and work everywhere.
 13. The arrows of the current step, or of my selection, are always drawn.
 14. Nothing that I'm told before I answer a puzzle gives its answer away.
 
@@ -43,7 +43,7 @@ None.
 - If the window is too short for every arrow, the board says how many are left out. Each box always shows its pointers' addresses.
 - A marking step's arrow is the link that it follows. A survivor's turn has every arrow into it and out of it, whether it moves or not, but highlights only those that a move rewrites. Outside a collection and at its summary, it's all the selection's arrows that are always drawn.
 - Any key closes the help and does nothing else, except that Ctrl-C still quits, Ctrl-Z suspends and Ctrl-L redraws.
-- A key with Alt does nothing but close the help or clear `w`'s answer. It leaves a question waiting, and a refusal on the screen.
+- A key with Alt does nothing but close the help or clear `w`'s answer. It leaves a question waiting, and a refusal on the screen. So does a key that the program has no name for, such as keypad 5 with Num Lock off.
 - While the terminal is too small to show the heap, keys don't reach it, and q always quits.
 - Nothing is saved between runs.
 

@@ -103,13 +103,14 @@ Whatever you do:
 - **The score doesn't spoil a collection.** It doesn't change as a collection starts or while it runs, and at any other time it counts every answer. The missed puzzles are exactly your wrong answers, in order. The count in the line that's left on quitting is only tested.
 - **Asking why changes nothing, and spoils no puzzle.** Asking with `w` leaves the heap, the prediction, the selection, the history and the score as they were. The reason is for the selected object, in the heap as it now is. You can ask anywhere except on a root, on an empty cell, in the middle of a collection or in an unanswered puzzle. That the answer goes at the next key is only tested.
 - **The key after `l` or `x` is never a command.** Unless it's refused, each of those asks a question and leaves the heap as it is. While the question waits, no ordinary key quits, steps, asks anything else, or changes the objects, the prediction or the score. Which link is then made or cut is only tested.
-- **An ordinary key closes the help,** and leaves the heap and the selection as they were. Keys with Ctrl or Alt are only tested.
+- **An ordinary key closes the help,** and leaves the heap and the selection as they were. Keys with Ctrl or Alt, and those with no name such as keypad 5, are only tested.
 
 ## What's checked as it runs
 An edit that stored a pointer to an empty cell would panic, and so would an index that's out of range. The interface then goes back to how it was before that key. No test has caused one.
 
 ## What's only tested
 - That no keys cause a crash outside the collector, which key does what, that a key for stepping is offered just when it works, and that only `q` works in a terminal that's too small.
+- That every key closes the help and clears `w`'s answer, and that one with Alt or with no name does nothing else. Most of that is tried by sending a terminal's bytes to the whole program.
 - That edits and flags do what they say and are saved in the history, and that a prediction stays through edits and is dropped by a scene. A generated student's actions are compared with a model.
 - The puzzles, all 9999 of them: that each can be made, its size, that no two are alike, that every ten has each kind, that none has changed, and that each opens with all its arrows at 80×24.
 - Typing a puzzle's number, which one is next, that an answered puzzle can be edited, and the line that's left on quitting. A generated student's answers and score are compared with the model too.

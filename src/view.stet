@@ -39,7 +39,9 @@ pub fn show(edit screen: Screen) {
   ui.with_size((columns, rows) => {
     if columns < min_columns or rows < min_rows { return ask_for_room() }
     handle_keys(edit screen)
+    handle_unnamed_keys(edit screen)
     show_heap(screen, columns)
+    if screen.app.mode is :help { show_help(edit screen) }
   })
 }
 
@@ -54,13 +56,12 @@ fn ask_for_room() {
 fn handle_keys(edit screen: Screen) {
   ui.intercept_keys(event => {
     :key(pressed, mods) = event else return false
-    screen.why = none
     key = keys.plain_key(pressed, mods) else {
-      // Any key closes the help. This one is passed on too, for Ctrl-C, Ctrl-Z and Ctrl-L.
-      if screen.app.mode is :help { screen.app.cancel() }
-      return false
+      dismiss(edit screen)
+      return false  // It's passed on, for Ctrl-C, Ctrl-Z and Ctrl-L.
     }
 
+    screen.why = none
     screen.notice.clear()
     next = keys.press(edit screen.app, key) catch refusal {
       screen.notice = refusal.reason
@@ -77,6 +78,21 @@ fn handle_keys(edit screen: Screen) {
   })
 }
 
+// A key that the library has no name for, such as keypad 5, is an unknown event, which can't be
+// intercepted. While a dialog is open, only a handler that's inside it gets one.
+fn handle_unnamed_keys(edit screen: Screen) {
+  ui.on_event(event => {
+    if event is :unknown(_) { dismiss(edit screen) }
+    event is :unknown(_)
+  })
+}
+
+// Even a key that has no action closes the help, and clears the answer to w.
+fn dismiss(edit screen: Screen) {
+  screen.why = none
+  if screen.app.mode is :help { screen.app.cancel() }
+}
+
 fn show_heap(screen: Screen, columns: Size) {
   ui.canvas((edit frame) => board.draw(edit frame, Picture.of(screen.app)))
   ui.canvas(height: :fixed(1), (edit frame) => draw_status(edit frame, screen.app.present().story))
@@ -90,9 +106,13 @@ fn show_heap(screen: Screen, columns: Size) {
   }
 
   if screen.app.mode is :scene_menu(selected) { show_scene_menu(selected) }
-  if screen.app.mode is :help {
-    ui.dialog("help", "Help", width: :fixed(min_columns), () => ui.text(keys.help))
-  }
+}
+
+fn show_help(edit screen: Screen) {
+  ui.dialog("help", "Help", width: :fixed(min_columns), () => {
+    handle_unnamed_keys(edit screen)
+    ui.text(keys.help)
+  })
 }
 
 table Phase | title: Str {

@@ -73,6 +73,14 @@ fn main() {
   terminal.add("\x1bqAx\x1bqb".bytes)
   wait_for(terminal, edit screen, "The link from A to B is cut.")
 
+  // Keypad 5 closes the help, and then clears the answer to w.
+  for (opening, shown) in [("?", "Press any key"), ("w", "would keep A")] {
+    terminal.add(opening.bytes)
+    wait_for(terminal, edit screen, shown)
+    terminal.add("\x1b[E".bytes)
+    wait_for(terminal, edit screen, "The link from A to B is cut.")
+  }
+
   // The puzzles are the ones that the tests see, and the score is left on the ordinary screen.
   terminal.add("p12\ram\rp3\rBdDdm\r".bytes)
   wait_for(terminal, edit screen, "Puzzle 3. Score: 1 of 2 right. You've answered this one.")
