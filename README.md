@@ -102,7 +102,7 @@ Whatever you do:
 - **Each puzzle is scored once, by a prediction on its own heap.** A puzzle opens with no prediction, and can't be edited or collected until you answer. You answer only by starting the collection that's asked about, with a prediction. The answer is right exactly when that prediction is, and it's never changed or taken back.
 - **The score doesn't spoil a collection.** It doesn't change as a collection starts or while it runs, and at any other time it counts every answer. The missed puzzles are exactly your wrong answers, in order. The count in the line that's left on quitting is only tested.
 - **Asking why changes nothing, and spoils no puzzle.** Asking with `w` leaves the heap, the prediction, the selection, the history and the score as they were. The reason is for the selected object, in the heap as it now is. You can ask anywhere except on a root, on an empty cell, in the middle of a collection or in an unanswered puzzle. That the answer goes at the next key is only tested.
-- **The key after `l` or `x` is never a command.** Unless it's refused, each of those asks a question and leaves the heap as it is. While the question waits, no ordinary key quits, steps, asks anything else, or changes the objects, the prediction or the score. Which link is then made or cut is only tested.
+- **`l` and `x` always ask, unless they're refused, and your answer isn't taken as a command.** Asking leaves the heap as it is. While the question waits, no ordinary key quits, steps back, starts a collection, asks anything else, makes an object, or changes the prediction or the score. When they're refused, and which link is made or cut, are only tested.
 - **An ordinary key closes the help,** and leaves the heap and the selection as they were. Keys with Ctrl or Alt, and those with no name such as keypad 5, are only tested.
 
 ## What's checked as it runs
