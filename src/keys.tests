@@ -5,40 +5,10 @@ import ./heap { Heap }
 import ./helpers { Link, links_in, objects_in, survivors_in }
 import ./marking { Kind }
 import ./sketch { sketch }
-import ./student { Action, Actions, Favorite, Move, Moves, keys_to_open, picked, right_answer }
-
-table key_for(char: Char) -> Key {
-  '⏎'  => :enter
-  '⎋'  => :escape
-  '←'  => :left
-  '→'  => :right
-  '↑'  => :up
-  '↓'  => :down
-  '⌫'  => :backspace
-  else => :char(char)
+import ./student {
+  Action, Actions, Favorite, Move, Moves, keys_to_open, picked, right_answer, right_for_7,
 }
-
-fn type_into(edit app: App, typed: Str) {
-  for char in typed.chars { _ = press(edit app, key_for(char)) }
-}
-
-fn after(typed: Str) -> App {
-  var app = App.new(:empty)
-  type_into(edit app, typed)
-  app
-}
-
-// Returns why the last key is refused, and checks that it changes nothing.
-fn refusal(typed: Str, last: Char) -> Text {
-  before = after(typed)
-  var app = copy before
-  _ = press(edit app, key_for(last)) catch refused {
-    expect app == before and refused.reason.char_count() < 80
-    return refused.reason
-  }
-
-  "it wasn't refused"
-}
+import ./typing { after, refusal, type_ignoring_refusals, type_into, type_key }
 
 test "a link's target is chosen by its letter, or with the cursor" {
   expect after(each("nn1lalb", "nn1lAlB", "nn1l→→→→⏎l→⏎")).heap() == sketch([0, 0], 0, "1>A A>B")
@@ -75,7 +45,7 @@ test "the letter after x doesn't replace the flags" {
 
 test "the letter after x doesn't quit" {
   var app = after("nm⏎".repeat(16) + "n1lq1x")
-  expect press(edit app, :char('q')) == :carry_on and links_in(app.heap()).is_empty()
+  expect type_key(edit app, 'q') == :carry_on and links_in(app.heap()).is_empty()
 }
 
 test "any other letter after x is refused, and the question stays until Esc" {
@@ -92,7 +62,7 @@ test "Esc takes back a question" {
 
 test "q quits, except where it would name an object" {
   var app = after("n")
-  expect press(edit app, :char('q')) == :quit
+  expect type_key(edit app, 'q') == :quit
   expect refusal("nl", 'q') == "There's no object Q."
 }
 
@@ -291,11 +261,8 @@ test "a puzzle opens as a scene does" {
 
 test "q quits while a puzzle's number is being typed" {
   var app = after("p4")
-  expect press(edit app, :char('q')) == :quit
+  expect type_key(edit app, 'q') == :quit
 }
-
-// Puzzle 7 asks about a full collection, which frees C, D, E, G and H. Root 4 has its only link.
-const right_for_7 = "CdDdEdGdHdf"
 
 test "until a puzzle is answered, edits and other collections are refused, each with its reason" {
   expect refusal("p7⏎{each("", "a", "4", "A", "Bd")}", each('n', 'l', 'x'))
@@ -342,7 +309,7 @@ test "w doesn't give a puzzle away, wherever that is in the history" {
   expect refusal("p7⏎{each("", "A", "Cd", "aC", "s1bC", "p3⏎am⏎rbbC")}", 'w')
     == "That would give the puzzle away. Answer it first, and then ask why."
   var app = after("p7⏎p7⏎af{each("⏎", "r", "rbb", "⏎p7⏎")}A")
-  expect press(edit app, :char('w')) is :tell_why(_, _)
+  expect type_key(edit app, 'w') is :tell_why(_, _)
 }
 
 const session_keys = "nnnlllxxddmf   ⏎⏎⎋←→↓12ABCabc".char_list()
@@ -354,7 +321,7 @@ test "after any session, stepping back shows every heap again, exactly" (choices
     key = session_keys[choice % session_keys.size]
     if (app.mode is :command and key == 'b') or (app.is_collecting() and key == '⏎') { continue }
     before = app
-    _ = press(edit app, key_for(key)) catch _ {
+    _ = type_key(edit app, key) catch _ {
       expect app == before
       continue
     }
@@ -376,7 +343,7 @@ test "after any session, stepping back shows every heap again, exactly" (choices
 
 fn has_effect(app: App, key: Char) -> Bool {
   var tried = copy app
-  _ = press(edit tried, key_for(key)) catch _ { return false }
+  _ = type_key(edit tried, key) catch _ { return false }
   tried != app
 }
 
@@ -388,8 +355,8 @@ fn check_suggestions(scene: Scene, moves: [Move]) {
       expect offered.has(name) == has_effect(app, key)
     }
 
-    for key in move.keys(app.heap()) {
-      _ = press(edit app, key) catch refused {
+    for key in move.keys(app.heap()).chars {
+      _ = type_key(edit app, key) catch refused {
         expect refused.reason.char_count() < 80
         if refused.reason.cut_text("Press ").1 is some(advice) {
           expect has_effect(app, advice.char_list()[0])
@@ -533,9 +500,7 @@ fn Model.submit(edit self, action: Action) -> Bool {
 // Takes an action in both the app and the model.
 fn Model.act(edit self, edit app: App, action: Action) {
   present = copy @history[@at]
-  for key in action.keys(present.heap) {
-    _ = press(edit app, key) catch _ {}
-  }
+  type_ignoring_refusals(edit app, action.keys(present.heap))
 
   if @submit(action) {
     puzzle = if action is :open(_) { none } else { present.puzzle }
@@ -557,11 +522,11 @@ fn Model.act(edit self, edit app: App, action: Action) {
 
 fn Model.open_puzzle(edit self, edit app: App, number: Favorite?) {
   if @history[@at].steps_left > 0 {
-    expect press(edit app, :char('p')) fails _
+    expect type_key(edit app, 'p') fails _
     return
   }
 
-  for key in keys_to_open(number) { _ = press(edit app, key) }
+  type_into(edit app, keys_to_open(number))
   @last_opened = if number is some(chosen) { chosen } else { @last_opened + 1 }
   @record([Entry { heap: puzzles.numbered(@last_opened).heap }], @last_opened)
   @check(app)
@@ -659,9 +624,7 @@ test "the selection agrees with a model, at each step of a collection and of the
 ) {
   var app = App.new(scene)
   for action in actions + [Action.finish] {
-    for key in action.keys(app.heap()) {
-      _ = press(edit app, key) catch _ {}
-    }
+    type_ignoring_refusals(edit app, action.keys(app.heap()))
 
     check_selection(app)
   }

@@ -3,6 +3,8 @@ import sockets { FakeSignals }
 import system { FakeEnv, FakeLog, FakeStdin, FakeStdout }
 import unix { FakeTerminal }
 import extra/tui
+import ./student { right_for_7 }
+import ./typing { terminal_bytes }
 
 with Env = FakeEnv.new(),
   Log = FakeLog.new(),
@@ -36,34 +38,34 @@ test "the terminal is put back after SIGTERM" {
 // Runs the program, and returns what it prints after it has left the alternate screen.
 fn left_after(typed: Str) -> Text {
   run_as_written()
-  Stdin.after(1s, typed)
+  Stdin.after(1s, terminal_bytes(typed))
   _ = main()
   output = Stdout.out.utf8_lossy()
   output.cut_text("\x1b[?1049l").1 else panic("it didn't leave the alternate screen")
 }
 
 test "quitting leaves no line if no puzzle was answered" {
-  expect left_after(each("q", "p\rp41\rbp\rq", "p7\rnlxmfams1BdDdm\rq", "p7\ra\x03")) == ""
+  expect left_after(each("q", "p⏎p41⏎bp⏎q", "p7⏎nlxmfams1BdDdm⏎q", "p7⏎a\x03")) == ""
 }
 
 test "quitting leaves the score, which stepping back doesn't change" {
-  expect left_after("p7\rCdDdEdGdHdf\rrbbbbbb {each("q", "\x03", "sq", "p1q")}")
+  expect left_after("p7⏎{right_for_7}⏎rbbbbbb {each("q", "\x03", "sq", "p1q")}")
     == "Puzzles: 1 of 1 right.\n"
 }
 
 test "the line counts an answer whose collection is still running" {
-  expect left_after("p12\ram\rp3\rBdDdm\rp7\raf{each("\x03", "q", "?\x03")}")
+  expect left_after("p12⏎am⏎p3⏎BdDdm⏎p7⏎af{each("\x03", "q", "?\x03")}")
     == "Puzzles: 1 of 3 right. Missed: 7, 12.\n"
 }
 
 test "answering a to each of the first ten scores 2" {
-  typed = "mmmmmmfmff".char_list().map(key => "p\ra{key}\r").join("")
+  typed = "mmmmmmfmff".char_list().map(key => "p⏎a{key}⏎").join("")
   expect left_after("{typed}q") == "Puzzles: 2 of 10 right. Missed: 1, 2, 3, 4, 5, 7, 9, 10.\n"
 }
 
 test "a signal leaves no line" {
   Signals.after(2s, :term)
-  expect left_after("p7\raf\r") == ""
+  expect left_after("p7⏎af⏎") == ""
 }
 
 // Runs the program on bursts of keys that come a second apart, and returns its last screen. It
@@ -71,7 +73,7 @@ test "a signal leaves no line" {
 fn screen_after(bursts: [Str]) -> Text {
   run_as_written()
   start = Stdout.out.size
-  for at, burst in bursts { Stdin.after(1s * (at + 1), burst) }
+  for at, burst in bursts { Stdin.after(1s * (at + 1), terminal_bytes(burst)) }
   Stdin.after(1s * (bursts.size + 2), "\x03")
   expect main() == 130 and Stdin.scheduled.is_empty()
   var pane = tui.Pane.new(80, 24, 0)
@@ -79,10 +81,10 @@ fn screen_after(bursts: [Str]) -> Text {
   pane.frame(0).text()
 }
 
-fn alt(key: Str) -> Text { "\x1b{key}" }
+fn alt(key: Str) -> Text { "⎋{key}" }
 
 test "Alt and a key only closes the help" {
-  expect screen_after(["Bd?", alt(each("q", "n", "f", "\x7f"))]) == screen_after(["Bd"])
+  expect screen_after(["Bd?", alt(each("q", "n", "f", "⌫"))]) == screen_after(["Bd"])
 }
 
 test "Alt-q leaves a link waiting" {
@@ -90,10 +92,10 @@ test "Alt-q leaves a link waiting" {
 }
 
 test "Alt-m doesn't answer a puzzle, from the help or outside it" {
-  expect screen_after(["p3\ra?", alt("m"), alt("m")]) == screen_after(["p3\ra"])
+  expect screen_after(["p3⏎a?", alt("m"), alt("m")]) == screen_after(["p3⏎a"])
 }
 
-test "Alt-m leaves no score" { expect left_after("p3\ra?{alt("m")}{alt("m")}q") == "" }
+test "Alt-m leaves no score" { expect left_after("p3⏎a?{alt("m")}{alt("m")}q") == "" }
 
 test "Alt-n brings the explanation back after w, and makes no object" {
   expect screen_after(["Cw", alt("n")]) == screen_after(["C"])
@@ -105,18 +107,18 @@ test "Alt-n brings the explanation back after w, and makes no object" {
 // ways to add Alt to a key such as an arrow.
 fn keys_with_alt() -> List<Text> {
   ascii = List.filled_by(128, code => "{Char(u8(code))}").filter(key => key != "\x1b")
-  (ascii + ["é", "\x1b[A", "\x1b[C", "\x1bOB", "\x1b[3~"]).map(key => alt(key))
+  (ascii + ["é", "↑", "→", "\x1bOB", "\x1b[3~"]).map(key => alt(key))
     + ["\x1b[1;3B", "\x1b[1;3D", "\x1b[1;7C", "\x1b[3;3~"]
 }
 
 test "every key with Alt closes the help or clears the answer to w, and does nothing else" {
-  (before, opening) = each(("BdDdb", "?"), ("p3\ra", "?"), ("m ", "?"), ("BdDdb", "w"))
+  (before, opening) = each(("BdDdb", "?"), ("p3⏎a", "?"), ("m ", "?"), ("BdDdb", "w"))
   expected = screen_after([before])
   for key in keys_with_alt() { expect screen_after([before + opening, key]) == expected }
 }
 
 test "anywhere else, every key with Alt does nothing" {
-  before = each("BdDdb", "p3\ra", "m ", "1l\x1b[B", "Ax", "s", "p1", "Q")
+  before = each("BdDdb", "p3⏎a", "m ", "1l↓", "Ax", "s", "p1", "Q")
   expected = screen_after([before])
   for key in keys_with_alt() { expect screen_after([before, key]) == expected }
 }
@@ -127,7 +129,7 @@ test "no key with Alt quits while the terminal is too small" {
 }
 
 test "Esc on its own takes back a question, and the next key is a command" {
-  expect screen_after([each("1l", "Ax", "s", "p1", "?", "Cw"), "\x1b", "n"]) == screen_after(["n"])
+  expect screen_after([each("1l", "Ax", "s", "p1", "?", "Cw"), "⎋", "n"]) == screen_after(["n"])
 }
 
 test "keypad 5 with Num Lock off closes the help, and clears the answer to w" {
@@ -155,7 +157,7 @@ test "any key's sequence clears the answer to w" {
 }
 
 test "anywhere else, a key that has no name does nothing" {
-  before = each("BdDdb", "p3\ra", "m ", "1l\x1b[B", "Ax", "s", "p1", "Q")
+  before = each("BdDdb", "p3⏎a", "m ", "1l↓", "Ax", "s", "p1", "Q")
   expect screen_after([before, "\x1b[E", "\x1bOE", "\x1b[1;3E"]) == screen_after([before])
 }
 

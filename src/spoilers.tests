@@ -1,15 +1,14 @@
 // Nothing that's said before a puzzle is answered may depend on its answer. So these tests press
 // the same keys in a puzzle and in its twin, which has the same question and objects but another
 // answer, and expect the same words in the same styles. They know nothing of the wording.
-import extra/term_ui as ui
-import extra/tui { Key, Run }
+import extra/tui { Run }
 import ./app { App }
 import ./helpers { objects_in, old_objects_in, survivors_in }
-import ./keys
+import ./player { Player }
 import ./puzzles { Number, Puzzle, last_number }
 import ./scenes { Scene }
 import ./student { Moves }
-import ./view { Screen }
+import ./typing { type_ignoring_refusals }
 import ./words { collection_key }
 
 fn answer_to(puzzle: Puzzle) -> List<Text> {
@@ -30,21 +29,18 @@ fn twin_of(puzzle: Puzzle) -> Puzzle {
   }
 }
 
-type Player { number: Number, screen: Screen, session: ui.Session }
+type Twin { number: Number, player: Player }
 
-fn Player.new(app: App, number: Number) -> Player {
-  var screen = Screen { app }
-  screen.app.open_puzzle(number)
-  Player { number, screen, session: ui.Session.new((80, 24)) }
+fn Twin.new(take app: App, number: Number) -> Twin {
+  app.open_puzzle(number)
+  Twin { number, player: Player.new(app) }
 }
 
 // Returns all that's then below the board, or all of the help, without the puzzle's number or the
 // next one's.
-fn Player.told_after(edit self, key: Key) -> List<List<Run>> {
-  @session.send_event(:key(key, :plain))
-  edit screen = @screen
-  frame =
-    @session.render((edit provider) => with ui.View = edit provider { view.show(edit screen) })
+fn Twin.told_after(edit self, key: Char) -> List<List<Run>> {
+  @player.press("{key}")
+  frame = @player.frame
   status = frame.text().lines().find_where(line => line.starts_with("── ")) else 0
   frame.runs()[status..].map(row => row.map(run => Run {
     ..run,
@@ -56,36 +52,24 @@ fn Player.told_after(edit self, key: Key) -> List<List<Run>> {
 }
 
 // Whether a key would answer the puzzle or open another, after which twins may rightly differ.
-fn parts_twins(app: App, key: Key) -> Bool {
+fn parts_twins(app: App, key: Char) -> Bool {
   match (app.mode, key) {
-    (:command, :char(char)) => app.unanswered() is some(puzzle)
+    (:command, _) => app.unanswered() is some(puzzle)
       and app.present().prediction is not none
-      and "{char}" == collection_key(puzzle.kind)
-    (:puzzle_number(digits), :enter) => digits.to_int() != 0
+      and "{key}" == collection_key(puzzle.kind)
+    (:puzzle_number(digits), '⏎') => digits.to_int() != 0
     else => false
   }
 }
 
-fn check_twins(app: App, puzzle: Puzzle, pressed: [Key]) {
-  var one = Player.new(app, puzzle.number), other = Player.new(app, twin_of(puzzle).number)
-  for key in [Key.escape] + pressed {
-    if parts_twins(one.screen.app, key) { continue }
+fn check_twins(app: App, puzzle: Puzzle, typed: Str) {
+  var one = Twin.new(app, puzzle.number), other = Twin.new(app, twin_of(puzzle).number)
+  for key in "⎋{typed}".chars {
+    if parts_twins(one.player.app(), key) { continue }
     expect one.told_after(key) == other.told_after(key)
-    expect one.screen.app.cursor == other.screen.app.cursor
-    expect one.screen.app.score == app.score and other.screen.app.score == app.score
+    expect one.player.app().cursor == other.player.app().cursor
+    expect one.player.app().score == app.score and other.player.app().score == app.score
   }
-}
-
-fn keys_in(typed: Str) -> List<Key> {
-  typed.char_list().map(char => match char {
-    '⏎' => Key.enter
-    '⎋' => Key.escape
-    '←' => Key.left
-    '→' => Key.right
-    '↑' => Key.up
-    '↓' => Key.down
-    else => Key.char(char)
-  })
 }
 
 // Each of these is refused in an unanswered puzzle, or does nothing.
@@ -102,7 +86,7 @@ test "a puzzle and its twin say the same of each object and root, and of the rig
     typed.add("{prediction}{in_vain}b ?⎋p0⏎⎋s1b")
   }
 
-  check_twins(App.new(:neighbors), puzzle, keys_in("{in_vain}{typed}"))
+  check_twins(App.new(:neighbors), puzzle, "{in_vain}{typed}")
 }
 
 type Choices = List<u8> where it.size <= 100
@@ -117,14 +101,9 @@ test "whatever came before and whatever is pressed, a puzzle and its twin say th
   choices: Choices,
 ) {
   var app = App.new(scene)
-  for move in moves {
-    for key in move.keys(app.heap()) {
-      _ = keys.press(edit app, key) catch _ {}
-    }
-  }
-
+  for move in moves { type_ignoring_refusals(edit app, move.keys(app.heap())) }
   app.finish_collection()
-  offered = keys_in("{in_vain}ddddwwaabb ?sp⎋⎋←→↑↓01234ABCDEFGHIJ")
-  pressed = choices.map(choice => offered[choice % offered.size])
-  check_twins(app, puzzles.numbered(number), pressed)
+  offered = "{in_vain}ddddwwaabb ?sp⎋⎋←→↑↓01234ABCDEFGHIJ".char_list()
+  typed = choices.map(choice => "{offered[choice % offered.size]}").join("")
+  check_twins(app, puzzles.numbered(number), typed)
 }

@@ -1,6 +1,5 @@
 // A generated student. Random keys are mostly refused, so this one types whole actions, which name
 // objects that exist.
-import extra/tui { Key }
 import ./heap { Address, Heap, Root }
 import ./helpers { objects_in, survivors_in }
 import ./marking { Kind }
@@ -33,11 +32,11 @@ pub type Move = act(Action) | open_puzzle(Favorite?) | predict_and_start(Kind)
 
 pub type Moves = List<Move> where it.size <= 60
 
-pub fn keys_to_open(number: Favorite?) -> List<Key> {
+pub fn keys_to_open(number: Favorite?) -> Text {
   digits = if number is some(chosen) { "{chosen}" } else { "" }
 
   // In the middle of a collection p is refused, and the Enter then finishes the collection.
-  "p{digits}".char_list().map(char => Key.char(char)) + [Key.enter]
+  "p{digits}⏎"
 }
 
 // Predicts just what a collection would free, and starts it. If all were already expected to
@@ -68,31 +67,33 @@ pub fn Holder.name(self, heap: Heap) -> Text {
 
 // A capital letter only moves the cursor if no question was asked, and Esc takes back one that's
 // left.
-pub fn Action.keys(self, heap: Heap) -> List<Key> {
+pub fn Action.keys(self, heap: Heap) -> Text {
   typed = match self {
     :make => "n"
     :link(holder, target) => "{holder.name(heap).trim_prefix("root ")}l{picked(heap, target)}"
     :cut(holder, target) => "{holder.name(heap).trim_prefix("root ")}x{picked(heap, target)}"
-    :cut_by_enter(holder) => "{holder.name(heap).trim_prefix("root ")}x\r"
+    :cut_by_enter(holder) => "{holder.name(heap).trim_prefix("root ")}x⏎"
     :flag(object) => "{picked(heap, object)}d"
     :all_survive => "a"
     :start(:minor) => "m"
     :start(:full) => "f"
     :forward => " "
     :back => "b"
-    :finish => "\r"
+    :finish => "⏎"
     :rewind => "r"
     :open(scene) => "s{Int(scene) + 1}"
   }
 
-  typed.char_list().map(char => if char == '\r' { Key.enter } else { Key.char(char) })
-    + [Key.escape]
+  "{typed}⎋"
 }
 
-pub fn Move.keys(self, heap: Heap) -> List<Key> {
+pub fn Move.keys(self, heap: Heap) -> Text {
   match self {
     :act(action) => action.keys(heap)
     :open_puzzle(number) => keys_to_open(number)
-    :predict_and_start(kind) => right_answer(heap, kind).flat_map(action => action.keys(heap))
+    :predict_and_start(kind) => right_answer(heap, kind).map(action => action.keys(heap)).join("")
   }
 }
+
+// Puzzle 7 asks about a full collection, which frees C, D, E, G and H. Root 4 has its only link.
+pub const right_for_7 = "CdDdEdGdHdf"

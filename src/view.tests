@@ -1,35 +1,11 @@
-// A Session runs the view with no terminal.
-
 import ./heap { Address, Name, heap_size }
 import ./marking { Kind }
+import ./player { Player, player_after, said_after, screen_after }
 import ./puzzles
 import ./reader { read_board }
-import ./student { Action, Actions, Moves, picked, right_answer }
+import ./student { Action, Actions, Moves, picked, right_answer, right_for_7 }
 
-const down = "\x1b[B"
 const all_survive = "Prediction: all will survive."
-
-fn render(edit session: ui.Session, edit screen: Screen) -> tui.Frame {
-  session.render((edit provider) => with ui.View = edit provider { show(edit screen) })
-}
-
-// Returns the text on the screen after these keys are typed.
-fn screen_after(typed: Str, size: (Int, Int) = (80, 24)) -> Text { frame_after(typed, size).text() }
-
-fn frame_after(typed: Str, size: (Int, Int) = (80, 24)) -> tui.Frame {
-  var screen = Screen { app: App.new(:empty) }, session = ui.Session.new(size)
-  session.send_keys(typed)
-  render(edit session, edit screen)
-}
-
-// Returns the words between the status line and the two rows of hints.
-fn said_on(text: Str, rows: Int) -> Text {
-  lines = text.lines()
-  status = lines.find_where(line => line.starts_with("── ")) else panic("there's no status line")
-  lines[status + 1..rows - 2].join(" ").words().list().join(" ")
-}
-
-fn said_after(typed: Str) -> Text { said_on(screen_after(typed), 24) }
 
 test "n makes an object, and puts the cursor on it" {
   text = screen_after("nn")
@@ -39,7 +15,7 @@ test "n makes an object, and puts the cursor on it" {
 test "arrows, names and numbers move the cursor" {
   expect screen_after("nnA").contains("┃A age 0┃ │B age 0│")
   expect screen_after("n3").contains("│2 │┃3 ┃│4 │")
-  expect screen_after("n{down}").contains("┗o3━")
+  expect screen_after("n↓").contains("┗o3━")
 }
 
 test "a refusal is shown until the next key" {
@@ -54,21 +30,18 @@ test "a small terminal is told what size it needs" {
 }
 
 test "a small terminal says that q quits, so it does even if a question was waiting" {
-  var screen = Screen { app: App.new(:neighbors) }, session = ui.Session.new((80, 24))
-  session.send_keys("l")
-  _ = render(edit session, edit screen)
-  session.resize((60, 20))
-  expect render(edit session, edit screen).text().contains("press q to quit")
-  session.send_keys("q")
-  _ = render(edit session, edit screen)
-  expect session.has_quit()
+  var player = Player.new()
+  player.press("l")
+  player.resize((60, 20))
+  expect player.text().contains("press q to quit")
+  player.press("q")
+  expect player.has_quit()
 }
 
 test "keys don't edit a heap that a small terminal is hiding" {
-  var screen = Screen { app: App.new(:neighbors) }, session = ui.Session.new((60, 20))
-  session.send_keys("xn")
-  _ = render(edit session, edit screen)
-  expect screen.app.heap() == Scene.neighbors.heap()
+  var player = Player.new(size: (60, 20))
+  player.press("xn")
+  expect player.app().heap() == Scene.neighbors.heap()
 }
 
 test "a screen of any size can be drawn" (columns: u8, rows: u8) {
@@ -78,7 +51,7 @@ test "a screen of any size can be drawn" (columns: u8, rows: u8) {
 test "each step of a collection is explained" {
   expect screen_after("nn1lbm").contains("A minor collection looks only at young space.")
   expect screen_after("nn1lbm ").contains("Root 1 points to B, so B is marked")
-  expect screen_after("nn1lbf\r").contains("The full collection freed A.")
+  expect screen_after("nn1lbf⏎").contains("The full collection freed A.")
 }
 
 test "the board shows what's marked, freed and moved, and the status line shows the phase" {
@@ -124,23 +97,23 @@ test "a question is shown with the keys that answer it" {
 }
 
 test "a cut leaves the flags to be judged" {
-  expect said_after("s1BdDd1xam\r")
+  expect said_after("s1BdDd1xam⏎")
     .starts_with("The minor collection freed A, B, C and D. You were right about 3 of 5 objects.")
 }
 
 test "a cut that's refused and then canceled leaves no step in the history" {
-  var screen = Screen { app: App.new(:neighbors) }, session = ui.Session.new((80, 24))
+  var player = Player.new()
   for (typed, shown) in [
     ("Axq", ["There's no object Q.", "Cut which link? Type C, or press Enter."]),
     ("d", ["The link doesn't lead to D.", "Cut which link? Type C, or press Enter."]),
-    ("\x1b", ["┃y3   ··┃", "w why  s scenes"]),
-    ("x\r", ["The link from A to C is cut.", "b step back"]),
-    ("Bx\r", ["Cut which link? Type C or D.", "┃y3   y4┃"]),
-    ("\x1b", ["The link from A to C is cut.", "┃y3   y4┃"]),
+    ("⎋", ["┃y3   ··┃", "w why  s scenes"]),
+    ("x⏎", ["The link from A to C is cut.", "b step back"]),
+    ("Bx⏎", ["Cut which link? Type C or D.", "┃y3   y4┃"]),
+    ("⎋", ["The link from A to C is cut.", "┃y3   y4┃"]),
     ("Cx", ["There's no link to cut here.", "The link from A to C is cut."]),
   ] {
-    session.send_keys(typed)
-    text = render(edit session, edit screen).text()
+    player.press(typed)
+    text = player.text()
     expect shown.all(words => text.contains(words)) and not text.contains("⚑")
   }
 }
@@ -157,68 +130,66 @@ test "Ctrl-H, which some terminals send for Backspace, steps back" {
 test "a flag is drawn, moves with its object, and is judged at the end" {
   expect screen_after("nnd1lb").contains("╭y1─────╮ ┏y2━⚑━━━┓")
   expect screen_after("nnd1lbm   ").contains("┏y1━⚑━✓━┓")
-  expect screen_after("ndn1lbm\r").contains("freed A. Your prediction was exactly right.")
+  expect screen_after("ndn1lbm⏎").contains("freed A. Your prediction was exactly right.")
 }
 
 test "a prediction that all will survive is judged, for one collection" {
-  expect said_after("s6am\r").ends_with("Your prediction was exactly right.")
-  expect said_after("s6am\r").contains("freed nothing.")
-  expect said_after("s6am\rm\r") == said_after("s6m\rm\r")
-  expect said_after("s6am\rrf\r")
+  expect said_after("s6am⏎").ends_with("Your prediction was exactly right.")
+  expect said_after("s6am⏎").contains("freed nothing.")
+  expect said_after("s6am⏎m⏎") == said_after("s6m⏎m⏎")
+  expect said_after("s6am⏎rf⏎")
     .ends_with("freed B, D and E. You were right about 2 of 5 objects. B, D and E died unflagged.")
-  expect said_after("s7anm\r").ends_with("You were right about 10 of 11 objects. K died unflagged.")
+  expect said_after("s7anm⏎").ends_with("You were right about 10 of 11 objects. K died unflagged.")
 }
 
 test "the screen shows that prediction for as long as it stands" {
-  expect screen_after("s7a{each("", "n", "nl", "Q", "s", "m", "m  ", "m\rr", "ab")}")
+  expect screen_after("s7a{each("", "n", "nl", "Q", "s", "m", "m  ", "m⏎r", "ab")}")
     .contains(all_survive)
-  expect not screen_after("s7a{each("a", "b", "Ad", "m\r", "s7")}").contains(all_survive)
+  expect not screen_after("s7a{each("a", "b", "Ad", "m⏎", "s7")}").contains(all_survive)
 }
 
 test "only the prediction that stands when the collection starts is judged" {
-  expect said_after("s1aBdDdm\r").ends_with("Your prediction was exactly right.")
-  expect said_after(each("s1Bdab am\r", "s1aBdBdm\r")) == "The minor collection freed B and D."
+  expect said_after("s1aBdDdm⏎").ends_with("Your prediction was exactly right.")
+  expect said_after(each("s1Bdab am⏎", "s1aBdBdm⏎")) == "The minor collection freed B and D."
 }
 
 test "asking for a scene during a collection doesn't cost the student the rest of it" {
-  expect screen_after("ndn1lbm s2b\r").contains("freed A. Your prediction was exactly right.")
+  expect screen_after("ndn1lbm s2b⏎").contains("freed A. Your prediction was exactly right.")
 }
 
 test "s lists the scenes" {
-  expect screen_after("s{down}").contains("▸ 2  An unreachable cycle")
+  expect screen_after("s↓").contains("▸ 2  An unreachable cycle")
 }
 
 test "p asks for a number, and says what Enter would open" {
   expect screen_after("").contains("p puzzle") and not screen_after("m").contains("p puzzle")
   expect said_after("p12") == "Open which puzzle, from 1 to 9999? 12_"
-  expect screen_after("p41\rp").contains("Enter open puzzle 42")
-  expect screen_after("p12{each("\x7f", "\x08")}") == screen_after("p1")
+  expect screen_after("p41⏎p").contains("Enter open puzzle 42")
+  expect screen_after("p12{each("⌫", "\x08")}") == screen_after("p1")
 }
 
 test "a puzzle's number and question are shown, until a scene opens" {
-  expect said_after("p7\r{each("", "a", "Bd", "s1b")}")
+  expect said_after("p7⏎{each("", "a", "Bd", "s1b")}")
     .starts_with("Puzzle 7. Score: 0 of 0 right. What will a full collection free?")
-  expect said_after("p3\r")
+  expect said_after("p3⏎")
     .starts_with("Puzzle 3. Score: 0 of 0 right. What will a minor collection free?")
-  expect not screen_after("p7\r{each("s1", "b")}").contains("Puzzle")
+  expect not screen_after("p7⏎{each("s1", "b")}").contains("Puzzle")
 }
 
 test "the question gives way to a note that it's answered, wherever the puzzle is in the history" {
-  said = said_after("p7\rp7\raf{each("", "\r", "\rnm", "r", "rb", "rbb", "\rp7\r")}")
+  said = said_after("p7⏎p7⏎af{each("", "⏎", "⏎nm", "r", "rb", "rbb", "⏎p7⏎")}")
   expect said.starts_with("Puzzle 7. Score: ")
     and said.contains(" right. You've answered this one.")
   expect not said.contains("What will") and not said.contains("to answer")
 }
 
 test "until a puzzle is answered, the only collection that's suggested is the one it asks about" {
-  expect said_after("p7\r").contains("Then press f to answer.")
-  expect said_after("p3\rBd").contains("then press m to find out.")
-  expect said_after("p7\ra").contains("Press f to find out")
-  expect screen_after("p7\r").contains("select  d flag to die  f answer with a full GC  p puzzle")
-  expect screen_after("p7\raf\r").contains("x cut  d flag to die  m minor  f full GC  p puzzle")
+  expect said_after("p7⏎").contains("Then press f to answer.")
+  expect said_after("p3⏎Bd").contains("then press m to find out.")
+  expect said_after("p7⏎a").contains("Press f to find out")
+  expect screen_after("p7⏎").contains("select  d flag to die  f answer with a full GC  p puzzle")
+  expect screen_after("p7⏎af⏎").contains("x cut  d flag to die  m minor  f full GC  p puzzle")
 }
-
-const right_for_7 = "CdDdEdGdHdf"
 
 fn score_after(typed: Str) -> Text {
   rest = said_after(typed).cut_text("Score: ").1 else return "none"
@@ -226,13 +197,13 @@ fn score_after(typed: Str) -> Text {
 }
 
 test "the score doesn't change until the answer's summary, and then stays changed" {
-  var typed = "p7\r{right_for_7}"
+  var typed = "p7⏎{right_for_7}"
   while not screen_after(typed).contains("[done]") {
     expect score_after(typed) == "0 of 0 right"
     typed.add(" ")
   }
 
-  for later in ["", "b", "r", "r ", "rbbbbbb ", "nm", "p8\r"] {
+  for later in ["", "b", "r", "r ", "rbbbbbb ", "nm", "p8⏎"] {
     expect score_after(typed + later) == "1 of 1 right"
   }
 
@@ -240,34 +211,34 @@ test "the score doesn't change until the answer's summary, and then stays change
 }
 
 test "leaving an answer's collection by any way changes the score, and trying again doesn't" {
-  expect score_after("p7\raf{each("b", " bb", " r", "\r", "b ")}") == "0 of 1 right"
-  expect score_after("p7\raf{each(" b", "n", "p8", "?r")}") == "0 of 0 right"
-  said = said_after("p7\raf r{right_for_7}\r")
+  expect score_after("p7⏎af{each("b", " bb", " r", "⏎", "b ")}") == "0 of 1 right"
+  expect score_after("p7⏎af{each(" b", "n", "p8", "?r")}") == "0 of 0 right"
+  said = said_after("p7⏎af r{right_for_7}⏎")
   expect said.contains("0 of 1 right") and said.ends_with("Your prediction was exactly right.")
 }
 
 test "a puzzle that was opened twice is answered in both places" {
-  typed = "p7\rp7\r{right_for_7}\rrbbbbbb"
+  typed = "p7⏎p7⏎{right_for_7}⏎rbbbbbb"
   expect said_after(typed).contains("You've answered")
     and screen_after("{typed}b").contains("An empty heap")
-  expect said_after("{typed}4x\r").contains("The link from root 4 to A is cut.")
-  expect score_after("{typed}4x\r{each("m", "f", "af")}\r") == "1 of 1 right"
+  expect said_after("{typed}4x⏎").contains("The link from root 4 to A is cut.")
+  expect score_after("{typed}4x⏎{each("m", "f", "af")}⏎") == "1 of 1 right"
 }
 
 test "every puzzle opens with all of its arrows, and with the same words as any other of its kind" {
   set_time_limit(120s)
-  var screen = Screen { app: App.new(:empty) }, session = ui.Session.new((80, 24))
+  var player = Player.new(App.new(:empty))
   thousands = each(0..10)
   for number in max(1000 * thousands, 1)..1000 * (thousands + 1) {
-    session.send_keys("bp{number}\r")
-    text = render(edit session, edit screen).text()
+    player.press("bp{number}⏎")
+    text = player.text()
     (kind, key) = if puzzles.numbered(number).kind is :minor {
       ("minor", "m")
     } else {
       ("full", "f")
     }
 
-    expect said_on(text, 24)
+    expect player.said()
       == "Puzzle {number}. Score: 0 of 0 right. What will a {kind} collection free? Flag each object that you expect to die with d, or press a if you expect all to survive. Then press {key} to answer. Only your first answer counts."
     expect not text.contains("no room for") and not text.contains("…")
   }
@@ -287,7 +258,7 @@ test "w says that both collections keep or free an object, until Esc" {
   expect said_after("s1Cw") == both_keep('C', "root 1 → A → C")
   expect said_after("s1CwDw") == both_free('D', "Only B, which is garbage, points")
   expect said_after("s1CwDwBw") == both_free('B', "Nothing points")
-  expect screen_after("s1CwDwBw\x1b") == screen_after("s1B")
+  expect screen_after("s1CwDwBw⎋") == screen_after("s1B")
 }
 
 test "w says why only a full collection frees an object" {
@@ -295,7 +266,7 @@ test "w says why only a full collection frees an object" {
   expect said_after("s4AwDw")
     == "A minor collection would keep D, because the dead old object F reaches it: F → C → D. {only_full}"
   expect said_after("s4AwDwFw") == "A minor collection would keep F, because it's old. {only_full}"
-  expect said_after("s4AwDwFwm\rm\rDw")
+  expect said_after("s4AwDwFwm⏎m⏎Dw")
     == "A minor collection would keep D, because it's old. {only_full}"
 }
 
@@ -313,33 +284,33 @@ test "w shows the shortest path, from the lowest root, by a first pointer" {
 test "asking why keeps the prediction, and the steps ahead" {
   expect said_after("s1BdDdbw") == both_free('D', "Only B, which is garbage, points")
   expect screen_after("s1BdDdbw ") == screen_after("s1BdDd")
-  expect said_after("s1BdDdbw m\r").ends_with("Your prediction was exactly right.")
+  expect said_after("s1BdDdbw m⏎").ends_with("Your prediction was exactly right.")
 }
 
 test "at a summary, w speaks of the heap as it now is, and r still rewinds" {
   expect screen_after("s1wCmw").contains("The program is paused")
-  expect said_after("s1wCmw\rw") == both_keep('C', "root 1 → A → C")
-  expect screen_after("s1wCmw\rwr") == screen_after("s1Cm\rr")
+  expect said_after("s1wCmw⏎w") == both_keep('C', "root 1 → A → C")
+  expect screen_after("s1wCmw⏎wr") == screen_after("s1Cm⏎r")
 }
 
 test "the longest path is shown whole, with the prediction and the same board" {
-  typed = "s7nnnn2x\rAldlfGlilhBlklllmlna"
+  typed = "s7nnnn2x⏎AldlfGlilhBlklllmlna"
   text = screen_after("{typed}w")
   expect text.contains("root 1 → C → E → A → D → F → G → I → H → J → B → K → L → M → N")
   expect text.contains(all_survive) and text.lines()[..18] == screen_after(typed).lines()[..18]
 }
 
 test "in an answered puzzle, the answer goes between the puzzle's row and the prediction" {
-  expect said_after("p7\rafrAw")
+  expect said_after("p7⏎afrAw")
     == "Puzzle 7. Score: 0 of 1 right. You've answered this one. {both_keep('A', "root 4 → A")} {all_survive}"
 }
 
 test "every scene fits the smallest terminal, at every step" {
-  var screen = Screen { app: App.new(each(Scene.all)) }, session = ui.Session.new((80, 24))
+  var player = Player.new(App.new(each(Scene.all)))
   for key in each("m", "f", "am", "af").char_list() + List.filled(40, ' ') {
-    text = render(edit session, edit screen).text()
+    text = player.text()
     expect not text.contains("no room for") and not text.contains("…")
-    session.send_event(:key(:char(key), :plain))
+    player.press("{key}")
   }
 }
 
@@ -350,9 +321,9 @@ test "? shows all of the help, and the next key only closes it" {
 }
 
 test "the help says that any key goes back, so q doesn't throw the heap away" {
-  var screen = Screen { app: App.new(:empty) }, session = ui.Session.new((80, 24))
-  session.send_keys("n?q")
-  expect render(edit session, edit screen).text() == screen_after("n") and not session.has_quit()
+  var player = Player.new(App.new(:empty))
+  player.press("n?q")
+  expect player.text() == screen_after("n") and not player.has_quit()
 }
 
 test "Ctrl-A and Ctrl-H close the help too, and do nothing else" {
@@ -361,18 +332,18 @@ test "Ctrl-A and Ctrl-H close the help too, and do nothing else" {
 
 test "the hints fit, and offer only the steps that can be taken" {
   expect screen_after("").contains("f full GC") and not screen_after("").contains("step forward")
-  expect screen_after("m").contains("Enter finish") and not screen_after("m\r").contains("finish")
+  expect screen_after("m").contains("Enter finish") and not screen_after("m⏎").contains("finish")
   expect screen_after("").contains("a all live") and not screen_after("m").contains("a all live")
   expect screen_after("").contains("s scenes") and not screen_after("m").contains("s scenes")
-  expect screen_after("m\rnb")
+  expect screen_after("m⏎nb")
     .contains("a all live  w why  Space step  b step back  r rewind  s scenes  ? help  q quit")
   expect screen_after("nnb")
     .contains("a all live  w why  Space step forward  b step back  s scenes  ? help  q quit")
 }
 
 test "the hints offer w, except during a collection or an unanswered puzzle, and the help has it" {
-  expect screen_after(each("", "s1C", "s1Cw", "s1m\r", "p7\raf\r")).contains("w why")
-  expect not screen_after(each("s1m", "s1l", "p7\r", "p7\rAd")).contains("w why")
+  expect screen_after(each("", "s1C", "s1Cw", "s1m⏎", "p7⏎af⏎")).contains("w why")
+  expect not screen_after(each("s1m", "s1l", "p7⏎", "p7⏎Ad")).contains("w why")
   expect screen_after("?").contains("w     ask why the selected object would live or die")
 }
 
@@ -384,74 +355,70 @@ test "b isn't suggested when there's no earlier step" {
 }
 
 test "one Space too many doesn't hide a collection's summary" {
-  text = screen_after("nm\r ")
+  text = screen_after("nm⏎ ")
   expect text.contains("freed A.") and text.contains("There's no next step.")
 }
 
 // Fills every cell. Every root and object points to I, which is about to be promoted, and each old
 // object also points to another young one.
 fn keys_for_a_full_heap() -> Text {
-  var typed = "nnnnnn1lalblcldlelfm\rm\rnnFlglhm\rm\rn2lim\rnnnnn1li3li4li"
+  var typed = "nnnnnn1lalblcldlelfm⏎m⏎nnFlglhm⏎m⏎n2lim⏎nnnnn1li3li4li"
   for name in "ABCDEFGHIJKLMN".chars { typed.add("{name}li{name}d") }
   typed + "HljIlkJllKlmLln"
 }
 
 test "a full heap's explanations are never cut short, and the step's arrows are drawn" {
-  var screen = Screen { app: App.new(:empty) }, session = ui.Session.new((80, 24))
-  session.send_keys(keys_for_a_full_heap())
-  _ = render(edit session, edit screen)
-  expect screen.app.heap().addresses().size == heap_size
-  session.send_keys(each("m", "f", "am", "af"))
+  var player = Player.new(App.new(:empty))
+  player.press(keys_for_a_full_heap())
+  expect player.app().heap().addresses().size == heap_size
+  player.press(each("m", "f", "am", "af"))
   loop {
-    text = render(edit session, edit screen).text()
-    sentences = explanation(screen.app).map(run => run.text).join("").trim()
+    text = player.text()
+    sentences = explanation(player.app()).map(run => run.text).join("").trim()
     expect text.words().list().join(" ").contains(sentences)
-    expect Picture.of(screen.app).highlighted.is_empty() or text.contains("┳") or text.contains("┻")
-    if not screen.app.is_collecting() { break }
-    session.send_keys(" ")
+    expect Picture.of(player.app()).highlighted.is_empty()
+      or text.contains("┳")
+      or text.contains("┻")
+    if not player.app().is_collecting() { break }
+    player.press(" ")
   }
 }
 
 test "a survivor's turn draws the arrows into it and out of it, whether it moves or not" {
   (typed, steps, said, arrows) = each(
-    ("p203\rAam", 10, "Now remembered, as old to young: A→C.", "F→A A→C"),
-    ("p61\ram", 11, "A survives, and is now age 1. It stays at y1", "D→A A→G A→F"),
-    ("p61\ram", 14, "D has reached age 2, so it's promoted", "G→D D→A"),
-    ("p318\ram", 7, "A survives, and is now age 1. It stays at y1", "E→A A→I"),
+    ("p203⏎Aam", 10, "Now remembered, as old to young: A→C.", "F→A A→C"),
+    ("p61⏎am", 11, "A survives, and is now age 1. It stays at y1", "D→A A→G A→F"),
+    ("p61⏎am", 14, "D has reached age 2, so it's promoted", "G→D D→A"),
+    ("p318⏎am", 7, "A survives, and is now age 1. It stays at y1", "E→A A→I"),
   )
-  frame = frame_after(typed + " ".repeat(steps))
-  expect said_on(frame.text(), 24).contains(said)
-  for arrow in arrows.words() { expect read_board(frame).arrows().has(arrow) }
+  player = player_after(typed + " ".repeat(steps))
+  expect player.said().contains(said)
+  for arrow in arrows.words() { expect read_board(player.frame).arrows().has(arrow) }
 }
 
 type Keys = List<u8> where it.size <= 200
 
 // Types any of the keys that do something, apart from q.
-fn type_at_random(edit session: ui.Session, edit screen: Screen, choices: Keys) {
-  typed = "nnlllxxdmmf    \r\rbrspww?01234ABCDEFGabcdefg\x1b".char_list()
-  for choice in choices {
-    session.send_keys("{typed[choice % typed.size]}")
-    _ = render(edit session, edit screen)
-  }
+fn type_at_random(edit player: Player, choices: Keys) {
+  typed = "nnlllxxdmmf    ⏎⏎brspww?01234ABCDEFGabcdefg⎋".char_list()
+  for choice in choices { player.press("{typed[choice % typed.size]}") }
 }
 
 test "no keys can crash the screen" (scene: Scene, choices: Keys) {
-  var screen = Screen { app: App.new(scene) }, session = ui.Session.new((80, 24))
-  type_at_random(edit session, edit screen, choices)
+  var player = Player.new(App.new(scene))
+  type_at_random(edit player, choices)
 }
 
 test "whatever was going on, both of the codes for Backspace do the same" (
   scene: Scene,
   choices: Keys,
 ) {
-  var screen = Screen { app: App.new(scene) }, session = ui.Session.new((80, 24))
-  type_at_random(edit session, edit screen, choices)
-  var expected = copy screen
-  session.send_keys("\x7f")
-  _ = render(edit session, edit expected)
-  session.send_keys("\x08")
-  _ = render(edit session, edit screen)
-  expect screen == expected
+  var player = Player.new(App.new(scene))
+  type_at_random(edit player, choices)
+  var expected = copy player
+  expected.press("⌫")
+  player.press("\x08")
+  expect player.screen == expected.screen
 }
 
 test "whatever was going on, any key with any modifiers only closes the help" (
@@ -460,16 +427,14 @@ test "whatever was going on, any key with any modifiers only closes the help" (
   key: tui.Key,
   mods: tui.Mods,
 ) {
-  var screen = Screen { app: App.new(scene) }, session = ui.Session.new((80, 24))
-  type_at_random(edit session, edit screen, choices)
-  session.send_event(:key(:escape, :plain))
-  _ = render(edit session, edit screen)
-  before = screen
-  session.send_keys("?")
-  expect render(edit session, edit screen).text().contains("Press any key")
-  session.send_event(:key(key, mods))
-  _ = render(edit session, edit screen)
-  expect screen == before and not session.has_quit()
+  var player = Player.new(App.new(scene))
+  type_at_random(edit player, choices)
+  player.press("⎋")
+  before = player.screen
+  player.press("?")
+  expect player.text().contains("Press any key")
+  player.press_key(key, mods)
+  expect player.screen == before and not player.has_quit()
 }
 
 test "whatever was going on, only q does anything while the heap can't be seen" (
@@ -478,15 +443,14 @@ test "whatever was going on, only q does anything while the heap can't be seen" 
   unseen: Keys,
   is_narrow: Bool,
 ) {
-  var screen = Screen { app: App.new(scene) }, session = ui.Session.new((80, 24))
-  type_at_random(edit session, edit screen, seen)
-  before = screen
-  session.resize(if is_narrow { (79, 24) } else { (80, 23) })
-  type_at_random(edit session, edit screen, unseen)
-  expect screen == before and not session.has_quit()
-  session.send_keys("q")
-  _ = render(edit session, edit screen)
-  expect session.has_quit()
+  var player = Player.new(App.new(scene))
+  type_at_random(edit player, seen)
+  before = player.screen
+  player.resize(if is_narrow { (79, 24) } else { (80, 23) })
+  type_at_random(edit player, unseen)
+  expect player.screen == before and not player.has_quit()
+  player.press("q")
+  expect player.has_quit()
 }
 
 test "whatever was going on, the key after w does just what it would have done" (
@@ -496,23 +460,20 @@ test "whatever was going on, the key after w does just what it would have done" 
   key: tui.Key,
   mods: tui.Mods,
 ) {
-  var screen = Screen { app: App.new(scene) }, session = ui.Session.new((80, 24))
-  for action in actions + [Action.finish] { act(edit session, edit screen, action) }
-  session.send_keys(picked(screen.app.heap(), object))
-  _ = render(edit session, edit screen)
-  var expected = copy screen
-  session.send_keys("w")
-  text = render(edit session, edit screen).text()
-  expect screen.app == expected.app
-  if screen.app.heap().addresses().is_empty() { return }
-  said = screen.why else panic("w was refused")
+  var player = Player.new(App.new(scene))
+  for action in actions + [Action.finish] { act(edit player, action) }
+  player.press(picked(player.app().heap(), object))
+  var expected = copy player
+  player.press("w")
+  text = player.text()
+  expect player.app() == expected.app()
+  if player.app().heap().addresses().is_empty() { return }
+  said = player.screen.why else panic("w was refused")
   expect said.lines().all(line => text.contains(line))
 
-  session.send_event(:key(key, mods))
-  _ = render(edit session, edit screen)
-  session.send_event(:key(key, mods))
-  _ = render(edit session, edit expected)
-  expect screen == expected
+  player.press_key(key, mods)
+  expected.press_key(key, mods)
+  expect player.screen == expected.screen
 }
 
 // Generated keys seldom include any one letter, so the next tests try all of these.
@@ -540,15 +501,14 @@ fn every_key() -> List<tui.Key> {
 
 // Returns what's drawn after these keys and one more, the state, and whether the program has quit.
 fn outcome(typed: Str, key: tui.Key, mods: tui.Mods = :plain) -> (Text, Screen, Bool) {
-  var screen = Screen { app: App.new(:neighbors) }, session = ui.Session.new((80, 24))
-  session.send_keys(typed)
-  session.send_event(:key(key, mods))
-  text = render(edit session, edit screen).text()
-  (text, screen, session.has_quit())
+  var player = Player.new()
+  player.press(typed)
+  player.press_key(key, mods)
+  (player.text(), player.screen, player.has_quit())
 }
 
 test "every key clears the answer to w, whether it works there or is refused" {
-  before = each("C", "BdDdb", "nA", "Cm\r", "p7\rafrA")
+  before = each("C", "BdDdb", "nA", "Cm⏎", "p7⏎afrA")
   for key in every_key() { expect outcome("{before}w", key) == outcome(before, key) }
 }
 
@@ -563,24 +523,23 @@ test "a key that's refused, does nothing or has a modifier also brings the expla
 }
 
 // Checks that the screen has the present heap, the arrows that matter now, and all that's said.
-fn check_screen(edit session: ui.Session, edit screen: Screen) {
-  frame = render(edit session, edit screen)
-  present = screen.app.present()
-  drawn = read_board(frame)
+fn check_screen(player: Player) {
+  present = player.app().present()
+  drawn = read_board(player.frame)
   drawn.expect_to_show(present.heap)
-  if screen.app.is_collecting() and present.story is :collecting(collection, step, _) {
+  if player.app().is_collecting() and present.story is :collecting(collection, step, _) {
     drawn.expect_arrows_of(collection.steps[step].event)
   } else {
-    drawn.expect_arrows_at(screen.app.cursor)
+    drawn.expect_arrows_at(player.app().cursor)
   }
 
-  expect drawn.heavy_slots() == Set.of(Picture.of(screen.app).highlighted)
+  expect drawn.heavy_slots() == Set.of(Picture.of(player.app()).highlighted)
   expect drawn.cells.map(cell => cell.is_flagged)
     == present.heap.cells.map(cell => cell is some(object) and present.flags().has(object.name))
 
   said = match present.story {
     :opened(scene) => "{scene.title}. {scene.introduction()}"
-    :opened_puzzle => puzzle_introduction(screen.app)
+    :opened_puzzle => puzzle_introduction(player.app())
     :edited(caption) => "{caption}"
     :collecting(collection, step, prediction) => {
       Explanation { text, warning } = explain(collection.value, step)
@@ -589,38 +548,38 @@ fn check_screen(edit session: ui.Session, edit screen: Screen) {
   }
 
   heading = if present.puzzle is some(puzzle) {
-    state = if screen.app.score.answers.has(puzzle.number) {
+    state = if player.app().score.answers.has(puzzle.number) {
       "You've answered this one."
     } else {
       "What will a {puzzle.kind.name} collection free?"
     }
 
-    "Puzzle {puzzle.number}. Score: {screen.app.score.shown()}. {state}"
+    "Puzzle {puzzle.number}. Score: {player.app().score.shown()}. {state}"
   } else {
     ""
   }
 
   reminder = if present.prediction?.flags == Set<Name>() { all_survive } else { "" }
-  expect said_on(frame.text(), frame.rows) == "{heading} {said} {reminder}".words().list().join(" ")
+  expect player.said() == "{heading} {said} {reminder}".words().list().join(" ")
 }
 
-fn act(edit session: ui.Session, edit screen: Screen, action: Action) {
-  for key in action.keys(screen.app.heap()) { session.send_event(:key(key, :plain)) }
-  check_screen(edit session, edit screen)
+fn act(edit player: Player, action: Action) {
+  player.press(action.keys(player.app().heap()))
+  check_screen(player)
 }
 
 // Steps through a collection and back again, with every screen checked.
-fn watch(edit session: ui.Session, edit screen: Screen, kind: Kind) {
+fn watch(edit player: Player, kind: Kind) {
   var frames = List<List<List<Run>>>()
-  act(edit session, edit screen, :start(kind))
-  while screen.app.is_collecting() {
-    frames.push(render(edit session, edit screen).runs())
-    act(edit session, edit screen, :forward)
+  act(edit player, :start(kind))
+  while player.app().is_collecting() {
+    frames.push(player.frame.runs())
+    act(edit player, :forward)
   }
 
   for frame in reverse frames {
-    act(edit session, edit screen, :back)
-    expect render(edit session, edit screen).runs() == frame
+    act(edit player, :back)
+    expect player.frame.runs() == frame
   }
 }
 
@@ -630,65 +589,63 @@ test "whatever the student does, the screen shows the heap and all that's said o
   kind: Kind,
   is_large: Bool,
 ) {
-  var screen = Screen { app: App.new(scene) }
-  var session = ui.Session.new(if is_large { (160, 50) } else { (80, 24) })
-  for action in actions + [Action.finish] { act(edit session, edit screen, action) }
-  watch(edit session, edit screen, kind)
+  var player = Player.new(App.new(scene), if is_large { (160, 50) } else { (80, 24) })
+  for action in actions + [Action.finish] { act(edit player, action) }
+  watch(edit player, kind)
 }
 
 test "whatever the student does among puzzles, the screen shows the heap and all that's said" (
   scene: Scene,
   moves: Moves,
 ) {
-  var screen = Screen { app: App.new(scene) }, session = ui.Session.new((80, 24))
+  var player = Player.new(App.new(scene))
   for move in moves {
-    for key in move.keys(screen.app.heap()) { session.send_event(:key(key, :plain)) }
-    check_screen(edit session, edit screen)
+    player.press(move.keys(player.app().heap()))
+    check_screen(player)
   }
 }
 
 test "any puzzle is shown truly at each step, and a right answer is scored" (
   number: puzzles.Number,
 ) {
-  var screen = Screen { app: App.new(:empty) }, session = ui.Session.new((80, 24))
-  session.send_keys("p{number}\r")
-  check_screen(edit session, edit screen)
-  for action in right_answer(screen.app.heap(), puzzles.numbered(number).kind) {
-    expect screen.app.unanswered() is not none
-      and not render(edit session, edit screen).text().contains("no room for")
-    act(edit session, edit screen, action)
+  var player = Player.new(App.new(:empty))
+  player.press("p{number}⏎")
+  check_screen(player)
+  for action in right_answer(player.app().heap(), puzzles.numbered(number).kind) {
+    expect player.app().unanswered() is not none and not player.text().contains("no room for")
+    act(edit player, action)
   }
 
-  while screen.app.is_collecting() { act(edit session, edit screen, :forward) }
-  said = said_on(render(edit session, edit screen).text(), 24)
+  while player.app().is_collecting() { act(edit player, :forward) }
+  said = player.said()
   expect said.contains("1 of 1 right") and said.ends_with("Your prediction was exactly right.")
 }
 
 test "a full heap is shown truly at every step, wherever the cursor is" {
-  var screen = Screen { app: App.new(:empty) }, session = ui.Session.new((80, 24))
-  session.send_keys(keys_for_a_full_heap() + each("1", "A", "H", "I", "N", "a"))
-  check_screen(edit session, edit screen)
-  watch(edit session, edit screen, each(Kind.all))
+  var player = Player.new(App.new(:empty))
+  player.press(keys_for_a_full_heap() + each("1", "A", "H", "I", "N", "a"))
+  check_screen(player)
+  watch(edit player, each(Kind.all))
 }
 
 // A puzzle's row, a warning and a prediction all take rows from the board here, as H is promoted
 // with a pointer from every object. It and the two that it points to are kept only by the dead.
 test "the longest explanations leave room for the step's arrows" {
-  var screen = Screen { app: App.new(:empty) }, session = ui.Session.new((80, 24))
-  emptied = "p7\raf\r4x\rf\r" + "nm\r".repeat(17)
-  var typed = "{emptied}nnnnnn1lalblcldlelfm\rm\rnFlgm\rm\rn2lhm\rnnnnn1x\r2x\r"
+  var player = Player.new(App.new(:empty))
+  emptied = "p7⏎af⏎4x⏎f⏎" + "nm⏎".repeat(17)
+  var typed = "{emptied}nnnnnn1lalblcldlelfm⏎m⏎nFlgm⏎m⏎n2lhm⏎nnnnn1x⏎2x⏎"
   for name in "ABCDEFGIJKLM".chars { typed.add("{name}lh") }
-  session.send_keys(typed + "GliHljHlkIllJlm" + each("a", "AdBdCdHdIdJd"))
-  check_screen(edit session, edit screen)
-  expect screen.app.heap().addresses().size == heap_size - 1
-  watch(edit session, edit screen, each(Kind.all))
+  player.press(typed + "GliHljHlkIllJlm" + each("a", "AdBdCdHdIdJd"))
+  check_screen(player)
+  expect player.app().heap().addresses().size == heap_size - 1
+  watch(edit player, each(Kind.all))
 }
 
 test "each step of the first hundred puzzles has its arrows" {
   set_time_limit(120s)
-  var screen = Screen { app: App.new(:empty) }, session = ui.Session.new((80, 24))
+  var player = Player.new(App.new(:empty))
   number = each(1..=100)
-  session.send_keys("p{number}\ra{collection_key(puzzles.numbered(number).kind)}")
-  check_screen(edit session, edit screen)
-  while screen.app.is_collecting() { act(edit session, edit screen, :forward) }
+  player.press("p{number}⏎a{collection_key(puzzles.numbered(number).kind)}")
+  check_screen(player)
+  while player.app().is_collecting() { act(edit player, :forward) }
 }
