@@ -7,28 +7,30 @@ import ./marking { Kind }
 import ./sketch { sketch }
 import ./student {
   Action, Actions, Favorite, Move, Moves, keys_to_open, picked, right_answer, right_for_7,
+  skip_names,
 }
 import ./typing { after, refusal, type_ignoring_refusals, type_into, type_key }
 
 test "a link's target is chosen by its letter, or with the cursor" {
-  expect after(each("nn1lalb", "nn1lAlB", "nn1l→→→→⏎l→⏎")).heap() == sketch([0, 0], 0, "1>A A>B")
+  expect after(each("s8nn1lalb", "s8nn1lAlB", "s8nn1l→→→→⏎l→⏎")).heap()
+    == sketch([0, 0], 0, "1>A A>B")
 }
 
-test "an object can point to itself" { expect after("nl⏎").heap() == sketch([0], 0, "A>A") }
+test "an object can point to itself" { expect after("s8nl⏎").heap() == sketch([0], 0, "A>A") }
 
 test "a root that's linked again is overwritten" {
-  app = after("nn1la1lb")
+  app = after("s8nn1la1lb")
   expect app.heap() == sketch([0, 0], 0, "1>B")
     and app.present().story == :edited("Root 1 now points to B instead of A.")
 }
 
 test "x asks which link, and Enter cuts an only link but neither of two" {
-  expect question(after("n1la1x")) == "Cut which link? Type A, or press Enter."
-  expect after("n1la1x{each("⏎", "a", "A")}").heap() == sketch([0], 0, "")
-  expect after("nnnAlbAlcAxbx⏎").heap() == sketch([0, 0, 0], 0, "")
-  expect after("nnnAlbAlcAx⏎") == after("nnnAlbAlcAx")
-  expect question(after("nnnAlbAlcAx")) == "Cut which link? Type B or C."
-  expect after("nnnAlbAlcAxc").heap() == sketch([0, 0, 0], 0, "A>B")
+  expect question(after("s8n1la1x")) == "Cut which link? Type A, or press Enter."
+  expect after("s8n1la1x{each("⏎", "a", "A")}").heap() == sketch([0], 0, "")
+  expect after("s8nnnAlbAlcAxbx⏎").heap() == sketch([0, 0, 0], 0, "")
+  expect after("s8nnnAlbAlcAx⏎") == after("s8nnnAlbAlcAx")
+  expect question(after("s8nnnAlbAlcAx")) == "Cut which link? Type B or C."
+  expect after("s8nnnAlbAlcAxc").heap() == sketch([0, 0, 0], 0, "A>B")
 }
 
 test "the letter after x cuts an only link, and doesn't also step back" {
@@ -44,7 +46,7 @@ test "the letter after x doesn't replace the flags" {
 }
 
 test "the letter after x doesn't quit" {
-  var app = after("nm⏎".repeat(16) + "n1lq1x")
+  var app = after("s8{skip_names('A', 'Q')}n1lq1x")
   expect type_key(edit app, 'q') == :carry_on and links_in(app.heap()).is_empty()
 }
 
@@ -56,33 +58,33 @@ test "any other letter after x is refused, and the question stays until Esc" {
 }
 
 test "Esc takes back a question" {
-  expect after("nnl←←⎋") == after("nn")
-  expect after("nnlaBlbx⎋") == after("nnlaBlb")
+  expect after("s8nnl←←⎋") == after("s8nn")
+  expect after("s8nnlaBlbx⎋") == after("s8nnlaBlb")
 }
 
 test "q quits, except where it would name an object" {
-  var app = after("n")
+  var app = after("s8n")
   expect type_key(edit app, 'q') == :quit
-  expect refusal("nl", 'q') == "There's no object Q."
+  expect refusal("s8nl", 'q') == "There's no object Q."
 }
 
 test "an edit that makes no sense is refused" {
-  expect refusal("", 'l').starts_with("There's nothing to link to.")
-  expect refusal("nnnnnn", 'n').starts_with("Young space is full.")
-  expect refusal("n→", 'l') == "There's no object at y2."
-  expect refusal("nl→", '⏎') == "There's no object at y2."
-  expect refusal("nl", '1') == "That's a root. Choose an object."
-  expect refusal("nlal", 'a') == "A already points to A."
-  expect refusal("nnlaBlb", 'l').starts_with("Both of B's fields are in use.")
-  expect refusal("n", 'x').starts_with("There's no link to cut here.")
-  expect refusal("nnnAlbAlcAx", 'a') == "Neither link leads to A."
+  expect refusal("s8", 'l').starts_with("There's nothing to link to.")
+  expect refusal("s8nnnnnn", 'n').starts_with("Young space is full.")
+  expect refusal("s8n→", 'l') == "There's no object at y2."
+  expect refusal("s8nl→", '⏎') == "There's no object at y2."
+  expect refusal("s8nl", '1') == "That's a root. Choose an object."
+  expect refusal("s8nlal", 'a') == "A already points to A."
+  expect refusal("s8nnlaBlb", 'l').starts_with("Both of B's fields are in use.")
+  expect refusal("s8n", 'x').starts_with("There's no link to cut here.")
+  expect refusal("s8nnnAlbAlcAx", 'a') == "Neither link leads to A."
 }
 
 test "a collection is stepped through, finished and rewound" {
-  expect after("nn1lbm").is_collecting() and after("nn1lbm ").heap() == after("nn1lb").heap()
-  expect after("nn1lbm  ").heap().find('A') is none
-  expect after("nn1lbm    ") == after("nn1lbm⏎") and not after("nn1lbm⏎").is_collecting()
-  expect after(each("nn1lbmr", "nn1lbm  r", "nn1lbm⏎r")).present() == after("nn1lb").present()
+  expect after("s8nn1lbm").is_collecting() and after("s8nn1lbm ").heap() == after("s8nn1lb").heap()
+  expect after("s8nn1lbm  ").heap().find('A') is none
+  expect after("s8nn1lbm    ") == after("s8nn1lbm⏎") and not after("s8nn1lbm⏎").is_collecting()
+  expect after("s8nn1lbm{each("", "  ", "⏎")}r").present() == after("s8nn1lb").present()
 }
 
 test "Space shows each of the collector's steps in turn, and b shows them again" {
@@ -105,46 +107,47 @@ test "Space shows each of the collector's steps in turn, and b shows them again"
 }
 
 test "a scene can be opened once a collection is finished or rewound" {
-  before = "nn1lbm {each("⏎", "r")}"
+  before = "s8nn1lbm {each("⏎", "r")}"
   expect after("{before}s2").heap() == Scene.cycle.heap()
   expect after("{before}s2b").present() == after(before).present()
 }
 
 test "a rewind goes back one collection only" {
-  expect after("n1lam⏎f⏎r").present() == after("n1lam⏎").present()
+  expect after("s8n1lam⏎f⏎r").present() == after("s8n1lam⏎").present()
 }
 
 test "stepping back undoes edits too, and an edit replaces what was ahead" {
-  expect after("nnb").heap() == after("n").heap() and after("nnb ").heap() == after("nn").heap()
-  expect not after("nm⏎rn").has_future()
+  expect after("s8nnb").heap() == after("s8n").heap()
+    and after("s8nnb ").heap() == after("s8nn").heap()
+  expect not after("s8nm⏎rn").has_future()
 }
 
 test "making, changing or withdrawing a prediction also replaces what was ahead" {
-  before = "n{each("", "d", "a")}nbA"
+  before = "s8n{each("", "d", "a")}nbA"
   expect after(before).has_future() and not after("{before}{each("d", "a")}").has_future()
 }
 
 test "the heap can't be edited or replaced in the middle of a collection" {
-  expect refusal("n1lam ", each('n', 'l', 'x', 'd', 'a', 'm', 'f', 's', 'p'))
+  expect refusal("s8n1lam ", each('n', 'l', 'x', 'd', 'a', 'm', 'f', 's', 'p'))
     .starts_with("The program is paused")
 }
 
 test "stepping past either end is refused" {
   expect refusal("", 'b') == "There's no earlier step."
-  expect refusal("n", ' ').starts_with("There's no next step.")
-  expect refusal("n", 'r') == "There's no collection to rewind here. Press b to step back."
+  expect refusal("s8n", ' ').starts_with("There's no next step.")
+  expect refusal("s8n", 'r') == "There's no collection to rewind here. Press b to step back."
 }
 
 test "d flags an object and unflags it, and flags last through other edits" {
-  expect after("ndn1lb").present().flags() == Set.of(['A'])
-  expect after("ndd").present().flags().is_empty()
-  expect refusal("", 'd') == "That's a root. Choose an object."
+  expect after("s8ndn1lb").present().flags() == Set.of(['A'])
+  expect after("s8ndd").present().flags().is_empty()
+  expect refusal("s8", 'd') == "That's a root. Choose an object."
 }
 
 test "flags don't change a collection, are cleared by it, and come back with a rewind" {
-  expect after("ndnd1lbm⏎").heap() == after("nn1lbm⏎").heap()
-  expect after("ndnd1lbm⏎").present().flags().is_empty()
-  expect after("ndnd1lbm⏎r").present() == after("ndnd1lb").present()
+  expect after("s8ndnd1lbm⏎").heap() == after("s8nn1lbm⏎").heap()
+  expect after("s8ndnd1lbm⏎").present().flags().is_empty()
+  expect after("s8ndnd1lbm⏎r").present() == after("s8ndnd1lb").present()
 }
 
 test "a clears the flags, and withdrawing it doesn't bring them back, but stepping back does" {
@@ -166,12 +169,12 @@ test "a stays through edits, lasts for one collection, and is dropped by a scene
 }
 
 test "a is refused on a heap with no objects" {
-  expect refusal(each("", "nm⏎"), 'a').starts_with("There's nothing to predict about.")
+  expect refusal(each("s8", "s8nm⏎"), 'a').starts_with("There's nothing to predict about.")
 }
 
 test "a means object A while a link or a cut is waiting" {
-  linked = after("nnlaBlb")
-  cut = after("nnlaBlbxa")
+  linked = after("s8nnlaBlb")
+  cut = after("s8nnlaBlbxa")
   expect linked.heap() == sketch([0, 0], 0, "B>A B>B") and linked.present().prediction is none
   expect links_in(cut.heap()) == [("B", "B")] and cut.present().prediction is none
 }
@@ -182,19 +185,21 @@ test "a scene is opened by its number, or with the cursor" {
 }
 
 test "the cursor in the list of scenes goes round at both ends" {
-  expect after("ns↑⏎").present().story == :opened(:empty)
-  expect after("s↑↓⏎").present().story == :opened(:neighbors)
+  expect after("s8ns↑⏎").present().story == :opened(:empty)
+  expect after("s8s↑↓⏎").present().story == :opened(:neighbors)
 }
 
 test "the other keys for stepping do the same" {
-  expect after("nm.") == after("nm ") and after(each("nm ,", "nm ⌫")) == after("nm b")
+  expect after("s8nm.") == after("s8nm ") and after(each("s8nm ,", "s8nm ⌫")) == after("s8nm b")
 }
 
 test "the arrow keys move the cursor each way" {
-  expect after("→→↓").cursor == :cell(7) and after("→→↓←↑").cursor == :root(0)
+  expect after("s8→→↓").cursor == :cell(7) and after("s8→→↓←↑").cursor == :root(0)
 }
 
-test "opening a scene puts the cursor on the first root" { expect after("ns2").cursor == :root(0) }
+test "opening a scene puts the cursor on the first root" {
+  expect after("s8ns2").cursor == :root(0)
+}
 
 test "a selected object stays selected when it's moved or promoted, and when that's taken back" {
   finish = each("⏎", " ".repeat(9))
@@ -216,22 +221,22 @@ test "a selected root or empty cell stays selected, and an object that arrives i
 }
 
 test "the selection stays on its cell through edits and scenes" {
-  expect after("nn{each("b", "b ")}").cursor == :cell(1)
+  expect after("s8nn{each("b", "b ")}").cursor == :cell(1)
 
   // E is at y5 in the first scene, and at o2 in the third.
   expect after("s1s3Eb").cursor == :cell(7) and after("s1s3bE ").cursor == :cell(4)
 }
 
 test "every letter can be selected and linked to" {
-  (skipped, name) =
-    each("ABCDEFGHIJKLMNOPQRSTUVWXYZ".char_list().map(name => (Int(name) - 65, "{name}")))
-  born = "nm⏎".repeat(skipped) + "n"
+  letter = each("ABCDEFGHIJKLMNOPQRSTUVWXYZ".char_list())
+  name = "{letter}"
+  born = "s8{skip_names('A', letter)}n"
   expect after("{born}1{name}").cursor == :cell(0)
   expect links_in(after("{born}1l{each(name, name.lower_ascii())}").heap()) == [("root 1", name)]
 }
 
 test "stepping back from a scene returns to the heap that it replaced" {
-  expect after("nd1las2b").present() == after("nd1la").present()
+  expect after("s8nd1las2b").present() == after("s8nd1la").present()
 }
 
 fn number_after(typed: Str) -> Int? { Int(try after(typed).present().puzzle?.number) }
@@ -300,7 +305,7 @@ test "w is refused on a root, on an empty cell and in the middle of a collection
 
 test "w means object W while a link or a cut is waiting" {
   expect refusal(each("s11l", "s1Bx"), 'w') == "There's no object W."
-  with_w = "nm⏎".repeat(22) + "nnlwXlx"
+  with_w = "s8{skip_names('A', 'W')}nnlwXlx"
   expect links_in(after(with_w).heap()) == [("X", "W"), ("X", "X")]
   expect links_in(after("{with_w}xw").heap()) == [("X", "X")]
 }

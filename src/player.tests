@@ -57,7 +57,7 @@ pub fn Player.said(self) -> Text {
 }
 
 pub fn player_after(typed: Str, size: (Int, Int) = (80, 24)) -> Player {
-  var player = Player.new(App.new(:empty), size)
+  var player = Player.new(size: size)
   player.press(typed)
   player
 }

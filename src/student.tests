@@ -1,6 +1,6 @@
 // A generated student. Random keys are mostly refused, so this one types whole actions, which name
 // objects that exist.
-import ./heap { Address, Heap, Root }
+import ./heap { Address, Heap, Name, Root }
 import ./helpers { objects_in, survivors_in }
 import ./marking { Kind }
 import ./scenes { Scene }
@@ -97,3 +97,9 @@ pub fn Move.keys(self, heap: Heap) -> Text {
 
 // Puzzle 7 asks about a full collection, which frees C, D, E, G and H. Root 4 has its only link.
 pub const right_for_7 = "CdDdEdGdHdf"
+
+// New objects are named in turn round the alphabet. These keys use up each name from `next` on, by
+// making an object and collecting it, so that the one that's made after them is called `wanted`.
+pub fn skip_names(next: Name, wanted: Name) -> Text {
+  "nm⏎".repeat((Int(wanted) - Int(next)).floor_mod(26))
+}

@@ -1,6 +1,8 @@
 // How the tests write keys, and press them in an App that has no screen.
 //
 // Keys are written as text. Each character stands for itself, apart from the symbols in `NamedKey`.
+// Every helper that takes only keys starts from the first scene, as the program does, so a test's
+// keys can be tried by hand. `s8` opens the empty heap.
 import extra/tui { Key }
 import ./app { App }
 import ./keys { Next, press }
@@ -41,7 +43,7 @@ pub fn type_ignoring_refusals(edit app: App, typed: Str) {
 }
 
 pub fn after(typed: Str) -> App {
-  var app = App.new(:empty)
+  var app = App.new(:neighbors)
   type_into(edit app, typed)
   app
 }

@@ -3,30 +3,30 @@ import ./marking { Kind }
 import ./player { Player, player_after, said_after, screen_after }
 import ./puzzles
 import ./reader { read_board }
-import ./student { Action, Actions, Moves, picked, right_answer, right_for_7 }
+import ./student { Action, Actions, Moves, picked, right_answer, right_for_7, skip_names }
 
 const all_survive = "Prediction: all will survive."
 
 test "n makes an object, and puts the cursor on it" {
-  text = screen_after("nn")
+  text = screen_after("s8nn")
   expect text.contains("│A age 0│ ┃B age 0┃") and text.contains("B is born at y2")
 }
 
 test "arrows, names and numbers move the cursor" {
-  expect screen_after("nnA").contains("┃A age 0┃ │B age 0│")
-  expect screen_after("n3").contains("│2 │┃3 ┃│4 │")
-  expect screen_after("n↓").contains("┗o3━")
+  expect screen_after("s8nnA").contains("┃A age 0┃ │B age 0│")
+  expect screen_after("s8n3").contains("│2 │┃3 ┃│4 │")
+  expect screen_after("s8n↓").contains("┗o3━")
 }
 
 test "a refusal is shown until the next key" {
-  expect screen_after("nnnnnnn").contains("Young space is full.")
-  expect screen_after("Q").contains("There's no object Q.")
-  expect screen_after("5").contains("There's no root 5.")
-  expect not screen_after("Q1").contains("There's no")
+  expect screen_after("s8nnnnnnn").contains("Young space is full.")
+  expect screen_after("s8Q").contains("There's no object Q.")
+  expect screen_after("s85").contains("There's no root 5.")
+  expect not screen_after("s8Q1").contains("There's no")
 }
 
 test "a small terminal is told what size it needs" {
-  expect screen_after("", each((79, 24), (80, 23))).contains("at least 80×24")
+  expect screen_after("s8", each((79, 24), (80, 23))).contains("at least 80×24")
 }
 
 test "a small terminal says that q quits, so it does even if a question was waiting" {
@@ -45,25 +45,25 @@ test "keys don't edit a heap that a small terminal is hiding" {
 }
 
 test "a screen of any size can be drawn" (columns: u8, rows: u8) {
-  _ = screen_after("n", (Int(columns), Int(rows)))
+  _ = screen_after("s8n", (Int(columns), Int(rows)))
 }
 
 test "each step of a collection is explained" {
-  expect screen_after("nn1lbm").contains("A minor collection looks only at young space.")
-  expect screen_after("nn1lbm ").contains("Root 1 points to B, so B is marked")
-  expect screen_after("nn1lbf⏎").contains("The full collection freed A.")
+  expect screen_after("s8nn1lbm").contains("A minor collection looks only at young space.")
+  expect screen_after("s8nn1lbm ").contains("Root 1 points to B, so B is marked")
+  expect screen_after("s8nn1lbf⏎").contains("The full collection freed A.")
 }
 
 test "the board shows what's marked, freed and moved, and the status line shows the phase" {
-  marking = screen_after("nn1lbm ")
+  marking = screen_after("s8nn1lbm ")
   expect marking.contains("╭y1─────╮ ┏y2━━━✓━┓")
     and marking.contains("step 2 of 5")
     and marking.contains("[mark]")
-  sweeping = screen_after("nn1lbm  ")
+  sweeping = screen_after("s8nn1lbm  ")
   expect sweeping.contains("┃A freed┃ │B age 0│") and sweeping.contains("[sweep]")
-  moving = screen_after("nn1lbm   ")
+  moving = screen_after("s8nn1lbm   ")
   expect moving.contains("┃B age 1┃ ╎B moved╎") and moving.contains("┏y1━━━✓━┓")
-  expect not screen_after("nn1lbm    ").contains("✓")
+  expect not screen_after("s8nn1lbm    ").contains("✓")
 }
 
 test "the screen says that a dead old object keeps a young one alive, when it happens" {
@@ -80,18 +80,18 @@ test "the screen says that a dead old object keeps a young one alive, when it ha
 test "the status line counts the steps, and names the phase of each" {
   (steps, phase) = each((0, "start"), (1, "mark"), (2, "sweep"), (3, "move & promote"), (4, "done"))
   (key, kind) = each(("m", "Minor"), ("f", "Full"))
-  text = screen_after("nn1lb{key}" + " ".repeat(steps))
+  text = screen_after("s8nn1lb{key}" + " ".repeat(steps))
   expect text.contains("{kind} collection, step {steps + 1} of 5")
   expect text.contains("[{phase}]") and text.count("[") == 1
 }
 
 test "a question is shown with the keys that answer it" {
-  linking = screen_after("nl")
+  linking = screen_after("s8nl")
   expect linking.contains("What should A point to?") and linking.contains("a-z link to that object")
-  cutting = screen_after("nnlaBlbx")
+  cutting = screen_after("s8nnlaBlbx")
   expect cutting.contains("Cut which link? Type A or B.") and cutting.contains("a-z cut the link")
   expect not cutting.contains("Enter")
-  only = screen_after("nlax")
+  only = screen_after("s8nlax")
   expect only.contains("Cut which link? Type A, or press Enter.")
     and only.contains("a-z cut the link to that object  Enter cut the only link")
 }
@@ -119,7 +119,7 @@ test "a cut that's refused and then canceled leaves no step in the history" {
 }
 
 test "stepping back draws the same screen again" {
-  typed = "nnn1lblcm" + " ".repeat(each(0..6))
+  typed = "s8nnn1lblcm" + " ".repeat(each(0..6))
   expect screen_after("{typed} b") == screen_after(typed)
 }
 
@@ -128,9 +128,9 @@ test "Ctrl-H, which some terminals send for Backspace, steps back" {
 }
 
 test "a flag is drawn, moves with its object, and is judged at the end" {
-  expect screen_after("nnd1lb").contains("╭y1─────╮ ┏y2━⚑━━━┓")
-  expect screen_after("nnd1lbm   ").contains("┏y1━⚑━✓━┓")
-  expect screen_after("ndn1lbm⏎").contains("freed A. Your prediction was exactly right.")
+  expect screen_after("s8nnd1lb").contains("╭y1─────╮ ┏y2━⚑━━━┓")
+  expect screen_after("s8nnd1lbm   ").contains("┏y1━⚑━✓━┓")
+  expect screen_after("s8ndn1lbm⏎").contains("freed A. Your prediction was exactly right.")
 }
 
 test "a prediction that all will survive is judged, for one collection" {
@@ -154,7 +154,7 @@ test "only the prediction that stands when the collection starts is judged" {
 }
 
 test "asking for a scene during a collection doesn't cost the student the rest of it" {
-  expect screen_after("ndn1lbm s2b⏎").contains("freed A. Your prediction was exactly right.")
+  expect screen_after("s8ndn1lbm s2b⏎").contains("freed A. Your prediction was exactly right.")
 }
 
 test "s lists the scenes" {
@@ -162,7 +162,7 @@ test "s lists the scenes" {
 }
 
 test "p asks for a number, and says what Enter would open" {
-  expect screen_after("").contains("p puzzle") and not screen_after("m").contains("p puzzle")
+  expect screen_after("s8").contains("p puzzle") and not screen_after("s8m").contains("p puzzle")
   expect said_after("p12") == "Open which puzzle, from 1 to 9999? 12_"
   expect screen_after("p41⏎p").contains("Enter open puzzle 42")
   expect screen_after("p12{each("⌫", "\x08")}") == screen_after("p1")
@@ -220,14 +220,14 @@ test "leaving an answer's collection by any way changes the score, and trying ag
 test "a puzzle that was opened twice is answered in both places" {
   typed = "p7⏎p7⏎{right_for_7}⏎rbbbbbb"
   expect said_after(typed).contains("You've answered")
-    and screen_after("{typed}b").contains("An empty heap")
+    and screen_after("{typed}b").contains("A survivor and its neighbor")
   expect said_after("{typed}4x⏎").contains("The link from root 4 to A is cut.")
   expect score_after("{typed}4x⏎{each("m", "f", "af")}⏎") == "1 of 1 right"
 }
 
 test "every puzzle opens with all of its arrows, and with the same words as any other of its kind" {
   set_time_limit(120s)
-  var player = Player.new(App.new(:empty))
+  var player = Player.new()
   thousands = each(0..10)
   for number in max(1000 * thousands, 1)..1000 * (thousands + 1) {
     player.press("bp{number}⏎")
@@ -315,15 +315,15 @@ test "every scene fits the smallest terminal, at every step" {
 }
 
 test "? shows all of the help, and the next key only closes it" {
-  text = screen_after("?")
+  text = screen_after("s8?")
   expect keys.help.lines().all(line => text.contains(line))
-  expect screen_after("?n") == screen_after("")
+  expect screen_after("s8?n") == screen_after("s8")
 }
 
 test "the help says that any key goes back, so q doesn't throw the heap away" {
-  var player = Player.new(App.new(:empty))
-  player.press("n?q")
-  expect player.text() == screen_after("n") and not player.has_quit()
+  var player = Player.new()
+  player.press("s8n?q")
+  expect player.text() == screen_after("s8n") and not player.has_quit()
 }
 
 test "Ctrl-A and Ctrl-H close the help too, and do nothing else" {
@@ -331,20 +331,23 @@ test "Ctrl-A and Ctrl-H close the help too, and do nothing else" {
 }
 
 test "the hints fit, and offer only the steps that can be taken" {
-  expect screen_after("").contains("f full GC") and not screen_after("").contains("step forward")
-  expect screen_after("m").contains("Enter finish") and not screen_after("m⏎").contains("finish")
-  expect screen_after("").contains("a all live") and not screen_after("m").contains("a all live")
-  expect screen_after("").contains("s scenes") and not screen_after("m").contains("s scenes")
-  expect screen_after("m⏎nb")
+  expect screen_after("s8").contains("f full GC")
+    and not screen_after("s8").contains("step forward")
+  expect screen_after("s8m").contains("Enter finish")
+    and not screen_after("s8m⏎").contains("finish")
+  expect screen_after("s8").contains("a all live")
+    and not screen_after("s8m").contains("a all live")
+  expect screen_after("s8").contains("s scenes") and not screen_after("s8m").contains("s scenes")
+  expect screen_after("s8m⏎nb")
     .contains("a all live  w why  Space step  b step back  r rewind  s scenes  ? help  q quit")
-  expect screen_after("nnb")
+  expect screen_after("s8nnb")
     .contains("a all live  w why  Space step forward  b step back  s scenes  ? help  q quit")
 }
 
 test "the hints offer w, except during a collection or an unanswered puzzle, and the help has it" {
   expect screen_after(each("", "s1C", "s1Cw", "s1m⏎", "p7⏎af⏎")).contains("w why")
   expect not screen_after(each("s1m", "s1l", "p7⏎", "p7⏎Ad")).contains("w why")
-  expect screen_after("?").contains("w     ask why the selected object would live or die")
+  expect screen_after("s8?").contains("w     ask why the selected object would live or die")
 }
 
 test "b isn't suggested when there's no earlier step" {
@@ -355,20 +358,20 @@ test "b isn't suggested when there's no earlier step" {
 }
 
 test "one Space too many doesn't hide a collection's summary" {
-  text = screen_after("nm⏎ ")
+  text = screen_after("s8nm⏎ ")
   expect text.contains("freed A.") and text.contains("There's no next step.")
 }
 
 // Fills every cell. Every root and object points to I, which is about to be promoted, and each old
 // object also points to another young one.
 fn keys_for_a_full_heap() -> Text {
-  var typed = "nnnnnn1lalblcldlelfm⏎m⏎nnFlglhm⏎m⏎n2lim⏎nnnnn1li3li4li"
+  var typed = "s8nnnnnn1lalblcldlelfm⏎m⏎nnFlglhm⏎m⏎n2lim⏎nnnnn1li3li4li"
   for name in "ABCDEFGHIJKLMN".chars { typed.add("{name}li{name}d") }
   typed + "HljIlkJllKlmLln"
 }
 
 test "a full heap's explanations are never cut short, and the step's arrows are drawn" {
-  var player = Player.new(App.new(:empty))
+  var player = Player.new()
   player.press(keys_for_a_full_heap())
   expect player.app().heap().addresses().size == heap_size
   player.press(each("m", "f", "am", "af"))
@@ -608,7 +611,7 @@ test "whatever the student does among puzzles, the screen shows the heap and all
 test "any puzzle is shown truly at each step, and a right answer is scored" (
   number: puzzles.Number,
 ) {
-  var player = Player.new(App.new(:empty))
+  var player = Player.new()
   player.press("p{number}⏎")
   check_screen(player)
   for action in right_answer(player.app().heap(), puzzles.numbered(number).kind) {
@@ -622,7 +625,7 @@ test "any puzzle is shown truly at each step, and a right answer is scored" (
 }
 
 test "a full heap is shown truly at every step, wherever the cursor is" {
-  var player = Player.new(App.new(:empty))
+  var player = Player.new()
   player.press(keys_for_a_full_heap() + each("1", "A", "H", "I", "N", "a"))
   check_screen(player)
   watch(edit player, each(Kind.all))
@@ -631,8 +634,10 @@ test "a full heap is shown truly at every step, wherever the cursor is" {
 // A puzzle's row, a warning and a prediction all take rows from the board here, as H is promoted
 // with a pointer from every object. It and the two that it points to are kept only by the dead.
 test "the longest explanations leave room for the step's arrows" {
-  var player = Player.new(App.new(:empty))
-  emptied = "p7⏎af⏎4x⏎f⏎" + "nm⏎".repeat(17)
+  var player = Player.new()
+
+  // Puzzle 7 has used the names A to I, and the objects that follow are named from A again.
+  emptied = "p7⏎af⏎4x⏎f⏎{skip_names('J', 'A')}"
   var typed = "{emptied}nnnnnn1lalblcldlelfm⏎m⏎nFlgm⏎m⏎n2lhm⏎nnnnn1x⏎2x⏎"
   for name in "ABCDEFGIJKLM".chars { typed.add("{name}lh") }
   player.press(typed + "GliHljHlkIllJlm" + each("a", "AdBdCdHdIdJd"))
@@ -643,7 +648,7 @@ test "the longest explanations leave room for the step's arrows" {
 
 test "each step of the first hundred puzzles has its arrows" {
   set_time_limit(120s)
-  var player = Player.new(App.new(:empty))
+  var player = Player.new()
   number = each(1..=100)
   player.press("p{number}⏎a{collection_key(puzzles.numbered(number).kind)}")
   check_screen(player)
