@@ -24,15 +24,16 @@ pub type Action =
 
 pub type Actions = List<Action> where it.size <= 60
 
-// These are few, so that a puzzle is often opened again. They ask about both kinds of collection.
-pub type Favorite = Int where 6 <= it <= 7
+// The puzzles that the student opens by number. They're few, so that one is often opened again, and
+// they ask about both kinds of collection.
+pub type RepeatedPuzzle = Int where 6 <= it <= 7
 
 // What a student who also tries the puzzles does. With no number, it's the next puzzle.
-pub type Move = act(Action) | open_puzzle(Favorite?) | predict_and_start(Kind)
+pub type Move = act(Action) | open_puzzle(RepeatedPuzzle?) | predict_and_start(Kind)
 
 pub type Moves = List<Move> where it.size <= 60
 
-pub fn keys_to_open(number: Favorite?) -> Text {
+pub fn keys_to_open(number: RepeatedPuzzle?) -> Text {
   digits = if number is some(chosen) { "{chosen}" } else { "" }
 
   // In the middle of a collection p is refused, and the Enter then finishes the collection.
