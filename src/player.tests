@@ -67,3 +67,11 @@ pub fn screen_after(typed: Str, size: (Int, Int) = (80, 24)) -> Text {
 }
 
 pub fn said_after(typed: Str) -> Text { player_after(typed).said() }
+
+pub type RandomKeys = List<u8> where it.size <= 200
+
+// Presses any of the keys that do something, apart from q.
+pub fn Player.press_at_random(edit self, choices: RandomKeys) {
+  typed = "nnlllxxdmmf    ⏎⏎brspww?01234ABCDEFGabcdefg⎋".char_list()
+  for choice in choices { @press("{typed[choice % typed.size]}") }
+}

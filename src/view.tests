@@ -1,6 +1,6 @@
 import ./heap { Address, Name, heap_size }
 import ./marking { Kind }
-import ./player { Player, player_after, said_after, screen_after }
+import ./player { Player, RandomKeys, player_after, said_after, screen_after }
 import ./puzzles
 import ./reader { read_board }
 import ./student { Action, Actions, Moves, picked, right_answer, right_for_7, skip_names }
@@ -314,22 +314,6 @@ test "every scene fits the smallest terminal, at every step" {
   }
 }
 
-test "? shows all of the help, and the next key only closes it" {
-  text = screen_after("s8?")
-  expect keys.help.lines().all(line => text.contains(line))
-  expect screen_after("s8?n") == screen_after("s8")
-}
-
-test "the help says that any key goes back, so q doesn't throw the heap away" {
-  var player = Player.new()
-  player.press("s8n?q")
-  expect player.text() == screen_after("s8n") and not player.has_quit()
-}
-
-test "Ctrl-A and Ctrl-H close the help too, and do nothing else" {
-  expect screen_after("s1m ?{each("\x01", "\x08")}") == screen_after("s1m ")
-}
-
 test "the hints fit, and offer only the steps that can be taken" {
   expect screen_after("s8").contains("f full GC")
     and not screen_after("s8").contains("step forward")
@@ -399,58 +383,34 @@ test "a survivor's turn draws the arrows into it and out of it, whether it moves
   for arrow in arrows.words() { expect read_board(player.frame).arrows().has(arrow) }
 }
 
-type Keys = List<u8> where it.size <= 200
-
-// Types any of the keys that do something, apart from q.
-fn type_at_random(edit player: Player, choices: Keys) {
-  typed = "nnlllxxdmmf    ⏎⏎brspww?01234ABCDEFGabcdefg⎋".char_list()
-  for choice in choices { player.press("{typed[choice % typed.size]}") }
-}
-
-test "no keys can crash the screen" (scene: Scene, choices: Keys) {
+test "no keys can crash the screen" (scene: Scene, choices: RandomKeys) {
   var player = Player.new(App.new(scene))
-  type_at_random(edit player, choices)
+  player.press_at_random(choices)
 }
 
 test "whatever was going on, both of the codes for Backspace do the same" (
   scene: Scene,
-  choices: Keys,
+  choices: RandomKeys,
 ) {
   var player = Player.new(App.new(scene))
-  type_at_random(edit player, choices)
+  player.press_at_random(choices)
   var expected = copy player
   expected.press("⌫")
   player.press("\x08")
   expect player.screen == expected.screen
 }
 
-test "whatever was going on, any key with any modifiers only closes the help" (
-  scene: Scene,
-  choices: Keys,
-  key: tui.Key,
-  mods: tui.Mods,
-) {
-  var player = Player.new(App.new(scene))
-  type_at_random(edit player, choices)
-  player.press("⎋")
-  before = player.screen
-  player.press("?")
-  expect player.text().contains("Press any key")
-  player.press_key(key, mods)
-  expect player.screen == before and not player.has_quit()
-}
-
 test "whatever was going on, only q does anything while the heap can't be seen" (
   scene: Scene,
-  seen: Keys,
-  unseen: Keys,
+  seen: RandomKeys,
+  unseen: RandomKeys,
   is_narrow: Bool,
 ) {
   var player = Player.new(App.new(scene))
-  type_at_random(edit player, seen)
+  player.press_at_random(seen)
   before = player.screen
   player.resize(if is_narrow { (79, 24) } else { (80, 23) })
-  type_at_random(edit player, unseen)
+  player.press_at_random(unseen)
   expect player.screen == before and not player.has_quit()
   player.press("q")
   expect player.has_quit()
@@ -566,7 +526,7 @@ fn check_screen(player: Player) {
   expect player.said() == "{heading} {said} {reminder}".words().list().join(" ")
 }
 
-fn act(edit player: Player, action: Action) {
+pub fn act(edit player: Player, action: Action) {
   player.press(action.keys(player.app().heap()))
   check_screen(player)
 }
