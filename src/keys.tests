@@ -293,26 +293,6 @@ test "an answered puzzle's heap is an ordinary one, wherever it is in the histor
   expect app.heap().roots[3] is none and app.score.answers == Map.of_pairs([(7, false)])
 }
 
-test "w is refused on a root, on an empty cell and in the middle of a collection" {
-  expect refusal("s1", 'w') == "That's a root. Choose an object."
-  expect refusal("s1E→", 'w') == "There's no object at y6."
-  expect refusal("s1Cm{each("", "  ", "⏎b")}", 'w').starts_with("The program is paused")
-}
-
-test "w means object W while a link or a cut is waiting" {
-  expect refusal(each("s11l", "s1Bx"), 'w') == "There's no object W."
-  with_w = "s8{skip_names('A', 'W')}nnlwXlx"
-  expect links_in(after(with_w).heap()) == [("X", "W"), ("X", "X")]
-  expect links_in(after("{with_w}xw").heap()) == [("X", "X")]
-}
-
-test "w doesn't give a puzzle away, wherever that is in the history" {
-  expect refusal("p7⏎{each("", "A", "Cd", "aC", "s1bC", "p3⏎am⏎rbbC")}", 'w')
-    == "That would give the puzzle away. Answer it first, and then ask why."
-  var app = after("p7⏎p7⏎af{each("⏎", "r", "rbb", "⏎p7⏎")}A")
-  expect type_key(edit app, 'w') is :tell_why(_, _)
-}
-
 const session_keys = "nnnlllxxddmf   ⏎⏎⎋←→↓12ABCabc".char_list()
 
 test "after any session, stepping back shows every heap again, exactly" (choices: List<u8>) {

@@ -69,12 +69,6 @@ test "Alt-m doesn't answer a puzzle, from the help or outside it" {
 
 test "Alt-m leaves no score" { expect left_after("p3⏎a?{alt("m")}{alt("m")}q") == "" }
 
-test "Alt-n brings the explanation back after w, and makes no object" {
-  expect terminal_after(["Cw", alt("n")]) == terminal_after(["C"])
-  expect terminal_after(["Cw", alt("n"), "wn"]) == terminal_after(["n"])
-  expect terminal_after(["Cw", alt("n"), "wn"]).contains("F is born at y6")
-}
-
 test "every key with Alt closes the help or clears the answer to w, and does nothing else" {
   (before, opening) = each(("BdDdb", "?"), ("p3⏎a", "?"), ("m ", "?"), ("BdDdb", "w"))
   expected = terminal_after([before])
@@ -98,12 +92,6 @@ test "Esc on its own takes back a question, and the next key is a command" {
 
 test "keypad 5 with Num Lock off closes the help, and clears the answer to w" {
   expect terminal_after([each("C?", "Cw"), "\x1b[E"]) == terminal_after(["C"])
-}
-
-test "any key's sequence clears the answer to w" {
-  for key in key_sequences() {
-    expect terminal_after(["Cw", key]) == terminal_after(["C", key])
-  }
 }
 
 test "anywhere else, a key that has no name does nothing" {

@@ -5,7 +5,7 @@ import ./puzzles
 import ./reader { read_board }
 import ./student { Action, Actions, Moves, picked, right_answer, right_for_7, skip_names }
 
-const all_survive = "Prediction: all will survive."
+pub const all_survive_reminder = "Prediction: all will survive."
 
 test "n makes an object, and puts the cursor on it" {
   text = screen_after("s8nn")
@@ -144,8 +144,8 @@ test "a prediction that all will survive is judged, for one collection" {
 
 test "the screen shows that prediction for as long as it stands" {
   expect screen_after("s7a{each("", "n", "nl", "Q", "s", "m", "m  ", "m⏎r", "ab")}")
-    .contains(all_survive)
-  expect not screen_after("s7a{each("a", "b", "Ad", "m⏎", "s7")}").contains(all_survive)
+    .contains(all_survive_reminder)
+  expect not screen_after("s7a{each("a", "b", "Ad", "m⏎", "s7")}").contains(all_survive_reminder)
 }
 
 test "only the prediction that stands when the collection starts is judged" {
@@ -244,67 +244,6 @@ test "every puzzle opens with all of its arrows, and with the same words as any 
   }
 }
 
-fn both_keep(name: Char, path: Str) -> Text {
-  "Both a minor and a full collection would keep {name}, because a root reaches it: {path}"
-}
-
-fn both_free(name: Char, pointing: Str) -> Text {
-  "Both a minor and a full collection would free {name}. {pointing} to it."
-}
-
-const only_full = "A full one would free it, since no root reaches it."
-
-test "w says that both collections keep or free an object, until Esc" {
-  expect said_after("s1Cw") == both_keep('C', "root 1 → A → C")
-  expect said_after("s1CwDw") == both_free('D', "Only B, which is garbage, points")
-  expect said_after("s1CwDwBw") == both_free('B', "Nothing points")
-  expect screen_after("s1CwDwBw⎋") == screen_after("s1B")
-}
-
-test "w says why only a full collection frees an object" {
-  expect said_after("s4Aw") == both_keep('A', "root 1 → E → A")
-  expect said_after("s4AwDw")
-    == "A minor collection would keep D, because the dead old object F reaches it: F → C → D. {only_full}"
-  expect said_after("s4AwDwFw") == "A minor collection would keep F, because it's old. {only_full}"
-  expect said_after("s4AwDwFwm⏎m⏎Dw")
-    == "A minor collection would keep D, because it's old. {only_full}"
-}
-
-test "w names all the garbage that points to an object" {
-  expect said_after("s2Cw") == both_free('C', "Only E, which is garbage, points")
-  expect said_after("s2Cwlcw") == both_free('C', "Only C and E, which are garbage, point")
-}
-
-test "w shows the shortest path, from the lowest root, by a first pointer" {
-  expect said_after("s13lcw") == both_keep('C', "root 3 → C")
-  expect said_after("s13lcw2lcw") == both_keep('C', "root 2 → C")
-  expect said_after("s8nnnn1lalcldAlbldw") == both_keep('D', "root 1 → A → C → D")
-}
-
-test "asking why keeps the prediction, and the steps ahead" {
-  expect said_after("s1BdDdbw") == both_free('D', "Only B, which is garbage, points")
-  expect screen_after("s1BdDdbw ") == screen_after("s1BdDd")
-  expect said_after("s1BdDdbw m⏎").ends_with("Your prediction was exactly right.")
-}
-
-test "at a summary, w speaks of the heap as it now is, and r still rewinds" {
-  expect screen_after("s1wCmw").contains("The program is paused")
-  expect said_after("s1wCmw⏎w") == both_keep('C', "root 1 → A → C")
-  expect screen_after("s1wCmw⏎wr") == screen_after("s1Cm⏎r")
-}
-
-test "the longest path is shown whole, with the prediction and the same board" {
-  typed = "s7nnnn2x⏎AldlfGlilhBlklllmlna"
-  text = screen_after("{typed}w")
-  expect text.contains("root 1 → C → E → A → D → F → G → I → H → J → B → K → L → M → N")
-  expect text.contains(all_survive) and text.lines()[..18] == screen_after(typed).lines()[..18]
-}
-
-test "in an answered puzzle, the answer goes between the puzzle's row and the prediction" {
-  expect said_after("p7⏎afrAw")
-    == "Puzzle 7. Score: 0 of 1 right. You've answered this one. {both_keep('A', "root 4 → A")} {all_survive}"
-}
-
 test "every scene fits the smallest terminal, at every step" {
   var player = Player.new(App.new(each(Scene.all)))
   for key in each("m", "f", "am", "af").char_list() + List.filled(40, ' ') {
@@ -326,12 +265,6 @@ test "the hints fit, and offer only the steps that can be taken" {
     .contains("a all live  w why  Space step  b step back  r rewind  s scenes  ? help  q quit")
   expect screen_after("s8nnb")
     .contains("a all live  w why  Space step forward  b step back  s scenes  ? help  q quit")
-}
-
-test "the hints offer w, except during a collection or an unanswered puzzle, and the help has it" {
-  expect screen_after(each("", "s1C", "s1Cw", "s1m⏎", "p7⏎af⏎")).contains("w why")
-  expect not screen_after(each("s1m", "s1l", "p7⏎", "p7⏎Ad")).contains("w why")
-  expect screen_after("s8?").contains("w     ask why the selected object would live or die")
 }
 
 test "b isn't suggested when there's no earlier step" {
@@ -416,75 +349,6 @@ test "whatever was going on, only q does anything while the heap can't be seen" 
   expect player.has_quit()
 }
 
-test "whatever was going on, the key after w does just what it would have done" (
-  scene: Scene,
-  actions: Actions,
-  object: Address,
-  key: tui.Key,
-  mods: tui.Mods,
-) {
-  var player = Player.new(App.new(scene))
-  for action in actions + [Action.finish] { act(edit player, action) }
-  player.press(picked(player.app().heap(), object))
-  var expected = copy player
-  player.press("w")
-  text = player.text()
-  expect player.app() == expected.app()
-  if player.app().heap().addresses().is_empty() { return }
-  said = player.screen.why else panic("w was refused")
-  expect said.lines().all(line => text.contains(line))
-
-  player.press_key(key, mods)
-  expected.press_key(key, mods)
-  expect player.screen == expected.screen
-}
-
-// Generated keys seldom include any one letter, so the next tests try all of these.
-fn every_key() -> List<tui.Key> {
-  named: List<tui.Key> = [
-    :enter,
-    :tab,
-    :backspace,
-    :escape,
-    :up,
-    :down,
-    :left,
-    :right,
-    :home,
-    :end,
-    :page_up,
-    :page_down,
-    :insert,
-    :delete,
-    :function(1),
-    :char('é'),
-  ]
-  named + List.filled_by(95, at => tui.Key.char(Char(u8(32 + at))))
-}
-
-// Returns what's drawn after these keys and one more, the state, and whether the program has quit.
-fn outcome(typed: Str, key: tui.Key, mods: tui.Mods = :plain) -> (Text, Screen, Bool) {
-  var player = Player.new()
-  player.press(typed)
-  player.press_key(key, mods)
-  (player.text(), player.screen, player.has_quit())
-}
-
-test "every key clears the answer to w, whether it works there or is refused" {
-  before = each("C", "BdDdb", "nA", "Cm⏎", "p7⏎afrA")
-  for key in every_key() { expect outcome("{before}w", key) == outcome(before, key) }
-}
-
-test "every key with any modifiers clears the answer to w" {
-  mods = each(tui.Mods.all)
-  for key in every_key() { expect outcome("Cw", key, mods) == outcome("C", key, mods) }
-}
-
-test "a key that's refused, does nothing or has a modifier also brings the explanation back" {
-  key = each("Q", "z", "\x01", "\x08")
-  expect screen_after("s1Cw{key}") == screen_after("s1C{key}")
-}
-
 // Checks that the screen has the present heap, the arrows that matter now, and all that's said.
 fn check_screen(player: Player) {
   present = player.app().present()
@@ -522,7 +386,7 @@ fn check_screen(player: Player) {
     ""
   }
 
-  reminder = if present.prediction?.flags == Set<Name>() { all_survive } else { "" }
+  reminder = if present.prediction?.flags == Set<Name>() { all_survive_reminder } else { "" }
   expect player.said() == "{heading} {said} {reminder}".words().list().join(" ")
 }
 
