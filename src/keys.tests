@@ -235,64 +235,6 @@ test "stepping back from a scene returns to the heap that it replaced" {
   expect after("s8nd1las2b").present() == after("s8nd1la").present()
 }
 
-fn number_after(typed: Str) -> Int? { Int(try after(typed).present().puzzle?.number) }
-
-test "a puzzle is opened by its number, of which a fifth digit is ignored" {
-  expect after("p41⏎").heap() == puzzles.numbered(41).heap
-  expect number_after(each("p123456⌫⏎", "p0123⏎", "p⌫9⌫1n2 ↓3⏎")) == 123
-}
-
-test "Enter alone opens the puzzle after the last one opened, whatever was stepped back over" {
-  expect number_after(each("p⏎", "p5⌫⏎", "p5⎋p⏎", "p9999⏎p⏎")) == 1
-  expect number_after("p41⏎{each("", "b", "s2", "bp7⎋")}p⏎") == 42
-  expect number_after("p41⏎p7⏎bp⏎") == 8
-}
-
-test "puzzle 0 is refused, and the number can then be corrected or taken back" {
-  expect refusal("p{each("0", "0000", "00001")}", '⏎').starts_with("There's no puzzle 0.")
-  expect number_after("p0⌫5⏎") == 5 and after("p123⏎p0⎋") == after("p123⏎")
-}
-
-test "a puzzle opens as a scene does" {
-  before = "s1{each("Bd", "Ba", "Cm⏎", "Bdm⏎r")}"
-  app = after("{before}p7⏎")
-  expect app.present().prediction is none and app.cursor == :root(0) and app.mode is :command
-  expect after("{before}p7⏎b").present() == after(before).present() and not app.has_future()
-}
-
-test "q quits while a puzzle's number is being typed" {
-  var app = after("p4")
-  expect type_key(edit app, 'q') == :quit
-}
-
-test "until a puzzle is answered, edits and other collections are refused, each with its reason" {
-  expect refusal("p7⏎{each("", "a", "4", "A", "Bd")}", each('n', 'l', 'x'))
-    == "A puzzle's heap can't be edited until you've answered it."
-  expect refusal("p7⏎{each("", "a")}", 'm')
-    == "This puzzle asks about a full collection, f. Answer that first."
-  expect refusal("p3⏎a", 'f') == "This puzzle asks about a minor collection, m. Answer that first."
-  expect refusal(each("p7⏎", "p7⏎aa", "p7⏎BdBd", "p7⏎ab", "s1ap7⏎"), 'f')
-    .starts_with("Predict first")
-  expect refusal("p7⏎", ' ').ends_with("predict with d or a, and then press f.")
-}
-
-test "changing a prediction, stepping and leaving a puzzle cost nothing" {
-  expect after("p7⏎aBdbb  p8⏎as1BdDdm⏎").score.answers.is_empty()
-  expect after("p7⏎aBdp8⏎s1m⏎p7⏎{right_for_7}").score.answers == Map.of_pairs([(7, true)])
-}
-
-test "starting the collection is the answer, and only the first counts" {
-  again = each("r", "⏎p7⏎", "bbbbbbbp7⏎")
-  expect after("p7⏎af{each("", "⏎", "rbp7⏎{right_for_7}")}").score.answers
-    == Map.of_pairs([(7, false)])
-  expect after("p7⏎{right_for_7}{again}af").score.answers == Map.of_pairs([(7, true)])
-}
-
-test "an answered puzzle's heap is an ordinary one, wherever it is in the history" {
-  app = after("p7⏎p7⏎af{each("rbb", "r", "⏎p7⏎")}4x⏎n1lam⏎")
-  expect app.heap().roots[3] is none and app.score.answers == Map.of_pairs([(7, false)])
-}
-
 const session_keys = "nnnlllxxddmf   ⏎⏎⎋←→↓12ABCabc".char_list()
 
 test "after any session, stepping back shows every heap again, exactly" (choices: List<u8>) {

@@ -26,6 +26,15 @@ pub fn terminal_after(bursts: [Str]) -> Text {
   pane.frame(0).text()
 }
 
+// Runs the program, and returns what it prints after it has left the alternate screen.
+pub fn left_after(typed: Str) -> Text {
+  run_as_written()
+  Stdin.after(1s, terminal_bytes(typed))
+  _ = main()
+  output = Stdout.out.utf8_lossy()
+  output.cut_text("\x1b[?1049l").1 else panic("it didn't leave the alternate screen")
+}
+
 pub fn alt(key: Str) -> Text { "⎋{key}" }
 
 // The bytes of every key with Alt, apart from Esc, which is read as Esc twice. Terminals have two

@@ -1,17 +1,7 @@
-// Starting and quitting, and the line that's left on the terminal.
-import ./student { right_for_7 }
+// Starting and quitting.
 import ./typing { terminal_bytes }
 
 with main
-
-// Runs the program, and returns what it prints after it has left the alternate screen.
-fn left_after(typed: Str) -> Text {
-  run_as_written()
-  Stdin.after(1s, terminal_bytes(typed))
-  _ = main()
-  output = Stdout.out.utf8_lossy()
-  output.cut_text("\x1b[?1049l").1 else panic("it didn't leave the alternate screen")
-}
 
 test "q quits, and the terminal is put back" {
   // If the q were lost, the program would rightly keep running.
@@ -35,39 +25,9 @@ test "the terminal is put back after SIGTERM" {
   expect Terminal.mode is :normal and Signals.exit_signal == :term
 }
 
-test "quitting leaves no line if no puzzle was answered" {
-  expect left_after(each("q", "p⏎p41⏎bp⏎q", "p7⏎nlxmfams1BdDdm⏎q", "p7⏎a\x03")) == ""
-}
-
-test "quitting leaves the score, which stepping back doesn't change" {
-  expect left_after("p7⏎{right_for_7}⏎rbbbbbb {each("q", "\x03", "sq", "p1q")}")
-    == "Puzzles: 1 of 1 right.\n"
-}
-
-test "the line counts an answer whose collection is still running" {
-  expect left_after("p12⏎am⏎p3⏎BdDdm⏎p7⏎af{each("\x03", "q", "?\x03")}")
-    == "Puzzles: 1 of 3 right. Missed: 7, 12.\n"
-}
-
-test "answering a to each of the first ten scores 2" {
-  typed = "mmmmmmfmff".char_list().map(key => "p⏎a{key}⏎").join("")
-  expect left_after("{typed}q") == "Puzzles: 2 of 10 right. Missed: 1, 2, 3, 4, 5, 7, 9, 10.\n"
-}
-
-test "a signal leaves no line" {
-  Signals.after(2s, :term)
-  expect left_after("p7⏎af⏎") == ""
-}
-
 test "Alt-q leaves a link waiting" {
   expect terminal_after(["1l", alt("q"), "e"]).contains("Root 1 now points to E instead of A.")
 }
-
-test "Alt-m doesn't answer a puzzle, from the help or outside it" {
-  expect terminal_after(["p3⏎a?", alt("m"), alt("m")]) == terminal_after(["p3⏎a"])
-}
-
-test "Alt-m leaves no score" { expect left_after("p3⏎a?{alt("m")}{alt("m")}q") == "" }
 
 test "every key with Alt closes the help or clears the answer to w, and does nothing else" {
   (before, opening) = each(("BdDdb", "?"), ("p3⏎a", "?"), ("m ", "?"), ("BdDdb", "w"))

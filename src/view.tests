@@ -161,89 +161,6 @@ test "s lists the scenes" {
   expect screen_after("s↓").contains("▸ 2  An unreachable cycle")
 }
 
-test "p asks for a number, and says what Enter would open" {
-  expect screen_after("s8").contains("p puzzle") and not screen_after("s8m").contains("p puzzle")
-  expect said_after("p12") == "Open which puzzle, from 1 to 9999? 12_"
-  expect screen_after("p41⏎p").contains("Enter open puzzle 42")
-  expect screen_after("p12{each("⌫", "\x08")}") == screen_after("p1")
-}
-
-test "a puzzle's number and question are shown, until a scene opens" {
-  expect said_after("p7⏎{each("", "a", "Bd", "s1b")}")
-    .starts_with("Puzzle 7. Score: 0 of 0 right. What will a full collection free?")
-  expect said_after("p3⏎")
-    .starts_with("Puzzle 3. Score: 0 of 0 right. What will a minor collection free?")
-  expect not screen_after("p7⏎{each("s1", "b")}").contains("Puzzle")
-}
-
-test "the question gives way to a note that it's answered, wherever the puzzle is in the history" {
-  said = said_after("p7⏎p7⏎af{each("", "⏎", "⏎nm", "r", "rb", "rbb", "⏎p7⏎")}")
-  expect said.starts_with("Puzzle 7. Score: ")
-    and said.contains(" right. You've answered this one.")
-  expect not said.contains("What will") and not said.contains("to answer")
-}
-
-test "until a puzzle is answered, the only collection that's suggested is the one it asks about" {
-  expect said_after("p7⏎").contains("Then press f to answer.")
-  expect said_after("p3⏎Bd").contains("then press m to find out.")
-  expect said_after("p7⏎a").contains("Press f to find out")
-  expect screen_after("p7⏎").contains("select  d flag to die  f answer with a full GC  p puzzle")
-  expect screen_after("p7⏎af⏎").contains("x cut  d flag to die  m minor  f full GC  p puzzle")
-}
-
-fn score_after(typed: Str) -> Text {
-  rest = said_after(typed).cut_text("Score: ").1 else return "none"
-  rest.cut('.').0
-}
-
-test "the score doesn't change until the answer's summary, and then stays changed" {
-  var typed = "p7⏎{right_for_7}"
-  while not screen_after(typed).contains("[done]") {
-    expect score_after(typed) == "0 of 0 right"
-    typed.add(" ")
-  }
-
-  for later in ["", "b", "r", "r ", "rbbbbbb ", "nm", "p8⏎"] {
-    expect score_after(typed + later) == "1 of 1 right"
-  }
-
-  expect score_after("{typed}rbbbbbb") == "none"
-}
-
-test "leaving an answer's collection by any way changes the score, and trying again doesn't" {
-  expect score_after("p7⏎af{each("b", " bb", " r", "⏎", "b ")}") == "0 of 1 right"
-  expect score_after("p7⏎af{each(" b", "n", "p8", "?r")}") == "0 of 0 right"
-  said = said_after("p7⏎af r{right_for_7}⏎")
-  expect said.contains("0 of 1 right") and said.ends_with("Your prediction was exactly right.")
-}
-
-test "a puzzle that was opened twice is answered in both places" {
-  typed = "p7⏎p7⏎{right_for_7}⏎rbbbbbb"
-  expect said_after(typed).contains("You've answered")
-    and screen_after("{typed}b").contains("A survivor and its neighbor")
-  expect said_after("{typed}4x⏎").contains("The link from root 4 to A is cut.")
-  expect score_after("{typed}4x⏎{each("m", "f", "af")}⏎") == "1 of 1 right"
-}
-
-test "every puzzle opens with all of its arrows, and with the same words as any other of its kind" {
-  set_time_limit(120s)
-  var player = Player.new()
-  thousands = each(0..10)
-  for number in max(1000 * thousands, 1)..1000 * (thousands + 1) {
-    player.press("bp{number}⏎")
-    text = player.text()
-    (kind, key) = if puzzles.numbered(number).kind is :minor {
-      ("minor", "m")
-    } else {
-      ("full", "f")
-    }
-
-    expect player.said()
-      == "Puzzle {number}. Score: 0 of 0 right. What will a {kind} collection free? Flag each object that you expect to die with d, or press a if you expect all to survive. Then press {key} to answer. Only your first answer counts."
-    expect not text.contains("no room for") and not text.contains("…")
-  }
-}
-
 test "every scene fits the smallest terminal, at every step" {
   var player = Player.new(App.new(each(Scene.all)))
   for key in each("m", "f", "am", "af").char_list() + List.filled(40, ' ') {
@@ -350,7 +267,7 @@ test "whatever was going on, only q does anything while the heap can't be seen" 
 }
 
 // Checks that the screen has the present heap, the arrows that matter now, and all that's said.
-fn check_screen(player: Player) {
+pub fn check_screen(player: Player) {
   present = player.app().present()
   drawn = read_board(player.frame)
   drawn.expect_to_show(present.heap)
@@ -430,22 +347,6 @@ test "whatever the student does among puzzles, the screen shows the heap and all
     player.press(move.keys(player.app().heap()))
     check_screen(player)
   }
-}
-
-test "any puzzle is shown truly at each step, and a right answer is scored" (
-  number: puzzles.Number,
-) {
-  var player = Player.new()
-  player.press("p{number}⏎")
-  check_screen(player)
-  for action in right_answer(player.app().heap(), puzzles.numbered(number).kind) {
-    expect player.app().unanswered() is not none and not player.text().contains("no room for")
-    act(edit player, action)
-  }
-
-  while player.app().is_collecting() { act(edit player, :forward) }
-  said = player.said()
-  expect said.contains("1 of 1 right") and said.ends_with("Your prediction was exactly right.")
 }
 
 test "a full heap is shown truly at every step, wherever the cursor is" {
