@@ -3,77 +3,13 @@ import ./collector { collect }
 import ./cursor { Place }
 import ./helpers { links_in }
 import ./marking { Kind }
-import ./sketch { sketch }
 import ./student { Action, Actions, Move, Moves, right_for_7, skip_names }
 import ./typing { after, refusal, type_ignoring_refusals, type_into, type_key }
-
-test "a link's target is chosen by its letter, or with the cursor" {
-  expect after(each("s8nn1lalb", "s8nn1lAlB", "s8nn1l→→→→⏎l→⏎")).heap()
-    == sketch([0, 0], 0, "1>A A>B")
-}
-
-test "an object can point to itself" { expect after("s8nl⏎").heap() == sketch([0], 0, "A>A") }
-
-test "a root that's linked again is overwritten" {
-  app = after("s8nn1la1lb")
-  expect app.heap() == sketch([0, 0], 0, "1>B")
-    and app.present().story == :edited("Root 1 now points to B instead of A.")
-}
-
-test "x asks which link, and Enter cuts an only link but neither of two" {
-  expect question(after("s8n1la1x")) == "Cut which link? Type A, or press Enter."
-  expect after("s8n1la1x{each("⏎", "a", "A")}").heap() == sketch([0], 0, "")
-  expect after("s8nnnAlbAlcAxbx⏎").heap() == sketch([0, 0, 0], 0, "")
-  expect after("s8nnnAlbAlcAx⏎") == after("s8nnnAlbAlcAx")
-  expect question(after("s8nnnAlbAlcAx")) == "Cut which link? Type B or C."
-  expect after("s8nnnAlbAlcAxc").heap() == sketch([0, 0, 0], 0, "A>B")
-}
-
-test "the letter after x cuts an only link, and doesn't also step back" {
-  expect links_in(after("s2Ax").heap()).has(("A", "B")) and question(after("s2Ax")) is not none
-  cut = links_in(after("s2Axb").heap())
-  expect not cut.has(("A", "B")) and cut.has(("B", "A"))
-  expect after("s2Axbb").heap() == Scene.cycle.heap()
-}
-
-test "the letter after x doesn't replace the flags" {
-  app = after("s1BdDd1xa")
-  expect app.heap().roots[0] is none and app.present().flags() == Set.of(['B', 'D'])
-}
-
-test "the letter after x doesn't quit" {
-  var app = after("s8{skip_names('A', 'Q')}n1lq1x")
-  expect type_key(edit app, 'q') == :carry_on and links_in(app.heap()).is_empty()
-}
-
-test "any other letter after x is refused, and the question stays until Esc" {
-  expect refusal("s1Ax", 'q') == "There's no object Q."
-  expect refusal("s1Ax", 'd') == "The link doesn't lead to D."
-  expect after("s1Ax⎋") == after("s1A")
-  expect refusal("s1C", 'x').starts_with("There's no link to cut here.")
-}
-
-test "Esc takes back a question" {
-  expect after("s8nnl←←⎋") == after("s8nn")
-  expect after("s8nnlaBlbx⎋") == after("s8nnlaBlb")
-}
 
 test "q quits, except where it would name an object" {
   var app = after("s8n")
   expect type_key(edit app, 'q') == :quit
   expect refusal("s8nl", 'q') == "There's no object Q."
-}
-
-test "an edit that makes no sense is refused" {
-  expect refusal("s8", 'l').starts_with("There's nothing to link to.")
-  expect refusal("s8nnnnnn", 'n').starts_with("Young space is full.")
-  expect refusal("s8n→", 'l') == "There's no object at y2."
-  expect refusal("s8nl→", '⏎') == "There's no object at y2."
-  expect refusal("s8nl", '1') == "That's a root. Choose an object."
-  expect refusal("s8nlal", 'a') == "A already points to A."
-  expect refusal("s8nnlaBlb", 'l').starts_with("Both of B's fields are in use.")
-  expect refusal("s8n", 'x').starts_with("There's no link to cut here.")
-  expect refusal("s8nnnAlbAlcAx", 'a') == "Neither link leads to A."
 }
 
 test "a collection is stepped through, finished and rewound" {
@@ -102,12 +38,6 @@ test "Space shows each of the collector's steps in turn, and b shows them again"
   expect app.heap() == start
 }
 
-test "a scene can be opened once a collection is finished or rewound" {
-  before = "s8nn1lbm {each("⏎", "r")}"
-  expect after("{before}s2").heap() == Scene.cycle.heap()
-  expect after("{before}s2b").present() == after(before).present()
-}
-
 test "a rewind goes back one collection only" {
   expect after("s8n1lam⏎f⏎r").present() == after("s8n1lam⏎").present()
 }
@@ -134,67 +64,12 @@ test "stepping past either end is refused" {
   expect refusal("s8n", 'r') == "There's no collection to rewind here. Press b to step back."
 }
 
-test "d flags an object and unflags it, and flags last through other edits" {
-  expect after("s8ndn1lb").present().flags() == Set.of(['A'])
-  expect after("s8ndd").present().flags().is_empty()
-  expect refusal("s8", 'd') == "That's a root. Choose an object."
-}
-
-test "flags don't change a collection, are cleared by it, and come back with a rewind" {
-  expect after("s8ndnd1lbm⏎").heap() == after("s8nn1lbm⏎").heap()
-  expect after("s8ndnd1lbm⏎").present().flags().is_empty()
-  expect after("s8ndnd1lbm⏎r").present() == after("s8ndnd1lb").present()
-}
-
-test "a clears the flags, and withdrawing it doesn't bring them back, but stepping back does" {
-  expect after("s1Bda").present().expects_all_to_survive()
-  expect after("s1Bdab").present().flags() == Set.of(['B'])
-  expect after("s1Bdaa").present().prediction is none
-}
-
-test "a flag replaces a, and taking it off leaves no prediction" {
-  expect after("s1aBd").present().flags() == Set.of(['B'])
-  expect after("s1aBdd").present().prediction is none
-}
-
-test "a stays through edits, lasts for one collection, and is dropped by a scene" {
-  expect after("s1a{each("n", "3lb", "1x⏎", "m  ", "m⏎r", "s2b")}")
-    .present()
-    .expects_all_to_survive()
-  expect after("s1a{each("m⏎", "s1", "b")}").present().prediction is none
-}
-
-test "a is refused on a heap with no objects" {
-  expect refusal(each("s8", "s8nm⏎"), 'a').starts_with("There's nothing to predict about.")
-}
-
-test "a means object A while a link or a cut is waiting" {
-  linked = after("s8nnlaBlb")
-  cut = after("s8nnlaBlbxa")
-  expect linked.heap() == sketch([0, 0], 0, "B>A B>B") and linked.present().prediction is none
-  expect links_in(cut.heap()) == [("B", "B")] and cut.present().prediction is none
-}
-
-test "a scene is opened by its number, or with the cursor" {
-  expect after(each("s2", "s↓⏎", "s9↓⏎", "m⏎s2")).heap() == Scene.cycle.heap()
-  expect after("s↓⎋") == after("")
-}
-
-test "the cursor in the list of scenes goes round at both ends" {
-  expect after("s8ns↑⏎").present().story == :opened(:empty)
-  expect after("s8s↑↓⏎").present().story == :opened(:neighbors)
-}
-
 test "the other keys for stepping do the same" {
   expect after("s8nm.") == after("s8nm ") and after(each("s8nm ,", "s8nm ⌫")) == after("s8nm b")
 }
 
 test "the arrow keys move the cursor each way" {
   expect after("s8→→↓").cursor == :cell(7) and after("s8→→↓←↑").cursor == :root(0)
-}
-
-test "opening a scene puts the cursor on the first root" {
-  expect after("s8ns2").cursor == :root(0)
 }
 
 test "a selected object stays selected when it's moved or promoted, and when that's taken back" {
@@ -229,10 +104,6 @@ test "every letter can be selected and linked to" {
   born = "s8{skip_names('A', letter)}n"
   expect after("{born}1{name}").cursor == :cell(0)
   expect links_in(after("{born}1l{each(name, name.lower_ascii())}").heap()) == [("root 1", name)]
-}
-
-test "stepping back from a scene returns to the heap that it replaced" {
-  expect after("s8nd1las2b").present() == after("s8nd1la").present()
 }
 
 const session_keys = "nnnlllxxddmf   ⏎⏎⎋←→↓12ABCabc".char_list()

@@ -1,7 +1,11 @@
+// The verdicts, and making a prediction with `d` or `a`.
 import ./collector { collect }
-import ./helpers { Recipe }
+import ./helpers { Recipe, links_in }
 import ./marking { Kind }
+import ./player { said_after, screen_after }
 import ./sketch { sketch }
+import ./typing { after, refusal }
+import ./view { all_survive_reminder }
 import ./words { listed }
 
 // A is alive, B and C are dead, and D is dead but old.
@@ -94,4 +98,71 @@ test "every verdict agrees with the objects that are gone at the end" (
       else => Verdict {}
     }
   }
+}
+
+test "d flags an object and unflags it, and flags last through other edits" {
+  expect after("s8ndn1lb").present().flags() == Set.of(['A'])
+  expect after("s8ndd").present().flags().is_empty()
+  expect refusal("s8", 'd') == "That's a root. Choose an object."
+}
+
+test "flags don't change a collection, are cleared by it, and come back with a rewind" {
+  expect after("s8ndnd1lbm⏎").heap() == after("s8nn1lbm⏎").heap()
+  expect after("s8ndnd1lbm⏎").present().flags().is_empty()
+  expect after("s8ndnd1lbm⏎r").present() == after("s8ndnd1lb").present()
+}
+
+test "a clears the flags, and withdrawing it doesn't bring them back, but stepping back does" {
+  expect after("s1Bda").present().expects_all_to_survive()
+  expect after("s1Bdab").present().flags() == Set.of(['B'])
+  expect after("s1Bdaa").present().prediction is none
+}
+
+test "a flag replaces a, and taking it off leaves no prediction" {
+  expect after("s1aBd").present().flags() == Set.of(['B'])
+  expect after("s1aBdd").present().prediction is none
+}
+
+test "a stays through edits, lasts for one collection, and is dropped by a scene" {
+  expect after("s1a{each("n", "3lb", "1x⏎", "m  ", "m⏎r", "s2b")}")
+    .present()
+    .expects_all_to_survive()
+  expect after("s1a{each("m⏎", "s1", "b")}").present().prediction is none
+}
+
+test "a is refused on a heap with no objects" {
+  expect refusal(each("s8", "s8nm⏎"), 'a').starts_with("There's nothing to predict about.")
+}
+
+test "a means object A while a link or a cut is waiting" {
+  linked = after("s8nnlaBlb")
+  cut = after("s8nnlaBlbxa")
+  expect linked.heap() == sketch([0, 0], 0, "B>A B>B") and linked.present().prediction is none
+  expect links_in(cut.heap()) == [("B", "B")] and cut.present().prediction is none
+}
+
+test "a flag is drawn, moves with its object, and is judged at the end" {
+  expect screen_after("s8nnd1lb").contains("╭y1─────╮ ┏y2━⚑━━━┓")
+  expect screen_after("s8nnd1lbm   ").contains("┏y1━⚑━✓━┓")
+  expect screen_after("s8ndn1lbm⏎").contains("freed A. Your prediction was exactly right.")
+}
+
+test "a prediction that all will survive is judged, for one collection" {
+  expect said_after("s6am⏎").ends_with("Your prediction was exactly right.")
+  expect said_after("s6am⏎").contains("freed nothing.")
+  expect said_after("s6am⏎m⏎") == said_after("s6m⏎m⏎")
+  expect said_after("s6am⏎rf⏎")
+    .ends_with("freed B, D and E. You were right about 2 of 5 objects. B, D and E died unflagged.")
+  expect said_after("s7anm⏎").ends_with("You were right about 10 of 11 objects. K died unflagged.")
+}
+
+test "the screen shows that prediction for as long as it stands" {
+  expect screen_after("s7a{each("", "n", "nl", "Q", "s", "m", "m  ", "m⏎r", "ab")}")
+    .contains(all_survive_reminder)
+  expect not screen_after("s7a{each("a", "b", "Ad", "m⏎", "s7")}").contains(all_survive_reminder)
+}
+
+test "only the prediction that stands when the collection starts is judged" {
+  expect said_after("s1aBdDdm⏎").ends_with("Your prediction was exactly right.")
+  expect said_after(each("s1Bdab am⏎", "s1aBdBdm⏎")) == "The minor collection freed B and D."
 }

@@ -1,5 +1,7 @@
 import ./collector { collect }
 import ./marking { Kind }
+import ./player { screen_after }
+import ./typing { after }
 
 // Returns the names of the objects that are left, with the young ones before the bar.
 fn left_after(scene: Scene, kinds: [Kind]) -> Text {
@@ -21,4 +23,36 @@ test "each scene shows what its introduction asks about" {
   expect left_after(:old_space_full, [:minor]) == "AB|CDEFGHIJ"
   expect left_after(:old_space_full, [:minor, :full]) == "|CEHJAB"
   expect left_after(:empty, [:full]) == "|"
+}
+
+test "s lists the scenes" {
+  expect screen_after("s↓").contains("▸ 2  An unreachable cycle")
+}
+
+test "a scene is opened by its number, or with the cursor" {
+  expect after(each("s2", "s↓⏎", "s9↓⏎", "m⏎s2")).heap() == Scene.cycle.heap()
+  expect after("s↓⎋") == after("")
+}
+
+test "the cursor in the list of scenes goes round at both ends" {
+  expect after("s8ns↑⏎").present().story == :opened(:empty)
+  expect after("s8s↑↓⏎").present().story == :opened(:neighbors)
+}
+
+test "opening a scene puts the cursor on the first root" {
+  expect after("s8ns2").cursor == :root(0)
+}
+
+test "a scene can be opened once a collection is finished or rewound" {
+  before = "s8nn1lbm {each("⏎", "r")}"
+  expect after("{before}s2").heap() == Scene.cycle.heap()
+  expect after("{before}s2b").present() == after(before).present()
+}
+
+test "stepping back from a scene returns to the heap that it replaced" {
+  expect after("s8nd1las2b").present() == after("s8nd1la").present()
+}
+
+test "asking for a scene during a collection doesn't cost the student the rest of it" {
+  expect screen_after("s8ndn1lbm s2b⏎").contains("freed A. Your prediction was exactly right.")
 }

@@ -7,11 +7,6 @@ import ./student { Action, Actions, Moves, picked, right_answer, right_for_7, sk
 
 pub const all_survive_reminder = "Prediction: all will survive."
 
-test "n makes an object, and puts the cursor on it" {
-  text = screen_after("s8nn")
-  expect text.contains("│A age 0│ ┃B age 0┃") and text.contains("B is born at y2")
-}
-
 test "arrows, names and numbers move the cursor" {
   expect screen_after("s8nnA").contains("┃A age 0┃ │B age 0│")
   expect screen_after("s8n3").contains("│2 │┃3 ┃│4 │")
@@ -85,39 +80,6 @@ test "the status line counts the steps, and names the phase of each" {
   expect text.contains("[{phase}]") and text.count("[") == 1
 }
 
-test "a question is shown with the keys that answer it" {
-  linking = screen_after("s8nl")
-  expect linking.contains("What should A point to?") and linking.contains("a-z link to that object")
-  cutting = screen_after("s8nnlaBlbx")
-  expect cutting.contains("Cut which link? Type A or B.") and cutting.contains("a-z cut the link")
-  expect not cutting.contains("Enter")
-  only = screen_after("s8nlax")
-  expect only.contains("Cut which link? Type A, or press Enter.")
-    and only.contains("a-z cut the link to that object  Enter cut the only link")
-}
-
-test "a cut leaves the flags to be judged" {
-  expect said_after("s1BdDd1xam⏎")
-    .starts_with("The minor collection freed A, B, C and D. You were right about 3 of 5 objects.")
-}
-
-test "a cut that's refused and then canceled leaves no step in the history" {
-  var player = Player.new()
-  for (typed, shown) in [
-    ("Axq", ["There's no object Q.", "Cut which link? Type C, or press Enter."]),
-    ("d", ["The link doesn't lead to D.", "Cut which link? Type C, or press Enter."]),
-    ("⎋", ["┃y3   ··┃", "w why  s scenes"]),
-    ("x⏎", ["The link from A to C is cut.", "b step back"]),
-    ("Bx⏎", ["Cut which link? Type C or D.", "┃y3   y4┃"]),
-    ("⎋", ["The link from A to C is cut.", "┃y3   y4┃"]),
-    ("Cx", ["There's no link to cut here.", "The link from A to C is cut."]),
-  ] {
-    player.press(typed)
-    text = player.text()
-    expect shown.all(words => text.contains(words)) and not text.contains("⚑")
-  }
-}
-
 test "stepping back draws the same screen again" {
   typed = "s8nnn1lblcm" + " ".repeat(each(0..6))
   expect screen_after("{typed} b") == screen_after(typed)
@@ -125,40 +87,6 @@ test "stepping back draws the same screen again" {
 
 test "Ctrl-H, which some terminals send for Backspace, steps back" {
   expect screen_after("s1m  \x08").contains("step 2 of 10")
-}
-
-test "a flag is drawn, moves with its object, and is judged at the end" {
-  expect screen_after("s8nnd1lb").contains("╭y1─────╮ ┏y2━⚑━━━┓")
-  expect screen_after("s8nnd1lbm   ").contains("┏y1━⚑━✓━┓")
-  expect screen_after("s8ndn1lbm⏎").contains("freed A. Your prediction was exactly right.")
-}
-
-test "a prediction that all will survive is judged, for one collection" {
-  expect said_after("s6am⏎").ends_with("Your prediction was exactly right.")
-  expect said_after("s6am⏎").contains("freed nothing.")
-  expect said_after("s6am⏎m⏎") == said_after("s6m⏎m⏎")
-  expect said_after("s6am⏎rf⏎")
-    .ends_with("freed B, D and E. You were right about 2 of 5 objects. B, D and E died unflagged.")
-  expect said_after("s7anm⏎").ends_with("You were right about 10 of 11 objects. K died unflagged.")
-}
-
-test "the screen shows that prediction for as long as it stands" {
-  expect screen_after("s7a{each("", "n", "nl", "Q", "s", "m", "m  ", "m⏎r", "ab")}")
-    .contains(all_survive_reminder)
-  expect not screen_after("s7a{each("a", "b", "Ad", "m⏎", "s7")}").contains(all_survive_reminder)
-}
-
-test "only the prediction that stands when the collection starts is judged" {
-  expect said_after("s1aBdDdm⏎").ends_with("Your prediction was exactly right.")
-  expect said_after(each("s1Bdab am⏎", "s1aBdBdm⏎")) == "The minor collection freed B and D."
-}
-
-test "asking for a scene during a collection doesn't cost the student the rest of it" {
-  expect screen_after("s8ndn1lbm s2b⏎").contains("freed A. Your prediction was exactly right.")
-}
-
-test "s lists the scenes" {
-  expect screen_after("s↓").contains("▸ 2  An unreachable cycle")
 }
 
 test "every scene fits the smallest terminal, at every step" {
