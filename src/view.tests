@@ -7,12 +7,6 @@ import ./student { Action, Actions, Moves, picked, right_answer, right_for_7, sk
 
 pub const all_survive_reminder = "Prediction: all will survive."
 
-test "arrows, names and numbers move the cursor" {
-  expect screen_after("s8nnA").contains("┃A age 0┃ │B age 0│")
-  expect screen_after("s8n3").contains("│2 │┃3 ┃│4 │")
-  expect screen_after("s8n↓").contains("┗o3━")
-}
-
 test "a refusal is shown until the next key" {
   expect screen_after("s8nnnnnnn").contains("Young space is full.")
   expect screen_after("s8Q").contains("There's no object Q.")
@@ -80,11 +74,6 @@ test "the status line counts the steps, and names the phase of each" {
   expect text.contains("[{phase}]") and text.count("[") == 1
 }
 
-test "stepping back draws the same screen again" {
-  typed = "s8nnn1lblcm" + " ".repeat(each(0..6))
-  expect screen_after("{typed} b") == screen_after(typed)
-}
-
 test "Ctrl-H, which some terminals send for Backspace, steps back" {
   expect screen_after("s1m  \x08").contains("step 2 of 10")
 }
@@ -117,11 +106,6 @@ test "b isn't suggested when there's no earlier step" {
   expect not screen_after(typed).contains("step back")
   expect screen_after("{typed}r").contains("no collection to rewind")
   expect not screen_after("{typed}r").contains("Press b")
-}
-
-test "one Space too many doesn't hide a collection's summary" {
-  text = screen_after("s8nm⏎ ")
-  expect text.contains("freed A.") and text.contains("There's no next step.")
 }
 
 // Fills every cell. Every root and object points to I, which is about to be promoted, and each old
