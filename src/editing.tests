@@ -1,7 +1,7 @@
 // Making objects, and linking and cutting them.
 import ./helpers { links_in }
-import ./keys { question }
 import ./player { Player, said_after, screen_after }
+import ./prompts { question }
 import ./scenes { Scene }
 import ./sketch { sketch }
 import ./student { skip_names }
@@ -115,4 +115,12 @@ test "an edit that makes no sense is refused" {
   expect refusal("s8nnlaBlb", 'l').starts_with("Both of B's fields are in use.")
   expect refusal("s8n", 'x').starts_with("There's no link to cut here.")
   expect refusal("s8nnnAlbAlcAx", 'a') == "Neither link leads to A."
+}
+
+test "every letter can be selected and linked to" {
+  letter = each("ABCDEFGHIJKLMNOPQRSTUVWXYZ".char_list())
+  name = "{letter}"
+  born = "s8{skip_names('A', letter)}n"
+  expect after("{born}1{name}").cursor == :cell(0)
+  expect links_in(after("{born}1l{each(name, name.lower_ascii())}").heap()) == [("root 1", name)]
 }

@@ -1,16 +1,16 @@
 // The help, which any key closes.
 import extra/tui
 import ./app { App }
-import ./keys
 import ./main { alt, key_sequences, terminal_after }
 import ./player { Player, RandomKeys, screen_after }
+import ./prompts
 import ./scenes { Scene }
 
 with main
 
 test "? shows all of the help, and the next key only closes it" {
   text = screen_after("s8?")
-  expect keys.help.lines().all(line => text.contains(line))
+  expect prompts.help.lines().all(line => text.contains(line))
   expect screen_after("s8?n") == screen_after("s8")
 }
 

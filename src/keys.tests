@@ -1,7 +1,10 @@
-import ./app { Snapshot, Story }
-import ./helpers { links_in }
-import ./student { Action, Actions, Move, Moves, right_for_7, skip_names }
-import ./typing { after, refusal, type_ignoring_refusals, type_into, type_key }
+// What's true of keys wherever they're pressed, including those with a modifier or with no name,
+// and those pressed in a terminal that's too small. Each command is tested with its subject.
+import ./main { alt, keys_with_alt, terminal_after }
+import ./player { Player, RandomKeys, screen_after }
+import ./typing { after, refusal, type_key }
+
+with main
 
 test "q quits, except where it would name an object" {
   var app = after("s8n")
@@ -13,49 +16,95 @@ test "the other keys for stepping do the same" {
   expect after("s8nm.") == after("s8nm ") and after(each("s8nm ,", "s8nm ⌫")) == after("s8nm b")
 }
 
-test "every letter can be selected and linked to" {
-  letter = each("ABCDEFGHIJKLMNOPQRSTUVWXYZ".char_list())
-  name = "{letter}"
-  born = "s8{skip_names('A', letter)}n"
-  expect after("{born}1{name}").cursor == :cell(0)
-  expect links_in(after("{born}1l{each(name, name.lower_ascii())}").heap()) == [("root 1", name)]
+test "Ctrl-H, which some terminals send for Backspace, steps back" {
+  expect screen_after("s1m  \x08").contains("step 2 of 10")
 }
 
-fn has_effect(app: App, key: Char) -> Bool {
-  var tried = copy app
-  _ = type_key(edit tried, key) catch _ { return false }
-  tried != app
-}
-
-fn check_suggestions(scene: Scene, moves: [Move]) {
-  var app = App.new(scene)
-  for move in moves {
-    offered = hints(app).flat_map(row => row.map(shown => shown.key))
-    for (name, key) in [("Space", ' '), ("b", 'b'), ("Enter", '⏎'), ("r", 'r'), ("p", 'p')] {
-      expect offered.has(name) == has_effect(app, key)
-    }
-
-    for key in move.keys(app.heap()).chars {
-      _ = type_key(edit app, key) catch refused {
-        expect refused.reason.char_count() < 80
-        if refused.reason.cut_text("Press ").1 is some(advice) {
-          expect has_effect(app, advice.char_list()[0])
-        }
-      }
-    }
-  }
-}
-
-test "a key for stepping is offered just when it works, and a refusal suggests only keys that do" (
+test "whatever was going on, both of the codes for Backspace do the same" (
   scene: Scene,
-  actions: Actions,
+  choices: RandomKeys,
 ) {
-  check_suggestions(scene, actions.map(action => Move.act(action)))
+  var player = Player.new(App.new(scene))
+  player.press_at_random(choices)
+  var expected = copy player
+  expected.press("⌫")
+  player.press("\x08")
+  expect player.screen == expected.screen
 }
 
-test "hints and refusals suggest only keys that work among puzzles too" (
+test "a refusal is shown until the next key" {
+  expect screen_after("s8nnnnnnn").contains("Young space is full.")
+  expect screen_after("s8Q").contains("There's no object Q.")
+  expect screen_after("s85").contains("There's no root 5.")
+  expect not screen_after("s8Q1").contains("There's no")
+}
+
+test "no keys can crash the screen" (scene: Scene, choices: RandomKeys) {
+  var player = Player.new(App.new(scene))
+  player.press_at_random(choices)
+}
+
+test "Esc on its own takes back a question, and the next key is a command" {
+  expect terminal_after([each("1l", "Ax", "s", "p1", "?", "Cw"), "⎋", "n"]) == terminal_after(["n"])
+}
+
+test "Alt-q leaves a link waiting" {
+  expect terminal_after(["1l", alt("q"), "e"]).contains("Root 1 now points to E instead of A.")
+}
+
+test "every key with Alt closes the help or clears the answer to w, and does nothing else" {
+  (before, opening) = each(("BdDdb", "?"), ("p3⏎a", "?"), ("m ", "?"), ("BdDdb", "w"))
+  expected = terminal_after([before])
+  for key in keys_with_alt() { expect terminal_after([before + opening, key]) == expected }
+}
+
+test "anywhere else, every key with Alt does nothing" {
+  before = each("BdDdb", "p3⏎a", "m ", "1l↓", "Ax", "s", "p1", "Q")
+  expected = terminal_after([before])
+  for key in keys_with_alt() { expect terminal_after([before, key]) == expected }
+}
+
+test "keypad 5 with Num Lock off closes the help, and clears the answer to w" {
+  expect terminal_after([each("C?", "Cw"), "\x1b[E"]) == terminal_after(["C"])
+}
+
+test "anywhere else, a key that has no name does nothing" {
+  before = each("BdDdb", "p3⏎a", "m ", "1l↓", "Ax", "s", "p1", "Q")
+  expect terminal_after([before, "\x1b[E", "\x1bOE", "\x1b[1;3E"]) == terminal_after([before])
+}
+
+test "a small terminal says that q quits, so it does even if a question was waiting" {
+  var player = Player.new()
+  player.press("l")
+  player.resize((60, 20))
+  expect player.text().contains("press q to quit")
+  player.press("q")
+  expect player.has_quit()
+}
+
+test "keys don't edit a heap that a small terminal is hiding" {
+  var player = Player.new(size: (60, 20))
+  player.press("xn")
+  expect player.app().heap() == Scene.neighbors.heap()
+}
+
+test "whatever was going on, only q does anything while the heap can't be seen" (
   scene: Scene,
-  moves: Moves,
+  seen: RandomKeys,
+  unseen: RandomKeys,
+  is_narrow: Bool,
 ) {
-  check_suggestions(scene, moves)
+  var player = Player.new(App.new(scene))
+  player.press_at_random(seen)
+  before = player.screen
+  player.resize(if is_narrow { (79, 24) } else { (80, 23) })
+  player.press_at_random(unseen)
+  expect player.screen == before and not player.has_quit()
+  player.press("q")
+  expect player.has_quit()
+}
+
+test "no key with Alt quits while the terminal is too small" {
+  Terminal.columns = 79
+  expect terminal_after(keys_with_alt()).contains("at least 80×24")
 }

@@ -25,40 +25,6 @@ test "the terminal is put back after SIGTERM" {
   expect Terminal.mode is :normal and Signals.exit_signal == :term
 }
 
-test "Alt-q leaves a link waiting" {
-  expect terminal_after(["1l", alt("q"), "e"]).contains("Root 1 now points to E instead of A.")
-}
-
-test "every key with Alt closes the help or clears the answer to w, and does nothing else" {
-  (before, opening) = each(("BdDdb", "?"), ("p3⏎a", "?"), ("m ", "?"), ("BdDdb", "w"))
-  expected = terminal_after([before])
-  for key in keys_with_alt() { expect terminal_after([before + opening, key]) == expected }
-}
-
-test "anywhere else, every key with Alt does nothing" {
-  before = each("BdDdb", "p3⏎a", "m ", "1l↓", "Ax", "s", "p1", "Q")
-  expected = terminal_after([before])
-  for key in keys_with_alt() { expect terminal_after([before, key]) == expected }
-}
-
-test "no key with Alt quits while the terminal is too small" {
-  Terminal.columns = 79
-  expect terminal_after(keys_with_alt()).contains("at least 80×24")
-}
-
-test "Esc on its own takes back a question, and the next key is a command" {
-  expect terminal_after([each("1l", "Ax", "s", "p1", "?", "Cw"), "⎋", "n"]) == terminal_after(["n"])
-}
-
-test "keypad 5 with Num Lock off closes the help, and clears the answer to w" {
-  expect terminal_after([each("C?", "Cw"), "\x1b[E"]) == terminal_after(["C"])
-}
-
-test "anywhere else, a key that has no name does nothing" {
-  before = each("BdDdb", "p3⏎a", "m ", "1l↓", "Ax", "s", "p1", "Q")
-  expect terminal_after([before, "\x1b[E", "\x1bOE", "\x1b[1;3E"]) == terminal_after([before])
-}
-
 test "it says so if there's no terminal" {
   Terminal.attached = false
   expect main() == 1 and Log.lines.any(line => line.contains("can't use the terminal"))

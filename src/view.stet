@@ -9,6 +9,7 @@ import ./layout { min_columns }
 import ./narration { Explanation, explain }
 import ./picture { Picture }
 import ./prediction { judge }
+import ./prompts
 import ./scenes { Scene }
 import ./why
 import ./words { capitalized, collection_key }
@@ -97,7 +98,7 @@ fn show_heap(screen: Screen, columns: Size) {
   ui.canvas((edit frame) => board.draw(edit frame, Picture.of(screen.app)))
   ui.canvas(height: :fixed(1), (edit frame) => draw_status(edit frame, screen.app.present().story))
   show_explanation(screen, columns)
-  [first_hints, other_hints] = keys.hints(screen.app)
+  [first_hints, other_hints] = prompts.hints(screen.app)
   show_keys(first_hints)
   if screen.notice.is_empty() {
     show_keys(other_hints)
@@ -111,7 +112,7 @@ fn show_heap(screen: Screen, columns: Size) {
 fn show_help(edit screen: Screen) {
   ui.dialog("help", "Help", width: :fixed(min_columns), () => {
     handle_unnamed_keys(edit screen)
-    ui.text(keys.help)
+    ui.text(prompts.help)
   })
 }
 
@@ -150,7 +151,7 @@ fn draw_status(edit frame: Frame, story: Story) {
 }
 
 fn explanation(app: App) -> List<Run> {
-  if keys.question(app) is some(question) { return [Run { text: question, style: key_style }] }
+  if prompts.question(app) is some(question) { return [Run { text: question, style: key_style }] }
   match app.present().story {
     :opened(scene) => [
       Run { text: "{scene.title}. ", style: bold },
@@ -221,7 +222,7 @@ fn show_scene_menu(selected: Scene) {
   })
 }
 
-fn show_keys(hints: [keys.Hint]) {
+fn show_keys(hints: [prompts.Hint]) {
   var runs = List<Run>()
   for at, hint in hints {
     runs.push(Run { text: "{if at == 0 { " " } else { "  " }}{hint.key}", style: key_style })

@@ -7,30 +7,8 @@ import ./student { Action, Actions, Moves, picked, right_answer, right_for_7, sk
 
 pub const all_survive_reminder = "Prediction: all will survive."
 
-test "a refusal is shown until the next key" {
-  expect screen_after("s8nnnnnnn").contains("Young space is full.")
-  expect screen_after("s8Q").contains("There's no object Q.")
-  expect screen_after("s85").contains("There's no root 5.")
-  expect not screen_after("s8Q1").contains("There's no")
-}
-
 test "a small terminal is told what size it needs" {
   expect screen_after("s8", each((79, 24), (80, 23))).contains("at least 80×24")
-}
-
-test "a small terminal says that q quits, so it does even if a question was waiting" {
-  var player = Player.new()
-  player.press("l")
-  player.resize((60, 20))
-  expect player.text().contains("press q to quit")
-  player.press("q")
-  expect player.has_quit()
-}
-
-test "keys don't edit a heap that a small terminal is hiding" {
-  var player = Player.new(size: (60, 20))
-  player.press("xn")
-  expect player.app().heap() == Scene.neighbors.heap()
 }
 
 test "a screen of any size can be drawn" (columns: u8, rows: u8) {
@@ -74,10 +52,6 @@ test "the status line counts the steps, and names the phase of each" {
   expect text.contains("[{phase}]") and text.count("[") == 1
 }
 
-test "Ctrl-H, which some terminals send for Backspace, steps back" {
-  expect screen_after("s1m  \x08").contains("step 2 of 10")
-}
-
 test "every scene fits the smallest terminal, at every step" {
   var player = Player.new(App.new(each(Scene.all)))
   for key in each("m", "f", "am", "af").char_list() + List.filled(40, ' ') {
@@ -85,27 +59,6 @@ test "every scene fits the smallest terminal, at every step" {
     expect not text.contains("no room for") and not text.contains("…")
     player.press("{key}")
   }
-}
-
-test "the hints fit, and offer only the steps that can be taken" {
-  expect screen_after("s8").contains("f full GC")
-    and not screen_after("s8").contains("step forward")
-  expect screen_after("s8m").contains("Enter finish")
-    and not screen_after("s8m⏎").contains("finish")
-  expect screen_after("s8").contains("a all live")
-    and not screen_after("s8m").contains("a all live")
-  expect screen_after("s8").contains("s scenes") and not screen_after("s8m").contains("s scenes")
-  expect screen_after("s8m⏎nb")
-    .contains("a all live  w why  Space step  b step back  r rewind  s scenes  ? help  q quit")
-  expect screen_after("s8nnb")
-    .contains("a all live  w why  Space step forward  b step back  s scenes  ? help  q quit")
-}
-
-test "b isn't suggested when there's no earlier step" {
-  typed = each("", "nb", "m  r")
-  expect not screen_after(typed).contains("step back")
-  expect screen_after("{typed}r").contains("no collection to rewind")
-  expect not screen_after("{typed}r").contains("Press b")
 }
 
 // Fills every cell. Every root and object points to I, which is about to be promoted, and each old
@@ -143,39 +96,6 @@ test "a survivor's turn draws the arrows into it and out of it, whether it moves
   player = player_after(typed + " ".repeat(steps))
   expect player.said().contains(said)
   for arrow in arrows.words() { expect read_board(player.frame).arrows().has(arrow) }
-}
-
-test "no keys can crash the screen" (scene: Scene, choices: RandomKeys) {
-  var player = Player.new(App.new(scene))
-  player.press_at_random(choices)
-}
-
-test "whatever was going on, both of the codes for Backspace do the same" (
-  scene: Scene,
-  choices: RandomKeys,
-) {
-  var player = Player.new(App.new(scene))
-  player.press_at_random(choices)
-  var expected = copy player
-  expected.press("⌫")
-  player.press("\x08")
-  expect player.screen == expected.screen
-}
-
-test "whatever was going on, only q does anything while the heap can't be seen" (
-  scene: Scene,
-  seen: RandomKeys,
-  unseen: RandomKeys,
-  is_narrow: Bool,
-) {
-  var player = Player.new(App.new(scene))
-  player.press_at_random(seen)
-  before = player.screen
-  player.resize(if is_narrow { (79, 24) } else { (80, 23) })
-  player.press_at_random(unseen)
-  expect player.screen == before and not player.has_quit()
-  player.press("q")
-  expect player.has_quit()
 }
 
 // Checks that the screen has the present heap, the arrows that matter now, and all that's said.
