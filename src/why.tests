@@ -273,13 +273,11 @@ test "every key clears the answer to w, whether it works there or is refused" {
 }
 
 test "every key with any modifiers clears the answer to w" {
+  before = each("C", "s1C")  // Ctrl-H is refused in the first, and steps back in the second.
   mods = each(tui.Mods.all)
-  for key in every_key() { expect outcome("Cw", key, mods) == outcome("C", key, mods) }
-}
-
-test "a key that's refused, does nothing or has a modifier also brings the explanation back" {
-  key = each("Q", "z", "\x01", "\x08")
-  expect screen_after("s1Cw{key}") == screen_after("s1C{key}")
+  for key in every_key() {
+    expect outcome("{before}w", key, mods) == outcome(before, key, mods)
+  }
 }
 
 test "Alt-n brings the explanation back after w, and makes no object" {
