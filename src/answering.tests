@@ -195,3 +195,12 @@ test "a signal leaves no line" {
   Signals.after(2s, :term)
   expect left_after("p7⏎af⏎") == ""
 }
+
+test "an answered puzzle that's opened again can be collected with no prediction, and isn't scored" {
+  reopened = "p7⏎afrp7⏎"
+  expect said_after(reopened)
+    .ends_with("Edit and collect this heap as you like. Predictions are judged, but not scored.")
+  expect said_after("{reopened}f⏎")
+    .ends_with("The full collection freed C, D, E, G and H, and promoted A and B.")
+  expect left_after("{reopened}f⏎q") == "Puzzles: 0 of 1 right. Missed: 7.\n"
+}

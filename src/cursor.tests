@@ -1,7 +1,8 @@
 // Selecting, and how the selection follows its object.
 import ./app { App, Story }
+import ./helpers { old_objects_in }
 import ./marking { Kind }
-import ./player { screen_after }
+import ./player { player_after, screen_after }
 import ./scenes { Scene }
 import ./student { Action, Actions }
 import ./typing { after, type_ignoring_refusals, type_into }
@@ -108,4 +109,16 @@ test "the selection agrees with a model, at each step of a collection and of the
     check_selection(app)
     app.step_back()
   }
+}
+
+test "the selection follows an old object that a full collection slides down, and back again" {
+  var player = player_after("s7Jf⏎")
+  expect player.said() == "The full collection freed D, F, G and I, and promoted A and B."
+  expect old_objects_in(player.app().heap()) == ["C", "E", "H", "J", "A", "B"]
+  expect player.text().contains("┃J   old┃") and player.text().contains("┗o4━")
+  player.press("w")
+  expect player.said().ends_with("root 2 → H → J")
+  player.press("r")
+  expect player.text().contains("┃J   old┃") and player.text().contains("┗o8━")
+  expect player.text().lines().any(line => line.trim() == "OLD SPACE  remembered: E→A J→B")
 }

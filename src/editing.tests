@@ -1,6 +1,6 @@
 // Making objects, and linking and cutting them.
 import ./helpers { links_in }
-import ./player { Player, said_after, screen_after }
+import ./player { Player, player_after, said_after, screen_after }
 import ./prompts { question }
 import ./scenes { Scene }
 import ./sketch { sketch }
@@ -123,4 +123,19 @@ test "every letter can be selected and linked to" {
   born = "s8{skip_names('A', letter)}n"
   expect after("{born}1{name}").cursor == :cell(0)
   expect links_in(after("{born}1l{each(name, name.lower_ascii())}").heap()) == [("root 1", name)]
+}
+
+test "a remembered link that's cut no longer saves anything" {
+  expect said_after("s3Ex⏎")
+    .starts_with("The link from E to B is cut, and is no longer remembered.")
+  expect screen_after("s3Ex⏎").contains("remembered: none")
+  expect said_after("s3Ex⏎m⏎") == "The minor collection freed A, B and C."
+  expect screen_after("s3Ex⏎m⏎").contains("step 6 of 6")
+}
+
+test "while a cut is waiting, a digit is refused, and a key that names nothing only clears that" {
+  expect screen_after("Ax2").contains("That's a root. Choose an object.")
+  expect screen_after("Ax27").contains("There's no root 7.")
+  expect player_after("Ax27{each("→", " ", "?", "→ ?")}").screen == player_after("Ax").screen
+  expect said_after("Ax27→ ?⏎").starts_with("The link from A to C is cut.")
 }

@@ -2,7 +2,7 @@
 import ./app { App, Snapshot }
 import ./collector { collect }
 import ./marking { Kind }
-import ./player { screen_after }
+import ./player { player_after, said_after, screen_after }
 import ./scenes { Scene }
 import ./typing { after, refusal, type_into, type_key }
 
@@ -95,4 +95,15 @@ test "after any session, stepping back shows every heap again, exactly" (choices
     type_into(edit app, " ")
     expect app.present() == snapshot
   }
+}
+
+test "after an edit, r is refused until b has gone back to the summary" {
+  expect said_after("m⏎n").starts_with("F is born at y4")
+  expect screen_after("m⏎nr")
+    .contains("There's no collection to rewind here. Press b to step back.")
+  rewound = player_after("m⏎nrbr")
+  expect rewound.app().heap() == Scene.neighbors.heap() and rewound.app().cursor == :cell(3)
+  expect rewound.text().contains("┃D age 0┃") and rewound.text().contains("┏y4━")
+  expect screen_after("m⏎nrbr ").contains("Minor collection, step 1 of 10")
+  expect screen_after("m⏎nrbr ") == screen_after("m")
 }

@@ -1,7 +1,7 @@
 // What's true of keys wherever they're pressed, including those with a modifier or with no name,
 // and those pressed in a terminal that's too small. Each command is tested with its subject.
 import ./main { alt, keys_with_alt, terminal_after }
-import ./player { Player, RandomKeys, screen_after }
+import ./player { Player, RandomKeys, player_after, screen_after }
 import ./typing { after, refusal, type_key }
 
 with main
@@ -37,6 +37,11 @@ test "a refusal is shown until the next key" {
   expect screen_after("s8Q").contains("There's no object Q.")
   expect screen_after("s85").contains("There's no root 5.")
   expect not screen_after("s8Q1").contains("There's no")
+}
+
+test "with no collection to finish, Enter only clears a refusal" {
+  expect screen_after("Q").contains("There's no object Q.")
+  expect screen_after("Q⏎") == screen_after("") and after("⏎") == after("")
 }
 
 test "no keys can crash the screen" (scene: Scene, choices: RandomKeys) {
@@ -107,4 +112,14 @@ test "whatever was going on, only q does anything while the heap can't be seen" 
 test "no key with Alt quits while the terminal is too small" {
   Terminal.columns = 79
   expect terminal_after(keys_with_alt()).contains("at least 80×24")
+}
+
+test "a question waits while the terminal is too small" {
+  var player = player_after("1l")
+  player.resize((79, 24))
+  player.press("e")
+  player.resize((80, 24))
+  expect player.app().heap() == Scene.neighbors.heap() and player.text() == screen_after("1l")
+  player.press("d")
+  expect player.said() == "Root 1 now points to D instead of A."
 }

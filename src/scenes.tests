@@ -1,6 +1,6 @@
 import ./collector { collect }
 import ./marking { Kind }
-import ./player { screen_after }
+import ./player { said_after, screen_after }
 import ./typing { after }
 
 // Returns the names of the objects that are left, with the young ones before the bar.
@@ -55,4 +55,9 @@ test "stepping back from a scene returns to the heap that it replaced" {
 
 test "asking for a scene during a collection doesn't cost the student the rest of it" {
   expect screen_after("s8ndn1lbm s2b⏎").contains("freed A. Your prediction was exactly right.")
+}
+
+test "a key that chooses no scene leaves the list as it is" {
+  expect screen_after("s{each("0", "9", "?", "n", "w")}") == screen_after("s")
+  expect said_after("s09?nw↑↑⏎").starts_with("Old space is full.")
 }
