@@ -3,12 +3,13 @@
 import ./collector { Collection, collect }
 import ./cursor { Direction, Place }
 import ./editing { Refusal }
-import ./heap { Address, Heap, Name, Root, Slot, has_object, name_at }
+import ./heap { Address, Heap, Root, Slot, has_object, name_at }
 import ./marking { Kind }
 import ./prediction { Prediction, is_foreseen, judge }
 import ./puzzles { Number, Puzzle, last_number }
 import ./scenes { Scene }
 import ./score { Score }
+import ./snapshot { Snapshot, Story }
 import ./timeline { Timeline }
 import ./why { Reason, is_first_true, reason_for }
 import ./words { agreeing, collection_key }
@@ -23,34 +24,6 @@ pub type Mode =
   // The digits that have been typed so far.
   | puzzle_number(digits: Text)
   | help
-
-// What has just happened.
-pub type Story =
-  | opened(Scene)
-  | opened_puzzle
-  | edited(caption: Text)
-  | collecting(Frozen<Collection>, step: Size, prediction: Prediction?)
-
-// `prediction` is for the collection that's under way, or else for the next one. `puzzle` is the
-// one that the heap came from, however it has changed since.
-pub data Snapshot {
-  heap: Heap,
-  prediction: Prediction? = none,
-  story: Story,
-  puzzle: Frozen<Puzzle>?,
-}
-
-// The objects that the student expects to die.
-pub fn Snapshot.flags(self) -> Set<Name> { @prediction?.flags else Set<Name>() }
-
-pub fn Snapshot.expects_all_to_survive(self) -> Bool {
-  @prediction is some(prediction) and prediction.flags.is_empty()
-}
-
-// A collection's last step only sums it up, so by then the heap can be edited again.
-fn Snapshot.is_collecting(self) -> Bool {
-  @story is :collecting(collection, step, _) and step + 1 < collection.steps.size
-}
 
 // Edits and the steps of collections are on one timeline, so stepping back also undoes edits.
 pub type App {
@@ -118,7 +91,7 @@ spec fn keeps_its_puzzle(history: [Frozen<Snapshot>], at: Int) -> Bool {
 spec fn is_unspoiled(snapshot: Snapshot, score: Score) -> Bool {
   puzzle = snapshot.puzzle else return true
   score.has_answer(puzzle.number)
-    or (snapshot.heap == puzzle.heap and snapshot.story is not :collecting(_, _, _))
+    or (snapshot.heap == puzzle.heap and snapshot.story is not :collection_step(_, _, _))
 }
 
 // Whether going from one snapshot to the other starts the collection that this puzzle asks about,
@@ -127,7 +100,7 @@ spec fn is_answer(before: Snapshot, after: Snapshot, number: Number, is_right: B
   before.puzzle is some(puzzle)
     and puzzle.number == number
     and before.prediction is some(made)
-    and after.story is :collecting(collection, 0, _)
+    and after.story is :collection_step(collection, 0, _)
     and collection.kind == puzzle.kind
     and collection.before == puzzle.heap
     and is_right == is_foreseen(collection.value, made.flags)
@@ -138,7 +111,7 @@ spec fn is_answer(before: Snapshot, after: Snapshot, number: Number, is_right: B
 // step, the next one follows it.
 spec fn is_faithful(history: [Frozen<Snapshot>], at: Int) -> Bool {
   snapshot = history.get(at) else return false
-  :collecting(collection, step, prediction) = snapshot.story else return true
+  :collection_step(collection, step, prediction) = snapshot.story else return true
   step < at
     and collection.before == history[at - step - 1].heap
     and not history[at - step - 1].is_collecting()
@@ -150,7 +123,7 @@ spec fn is_faithful(history: [Frozen<Snapshot>], at: Int) -> Bool {
 }
 
 spec fn is_step(story: Story, collection: Collection, step: Int, prediction: Prediction?) -> Bool {
-  story is :collecting(its_collection, its_step, its_prediction)
+  story is :collection_step(its_collection, its_step, its_prediction)
     and identical(its_collection.value, collection)
     and its_step == step
     and identical(its_prediction, prediction)
@@ -206,12 +179,12 @@ fn App.record_edit(edit self, heap: Heap, caption: Str) {
 }
 
 fn App.record_prediction(edit self, take prediction: Prediction?, caption: Str) {
-  @record(Snapshot { ..@present(), prediction, story: :edited(caption) })
+  @record(Snapshot { ..@present(), prediction, story: :predicted(caption) })
 }
 
 // This replaces the steps ahead, so it's refused if they're the rest of a collection.
 fn App.record(edit self, take snapshot: Snapshot) {
-  proved require snapshot.story is not :collecting(_, _, _)
+  proved require snapshot.story is not :collection_step(_, _, _)
   proved require keeps_its_puzzle([@timeline.snapshots[@timeline.position], Frozen.of(snapshot)], 1)
   proved require is_unspoiled(snapshot, @score)
 
@@ -437,7 +410,7 @@ pub fn App.start_collection(edit self, kind: Kind) {
       heap: step.heap,
       // A prediction is for one collection, so it's gone when that ends.
       prediction: if step.event is :ended { none } else { prediction },
-      story: :collecting(collection, at, prediction),
+      story: :collection_step(collection, at, prediction),
       puzzle: @present().puzzle,
     }))
   }
@@ -472,7 +445,7 @@ spec fn keeps_selection(app: App, before: App) -> Bool {
 pub fn App.step_forward(edit self) {
   claim succeeds == old @has_future()
   claim if succeeds { is_at(self, old self, old @timeline.position + 1) }
-  claim if succeeds and @present().story is :collecting(_, _, _) {
+  claim if succeeds and @present().story is :collection_step(_, _, _) {
     keeps_selection(self, old self)
   } else {
     @cursor == old @cursor
@@ -491,13 +464,13 @@ pub fn App.step_forward(edit self) {
   before = copy @heap()
   @timeline.step_forward()
   if not @timeline.present().is_collecting() { @score.release() }
-  if @present().story is :collecting(_, _, _) { @cursor = @cursor.followed(before, @heap()) }
+  if @present().story is :collection_step(_, _, _) { @cursor = @cursor.followed(before, @heap()) }
 }
 
 pub fn App.step_back(edit self) {
   claim succeeds == (old @timeline.position > 0)
   claim if succeeds { is_at(self, old self, old @timeline.position - 1) }
-  claim if (old self).present().story is :collecting(_, _, _) {
+  claim if (old self).present().story is :collection_step(_, _, _) {
     keeps_selection(self, old self)
   } else {
     @cursor == old @cursor
@@ -507,7 +480,7 @@ pub fn App.step_back(edit self) {
   before = copy @present()
   @timeline.step_back()
   if not @timeline.present().is_collecting() { @score.release() }
-  if before.story is :collecting(_, _, _) { @cursor = @cursor.followed(before.heap, @heap()) }
+  if before.story is :collection_step(_, _, _) { @cursor = @cursor.followed(before.heap, @heap()) }
 }
 
 pub fn App.finish_collection(edit self) {
@@ -515,7 +488,7 @@ pub fn App.finish_collection(edit self) {
   claim terminates
   claim identical(@timeline.snapshots, old @timeline.snapshots) and not @is_collecting()
   claim keeps_selection(self, old self)
-  claim if (old self).present().story is :collecting(collection, _, prediction) {
+  claim if (old self).present().story is :collection_step(collection, _, prediction) {
     is_step(@present().story, collection.value, collection.steps.size - 1, prediction)
   }
 
@@ -531,13 +504,13 @@ pub fn App.rewind(edit self) {
   claim keeps_selection(self, old self)
   claim if succeeds { not @is_collecting() }
   claim match (old self).present().story {
-    :collecting(collection, step, _) => succeeds
+    :collection_step(collection, step, _) => succeeds
       and is_at(self, old self, old @timeline.position - step - 1)
       and @heap() == collection.before
     else => fails
   }
 
-  :collecting(_, step, _) = @present().story else {
+  :collection_step(_, step, _) = @present().story else {
     advice = if @has_past() { " Press b to step back." } else { "" }
     fail Refusal { reason: "There's no collection to rewind here.{advice}" }
   }

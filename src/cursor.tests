@@ -1,9 +1,10 @@
 // Selecting, and how the selection follows its object.
-import ./app { App, Story }
+import ./app { App }
 import ./helpers { old_objects_in }
 import ./marking { Kind }
 import ./player { player_after, screen_after }
 import ./scenes { Scene }
+import ./snapshot { Story }
 import ./student { Action, Actions }
 import ./typing { after, type_ignoring_refusals, type_into }
 
@@ -46,7 +47,7 @@ test "the selection stays on its cell through edits and scenes" {
 // A model of the cursor over one step of the history, which goes by the collector's event, and not
 // by names.
 fn cursor_after(cursor: Place, crossed: Story, is_forward: Bool) -> Place {
-  :collecting(collection, step, _) = crossed else return cursor
+  :collection_step(collection, step, _) = crossed else return cursor
   match collection.steps[step].event {
     :freed(address) if is_forward and cursor == :cell(address) => :root(0)
     :kept(from, to) if is_forward and cursor == :cell(from) => :cell(to)
@@ -57,8 +58,8 @@ fn cursor_after(cursor: Place, crossed: Story, is_forward: Bool) -> Place {
 
 // Checks the cursor after each way of stepping, against the model's, which takes a step at a time.
 fn check_selection(app: App) {
-  to_start = if app.present().story is :collecting(_, step, _) { step + 1 } else { 0 }
-  to_end = if app.present().story is :collecting(collection, step, _) {
+  to_start = if app.present().story is :collection_step(_, step, _) { step + 1 } else { 0 }
+  to_end = if app.present().story is :collection_step(collection, step, _) {
     collection.steps.size - step - 1
   } else {
     0

@@ -1,9 +1,10 @@
 // Stepping forward and back, through collections and edits.
-import ./app { App, Snapshot }
+import ./app { App }
 import ./collector { collect }
 import ./marking { Kind }
 import ./player { player_after, said_after, screen_after }
 import ./scenes { Scene }
+import ./snapshot { Snapshot }
 import ./typing { after, refusal, type_into, type_key }
 
 test "a collection is stepped through, finished and rewound" {

@@ -30,7 +30,7 @@ pub data Picture {
 pub fn Picture.of(app: App) -> Picture {
   claim result.heap == app.heap() and identical(result.flags, app.present().flags())
 
-  picture = if app.is_collecting() and app.present().story is :collecting(collection, step, _) {
+  picture = if app.present().stage() is :collecting(collection, step) {
     of_step(collection.value, step)
   } else {
     around(app.heap(), app.cursor)

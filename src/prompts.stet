@@ -88,16 +88,16 @@ fn prediction_hints(app: App) -> List<Hint> {
 }
 
 fn history_hints(app: App) -> List<Hint> {
-  // A summary's row can have every hint at once, and has to fit in 80 columns.
-  is_summary = app.present().story is :collecting(_, _, _) and not app.is_collecting()
+  stage = app.present().stage()
   var shown = List<Hint>()
   if app.has_future() {
-    shown.push(hint("Space", if is_summary { "step" } else { "step forward" }))
+    // A summary's row can have every hint at once, and has to fit in 80 columns.
+    shown.push(hint("Space", if stage is :summary { "step" } else { "step forward" }))
   }
 
   if app.has_past() { shown.push(hint("b", "step back")) }
-  if app.is_collecting() { shown.push(hint("Enter", "finish")) }
-  if app.present().story is :collecting(_, _, _) { shown.push(hint("r", "rewind")) }
+  if stage is :collecting(_, _) { shown.push(hint("Enter", "finish")) }
+  if stage is not :editing { shown.push(hint("r", "rewind")) }
   shown
 }
 

@@ -1,7 +1,7 @@
 // What the screen shows: the board, a few lines of explanation, and the keys.
 import extra/term_ui as ui
 import extra/tui { Frame, Run, Style }
-import ./app { App, Story }
+import ./app { App }
 import ./board
 import ./collector { Event }
 import ./keys
@@ -11,6 +11,7 @@ import ./picture { Picture }
 import ./prediction { judge }
 import ./prompts
 import ./scenes { Scene }
+import ./snapshot { Story }
 import ./why
 import ./words { capitalized, collection_key }
 
@@ -135,7 +136,7 @@ table phase_of(event: Event) -> Phase {
 // The line below the board, which says how far a collection has got.
 fn draw_status(edit frame: Frame, story: Story) {
   frame.put(0, 0, "─".repeat(frame.columns), faint)
-  :collecting(collection, step, _) = story else return frame.put(2, 0, " Editing ", bold)
+  :collection_step(collection, step, _) = story else return frame.put(2, 0, " Editing ", bold)
   frame.put(2, 0, " {capitalized(collection.kind.name)} collection", bold)
   frame.append(", step {step + 1} of {collection.steps.size} ", Style {})
   frame.append("── ", faint)
@@ -158,8 +159,8 @@ fn explanation(app: App) -> List<Run> {
       Run { text: scene.introduction() },
     ]
     :opened_puzzle => [Run { text: puzzle_introduction(app) }]
-    :edited(caption) => [Run { text: caption }]
-    :collecting(collection, step, prediction) => {
+    :edited(caption) | :predicted(caption) => [Run { text: caption }]
+    :collection_step(collection, step, prediction) => {
       Explanation { text, warning } = explain(collection.value, step)
       verdict = judge(collection.value, step, prediction)
       sentences = [

@@ -103,7 +103,7 @@ pub fn check_screen(player: Player) {
   present = player.app().present()
   drawn = read_board(player.frame)
   drawn.expect_to_show(present.heap)
-  if player.app().is_collecting() and present.story is :collecting(collection, step, _) {
+  if player.app().is_collecting() and present.story is :collection_step(collection, step, _) {
     drawn.expect_arrows_of(collection.steps[step].event)
   } else {
     drawn.expect_arrows_at(player.app().cursor)
@@ -116,8 +116,8 @@ pub fn check_screen(player: Player) {
   said = match present.story {
     :opened(scene) => "{scene.title}. {scene.introduction()}"
     :opened_puzzle => puzzle_introduction(player.app())
-    :edited(caption) => "{caption}"
-    :collecting(collection, step, prediction) => {
+    :edited(caption) | :predicted(caption) => "{caption}"
+    :collection_step(collection, step, prediction) => {
       Explanation { text, warning } = explain(collection.value, step)
       "{text} {warning} {judge(collection.value, step, prediction).text}"
     }
