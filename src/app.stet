@@ -74,7 +74,7 @@ pub type App {
   claim every method {
     if @is_collecting() { @score.shown() == (old @score).shown() }
   }
-  claim @score.withheld is none or @timeline.present().is_collecting()
+  claim @score.withheld is none or @is_collecting()
 
 // Only opening a puzzle or a scene changes which puzzle a heap belongs to, and a puzzle opens with
 // no prediction.
@@ -127,6 +127,21 @@ spec fn is_step(story: Story, collection: Collection, step: Int, prediction: Pre
     and identical(its_collection.value, collection)
     and its_step == step
     and identical(its_prediction, prediction)
+}
+
+// Each step is followed by the next, so a collection's summary is as far ahead as it has steps
+// left.
+proof fn summary_is_ahead(history: [Frozen<Snapshot>], at: Size) {
+  require at < history.size and every other in 0..history.size { is_faithful(history, other) }
+  claim if history[at].story is :collection_step(collection, step, prediction) {
+    last = collection.steps.size - 1
+    history.get(at + last - step) is some(summary)
+      and is_step(summary.story, collection.value, last, prediction)
+  }
+
+  decreases history.size - at
+
+  if history[at].is_collecting() { summary_is_ahead(history, at + 1) }
 }
 
 pub fn App.new(scene: Scene) -> App { App { timeline: Timeline.new(opening(scene)) } }
@@ -451,7 +466,7 @@ pub fn App.step_forward(edit self) {
     @cursor == old @cursor
   }
 
-  if not @timeline.has_future() {
+  if not @has_future() {
     advice = if @unanswered() is none {
       "Press m for a minor collection, or f for a full one."
     } else {
@@ -461,10 +476,7 @@ pub fn App.step_forward(edit self) {
     fail Refusal { reason: "There's no next step. {advice}" }
   }
 
-  before = copy @heap()
-  @timeline.step_forward()
-  if not @timeline.present().is_collecting() { @score.release() }
-  if @present().story is :collection_step(_, _, _) { @cursor = @cursor.followed(before, @heap()) }
+  @go_to(@timeline.position + 1)
 }
 
 pub fn App.step_back(edit self) {
@@ -476,11 +488,8 @@ pub fn App.step_back(edit self) {
     @cursor == old @cursor
   }
 
-  if not @timeline.has_past() { fail Refusal { reason: "There's no earlier step." } }
-  before = copy @present()
-  @timeline.step_back()
-  if not @timeline.present().is_collecting() { @score.release() }
-  if before.story is :collection_step(_, _, _) { @cursor = @cursor.followed(before.heap, @heap()) }
+  if not @has_past() { fail Refusal { reason: "There's no earlier step." } }
+  @go_to(@timeline.position - 1)
 }
 
 pub fn App.finish_collection(edit self) {
@@ -492,10 +501,10 @@ pub fn App.finish_collection(edit self) {
     is_step(@present().story, collection.value, collection.steps.size - 1, prediction)
   }
 
-  before = copy @heap()
-  @score.release()
-  while @is_collecting() { @timeline.step_forward() }
-  @cursor = @cursor.followed(before, @heap())
+  :collecting(collection, step) = @present().stage() else return
+  steps_left = collection.steps.size - step - 1
+  proof summary_is_ahead(@timeline.snapshots, @timeline.position)
+  @go_to(@timeline.position + steps_left)
 }
 
 // Goes back to just before the collection that's on the screen.
@@ -515,8 +524,21 @@ pub fn App.rewind(edit self) {
     fail Refusal { reason: "There's no collection to rewind here.{advice}" }
   }
 
-  before = copy @heap()
-  @score.release()
-  for _ in 0..=step { @timeline.step_back() }
-  @cursor = @cursor.followed(before, @heap())
+  @go_to(@timeline.position - step - 1)
+}
+
+// Every way of stepping comes here, so they all treat the score and the selection alike. A move
+// crosses either one entry of the history or several steps of one collection, so the latest entry
+// that it crosses says whether the collector is involved.
+fn App.go_to(edit self, position: Size) {
+  destination = @timeline.snapshots[position]
+  if not destination.is_collecting() { @score.release() }
+
+  // Only the collector moves objects. In another scene, the same letter is another object.
+  crossed = @timeline.snapshots[max(position, @timeline.position)]
+  if crossed.story is :collection_step(_, _, _) {
+    @cursor = @cursor.followed(@heap(), destination.heap)
+  }
+
+  @timeline.go_to(position)
 }

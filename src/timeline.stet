@@ -26,25 +26,18 @@ pub fn Timeline.record(edit self, take future: List<Frozen<T>>) {
   @snapshots.append(future)
 }
 
-pub fn Timeline.step_back(edit self) {
-  require @has_past()
-  claim identical(@snapshots, old @snapshots) and @position == old @position - 1
+pub fn Timeline.go_to(edit self, position: Size) {
+  require position < @snapshots.size
+  claim identical(@snapshots, old @snapshots) and @position == position
 
-  @position -= 1
-}
-
-pub fn Timeline.step_forward(edit self) {
-  require @has_future()
-  claim identical(@snapshots, old @snapshots) and @position == old @position + 1
-
-  @position += 1
+  @position = position
 }
 
 test "recording in the past replaces the future" {
   var timeline = Timeline.new(1)
   timeline.record([Frozen.of(2), Frozen.of(3)])
   expect timeline.present() == 2 and timeline.has_future()
-  timeline.step_back()
+  timeline.go_to(0)
   expect timeline.present() == 1 and not timeline.has_past()
   timeline.record([Frozen.of(4)])
   expect timeline.present() == 4 and not timeline.has_future()
