@@ -1,4 +1,5 @@
-// What each key does.
+// A key's whole way through the program, from the terminal's event to the App's action.
+import extra/term_ui as ui
 import extra/tui { Key, Mods }
 import ./app { App }
 import ./cursor { Direction }
@@ -6,21 +7,62 @@ import ./editing { Refusal }
 import ./heap { Address, name_at }
 import ./puzzles { Number, last_number }
 import ./scenes { Scene }
+import ./screen { Screen }
 import ./why { Reason, is_first_true }
 
 const max_digits = 4
 
 pub type Next = carry_on | tell_why(Address, Reason) | quit
 
+pub fn handle(edit screen: Screen) {
+  ui.intercept_keys(event => {
+    :key(pressed, mods) = event else return false
+    key = plain_key(pressed, mods)
+    respond(edit screen, key)
+    key is not none  // Any other is passed on, for Ctrl-C, Ctrl-Z and Ctrl-L.
+  })
+}
+
+// A key that the library has no name for, such as keypad 5, is an unknown event, which can't be
+// intercepted. While a dialog is open, only a handler that's inside it gets one.
+pub fn handle_unnamed(edit screen: Screen) {
+  ui.on_event(event => {
+    if event is :unknown(_) { respond(edit screen, none) }
+    event is :unknown(_)
+  })
+}
+
+// The heap can't be seen, so no key reaches it.
+pub fn handle_while_too_small() {
+  if ui.is_pressed(:char('q')) { ui.quit() }
+}
+
 // Only keys without a modifier have an action, but some terminals send Ctrl-H for Backspace.
-pub table plain_key(key: Key, mods: Mods) -> Key? {
+table plain_key(key: Key, mods: Mods) -> Key? {
   _          | :plain => key
   :char('h') | :ctrl  => :backspace
   _          | _      => none
 }
 
-// Fails with a Refusal if the key's action can't be done now.
-pub fn press(edit app: App, key: Key) -> Next {
+// Every key clears the answer to w, but only a plain one clears a refusal.
+fn respond(edit screen: Screen, key: Key?) {
+  screen.why = none
+  if key is not none { screen.refusal = none }
+  next = press(edit screen.app, key) catch refusal {
+    screen.refusal = refusal.reason
+    return
+  }
+
+  match next {
+    :carry_on => {}
+    :tell_why(address, reason) => screen.why = why.in_words(screen.app.heap(), address, reason)
+    :quit => ui.quit()
+  }
+}
+
+// `key` is none if it has a modifier or no name, and then it can only close the help. Fails with a
+// Refusal if the key's action can't be done now.
+pub fn press(edit app: App, key: Key?) -> Next {
   // Any key closes the help, and costs the student nothing.
   claim if old app.mode is :help {
     succeeds
@@ -31,7 +73,7 @@ pub fn press(edit app: App, key: Key) -> Next {
   }
 
   // A link or a cut that isn't refused always asks, so the student knows what the next key means.
-  claim if old app.mode is :command and key is :char('l' | 'x') {
+  claim if old app.mode is :command and key is some(:char('l' | 'x')) {
     identical(app.present(), (old app).present())
       and (fails or app.mode is :link_target(_) | :link_to_cut)
   }
@@ -53,23 +95,24 @@ pub fn press(edit app: App, key: Key) -> Next {
       and if app.present().puzzle is some(puzzle) { app.score.has_answer(puzzle.number) }
   }
 
-  match (app.mode, key) {
-    (_, :escape) | (:help, _) => app.cancel()
+  if app.mode is :help or key == :escape {
+    app.cancel()
+    return :carry_on
+  }
+
+  plain = key else return :carry_on
+  match (app.mode, plain) {
     (:command | :scene_menu(_) | :puzzle_number(_), :char('q')) => return :quit
-    (:command, :char('w')) => {
-      (address, reason) = app.ask_why()
-      return :tell_why(address, reason)
-    }
-    (:command, _) => command(edit app, key)
+    (:command, _) => return command(edit app, plain)
     (:link_target(from), :enter) => app.finish_link(from, app.cursor)
     (:link_target(from), :char(name)) if is_name(name) =>
       app.finish_link(from, app.place_named(name))
-    (:link_target(_), _) => if direction_of(key) is some(direction) { app.move_cursor(direction) }
+    (:link_target(_), _) => if direction_of(plain) is some(direction) { app.move_cursor(direction) }
     (:link_to_cut, :char(name)) if is_name(name) => app.finish_cut(app.place_named(name))
     (:link_to_cut, :enter) => app.cut_only_link()
-    (:link_to_cut, _) => {}
-    (:scene_menu(selected), _) => choose_scene(edit app, selected, key)
-    (:puzzle_number(digits), _) => choose_puzzle(edit app, digits, key)
+    (:scene_menu(selected), _) => choose_scene(edit app, selected, plain)
+    (:puzzle_number(digits), _) => choose_puzzle(edit app, digits, plain)
+    (:link_to_cut | :help, _) => {}
   }
 
   :carry_on
@@ -88,7 +131,7 @@ spec fn changes_only_links(before: App, after: App) -> Bool {
       or (after.present().story is :edited(_) and not after.has_future()))
 }
 
-fn command(edit app: App, key: Key) {
+fn command(edit app: App, key: Key) -> Next {
   match key {
     :char(' ' | '.') => app.step_forward()
     :char('b' | ',') | :backspace => app.step_back()
@@ -97,13 +140,14 @@ fn command(edit app: App, key: Key) {
     :char('?') => app.show_help()
     else => {
       app.require_idle()
-      idle_command(edit app, key)
+      return idle_command(edit app, key)
     }
   }
+
+  :carry_on
 }
 
-fn idle_command(edit app: App, key: Key) {
-  if direction_of(key) is some(direction) { return app.move_cursor(direction) }
+fn idle_command(edit app: App, key: Key) -> Next {
   match key {
     :char(name) if name is 'A'..='Z' | '0'..='9' => app.jump_to(name)
     :char('n') => app.create()
@@ -115,8 +159,14 @@ fn idle_command(edit app: App, key: Key) {
     :char('f') => app.start_collection(:full)
     :char('s') => app.show_scene_menu(Scene.all[0])
     :char('p') => app.ask_for_puzzle("")
-    else => {}
+    :char('w') => {
+      (address, reason) = app.ask_why()
+      return :tell_why(address, reason)
+    }
+    else => if direction_of(key) is some(direction) { app.move_cursor(direction) }
   }
+
+  :carry_on
 }
 
 fn choose_scene(edit app: App, selected: Scene, key: Key) {

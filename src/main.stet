@@ -7,7 +7,8 @@ import screen_io { ScreenIo }
 import terminal
 import extra/term_ui as ui
 import ./app { App }
-import ./view { Screen }
+import ./screen { Screen }
+import ./view
 
 // Steps a generational garbage collector through a toy heap.
 data Options is cli.Cli {}

@@ -2,8 +2,9 @@
 import extra/term_ui as ui
 import extra/tui { Frame, Key, Mods }
 import ./app { App }
+import ./screen { Screen }
 import ./typing { terminal_bytes }
-import ./view { Screen }
+import ./view
 
 // `frame` is drawn again after each call that changes anything.
 pub type Player { pub readonly screen: Screen, pub readonly frame: Frame, session: ui.Session }

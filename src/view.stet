@@ -11,8 +11,8 @@ import ./picture { Picture }
 import ./prediction { judge }
 import ./prompts
 import ./scenes { Scene }
+import ./screen { Screen }
 import ./snapshot { Story }
-import ./why
 import ./words { capitalized, collection_key }
 
 const min_rows = 24
@@ -28,71 +28,22 @@ const praised = Style { color: :green, bold: true }
 const warned = Style { color: :yellow }
 const key_style = Style { color: :cyan, bold: true }
 
-pub data Screen {
-  app: App,
-  // Why the last key was refused. It's empty if it wasn't.
-  notice: Text = "",
-  // What the last key was told, if it asked why. This takes the place of the explanation.
-  why: Text? = none,
-}
-
-// This runs again after every key, so it changes the state only inside a handler.
+// This runs again after every key, so only the handlers that keys.stet sets up change the state.
 pub fn show(edit screen: Screen) {
   ui.with_size((columns, rows) => {
     if columns < min_columns or rows < min_rows { return ask_for_room() }
-    handle_keys(edit screen)
-    handle_unnamed_keys(edit screen)
+    keys.handle(edit screen)
+    keys.handle_unnamed(edit screen)
     show_heap(screen, columns)
     if screen.app.mode is :help { show_help(edit screen) }
   })
 }
 
-// The heap can't be seen, so no key reaches it.
 fn ask_for_room() {
   ui.text(
     "The heap needs a terminal of at least {min_columns}×{min_rows}. Enlarge this one, or press q to quit."
   )
-  if ui.is_pressed(:char('q')) { ui.quit() }
-}
-
-fn handle_keys(edit screen: Screen) {
-  ui.intercept_keys(event => {
-    :key(pressed, mods) = event else return false
-    key = keys.plain_key(pressed, mods) else {
-      dismiss(edit screen)
-      return false  // It's passed on, for Ctrl-C, Ctrl-Z and Ctrl-L.
-    }
-
-    screen.why = none
-    screen.notice.clear()
-    next = keys.press(edit screen.app, key) catch refusal {
-      screen.notice = refusal.reason
-      return true
-    }
-
-    match next {
-      :carry_on => {}
-      :tell_why(address, reason) => screen.why = why.in_words(screen.app.heap(), address, reason)
-      :quit => ui.quit()
-    }
-
-    true
-  })
-}
-
-// A key that the library has no name for, such as keypad 5, is an unknown event, which can't be
-// intercepted. While a dialog is open, only a handler that's inside it gets one.
-fn handle_unnamed_keys(edit screen: Screen) {
-  ui.on_event(event => {
-    if event is :unknown(_) { dismiss(edit screen) }
-    event is :unknown(_)
-  })
-}
-
-// Even a key that has no action closes the help, and clears the answer to w.
-fn dismiss(edit screen: Screen) {
-  screen.why = none
-  if screen.app.mode is :help { screen.app.cancel() }
+  keys.handle_while_too_small()
 }
 
 fn show_heap(screen: Screen, columns: Size) {
@@ -101,10 +52,10 @@ fn show_heap(screen: Screen, columns: Size) {
   show_explanation(screen, columns)
   [first_hints, other_hints] = prompts.hints(screen.app)
   show_keys(first_hints)
-  if screen.notice.is_empty() {
-    show_keys(other_hints)
+  if screen.refusal is some(reason) {
+    ui.label(" {reason}", style: refused)
   } else {
-    ui.label(" {screen.notice}", style: refused)
+    show_keys(other_hints)
   }
 
   if screen.app.mode is :scene_menu(selected) { show_scene_menu(selected) }
@@ -112,7 +63,7 @@ fn show_heap(screen: Screen, columns: Size) {
 
 fn show_help(edit screen: Screen) {
   ui.dialog("help", "Help", width: :fixed(min_columns), () => {
-    handle_unnamed_keys(edit screen)
+    keys.handle_unnamed(edit screen)
     ui.text(prompts.help)
   })
 }

@@ -7,10 +7,11 @@ import ./helpers { Link, Recipe, links_in, name_in, objects_in, old_objects_in, 
 import ./main { alt, key_sequences, terminal_after }
 import ./player { Player, player_after, said_after, screen_after }
 import ./scenes { Scene }
+import ./screen { Screen }
 import ./sketch { sketch }
 import ./student { Action, Actions, picked, skip_names }
 import ./typing { after, refusal, type_key }
-import ./view { Screen, act, all_survive_reminder }
+import ./view { act, all_survive_reminder }
 
 with main
 
