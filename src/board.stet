@@ -64,7 +64,7 @@ fn wire(picture: Picture, slot: Slot) -> Wire? {
     plain
   }
 
-  Wire { slot, target, style, is_heavy, is_needed: is_heavy or picture.needed.has(slot) }
+  Wire { slot, target, style, is_heavy, is_needed: picture.needs(slot) }
 }
 
 fn draw_heading(edit frame: Frame, first: Bounds, text: Str) {

@@ -65,10 +65,10 @@ pub fn collect(before: Heap, kind: Kind) -> Collection {
 
   // Old space goes first, so that promoted objects are put after the old survivors.
   if kind is :full {
-    move_survivors(edit heap, edit steps, :tenured, proof_only(before))
+    move_survivors(edit heap, edit steps, :old_space, proof_only(before))
   }
 
-  move_survivors(edit heap, edit steps, :young, proof_only(before))
+  move_survivors(edit heap, edit steps, :young_space, proof_only(before))
   prove every step in steps { keeps_links(before, step.heap) }
   steps.push(Step { event: :ended, heap })
   prove every step in steps { leaves_survivors_whole(before, kind, step.heap) } by {
@@ -168,7 +168,7 @@ fn keep(edit heap: Heap, from: Address, space: Space) -> Address {
 // A young survivor that's old enough is promoted if there's room. Any other slides down to the
 // first gap in its own space.
 fn destination(heap: Heap, from: Address, space: Space) -> Address {
-  is_due = space is :young and heap.object(from).age == promotion_age
-  if is_due and heap.first_free(:tenured) is some(address) { return address }
+  is_due = space is :young_space and heap.object(from).age == promotion_age
+  if is_due and heap.first_free(:old_space) is some(address) { return address }
   if heap.first_free(space) is some(gap) and gap < from { gap } else { from }
 }

@@ -40,16 +40,21 @@ test "promotion waits while old space is full, and uses the room that a full col
 
 // The model knows objects only by name, so it has no addresses to get wrong.
 data ModelObject { name: Char, age: Int, links: List<Char?> }
-data Model { roots: List<Char?>, young: List<ModelObject>, tenured: List<ModelObject> }
+data Model { roots: List<Char?>, young_space: List<ModelObject>, old_space: List<ModelObject> }
 
 fn name_of(heap: Heap, pointer: Address?) -> Char? { heap.name(try pointer) }
 
 fn model_of(heap: Heap) -> Model {
-  var model = Model { roots: heap.roots.map(root => name_of(heap, root)), young: [], tenured: [] }
+  var model = Model {
+    roots: heap.roots.map(root => name_of(heap, root)),
+    young_space: [],
+    old_space: [],
+  }
+
   for address, cell in heap.cells {
     object = cell else continue
     links = object.fields.map(field => name_of(heap, field))
-    edit space = if address < 6 { model.young } else { model.tenured }
+    edit space = if address < 6 { model.young_space } else { model.old_space }
     space.push(ModelObject { name: object.name, age: object.age, links })
   }
 
@@ -58,22 +63,27 @@ fn model_of(heap: Heap) -> Model {
 
 fn Model.collected(self, kind: Kind) -> Model {
   var alive = Set.of(@roots.filter_map(root => root))
-  if kind is :minor { alive.extend(@tenured.map(object => object.name)) }
+  if kind is :minor { alive.extend(@old_space.map(object => object.name)) }
   for _ in 0..14 {
-    for object in @young + @tenured {
+    for object in @young_space + @old_space {
       if alive.has(object.name) { alive.extend(object.links.filter_map(link => link)) }
     }
   }
 
   var after = Model {
     roots: @roots,
-    young: [],
-    tenured: @tenured.filter(object => alive.has(object.name)),
+    young_space: [],
+    old_space: @old_space.filter(object => alive.has(object.name)),
   }
 
-  for object in @young.filter(object => alive.has(object.name)) {
+  for object in @young_space.filter(object => alive.has(object.name)) {
     older = ModelObject { ..object, age: min(object.age + 1, 2) }
-    edit space = if older.age == 2 and after.tenured.size < 8 { after.tenured } else { after.young }
+    edit space = if older.age == 2 and after.old_space.size < 8 {
+      after.old_space
+    } else {
+      after.young_space
+    }
+
     space.push(older)
   }
 
@@ -87,6 +97,6 @@ test "collections agree with a model, and leave no gaps" (recipe: Recipe, kinds:
     model = model.collected(kind)
     expect model_of(heap) == model
     expect heap.addresses()
-      .all(address => address < model.young.size or 6 <= address < 6 + model.tenured.size)
+      .all(address => address < model.young_space.size or 6 <= address < 6 + model.old_space.size)
   }
 }

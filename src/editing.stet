@@ -9,7 +9,7 @@ import ./words { capitalized, holder_name }
 pub data Refusal { reason: Text }
 
 pub fn create(edit heap: Heap) -> (Address, Text) {
-  address = heap.allocate(:young) else fail Refusal {
+  address = heap.allocate(:young_space) else fail Refusal {
     reason: "Young space is full. A real program would start a minor collection now: m.",
   }
 

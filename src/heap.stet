@@ -25,8 +25,8 @@ pub type Name = Char where it is 'A'..='Z'
 pub type Slot = root(Root) | field(Address, Field)
 
 pub table Space | start: Address | end: Size {
-  young         | 0              | young_size
-  tenured       | young_size     | heap_size
+  young_space   | 0              | young_size
+  old_space     | young_size     | heap_size
 }
 
 pub fn is_young(address: Address) -> Bool { address < young_size }

@@ -1,21 +1,21 @@
 test "objects fill young space in order, until it's full" {
   var heap = Heap.new()
-  for address in 0..young_size { expect heap.allocate(:young) == address }
+  for address in 0..young_size { expect heap.allocate(:young_space) == address }
   full = heap
-  expect heap.allocate(:young) is none and heap == full
+  expect heap.allocate(:young_space) is none and heap == full
   expect heap.addresses().map(address => "{heap.name(address)}").join("") == "ABCDEF"
 }
 
 test "old space follows young space, and has its own labels" {
   var heap = Heap.new()
-  expect heap.allocate(:tenured) == young_size
+  expect heap.allocate(:old_space) == young_size
   expect label(0) == "y1" and label(5) == "y6" and label(6) == "o1" and label(13) == "o8"
 }
 
 test "a link can be made and cut" {
   var heap = Heap.new()
-  _ = heap.allocate(:young)
-  _ = heap.allocate(:young)
+  _ = heap.allocate(:young_space)
+  _ = heap.allocate(:young_space)
   slot: Slot = each(:root(3), :field(0, 1), :field(1, 0))
   unlinked = heap
   heap.point(slot, 1)
@@ -27,8 +27,8 @@ test "a link can be made and cut" {
 // Root 1 points to A, and A and B point to each other. B also points to itself.
 fn linked_pair() -> Heap {
   var heap = Heap.new()
-  _ = heap.allocate(:young)
-  _ = heap.allocate(:young)
+  _ = heap.allocate(:young_space)
+  _ = heap.allocate(:young_space)
   heap.point(:root(0), 0)
   heap.point(:field(0, 0), 1)
   heap.point(:field(1, 0), 0)
@@ -55,7 +55,7 @@ test "freeing half of a dead cycle leaves no dangling pointer" {
 test "names go round the alphabet, and skip those in use" {
   var heap = linked_pair(), names = ""
   for _ in 0..26 {
-    expect heap.allocate(:young) == 2
+    expect heap.allocate(:young_space) == 2
     names.push_char(heap.name(2))
     heap.free(2)
   }

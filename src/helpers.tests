@@ -6,8 +6,8 @@ pub data Recipe { young_ages: List<Age>, old_count: Address, links: List<(Slot, 
 // exist, so that every link is made.
 pub fn Recipe.heap(self) -> Heap {
   var heap = Heap.new()
-  for age in @young_ages { _ = heap.allocate(:young, age) }
-  for _ in 0..@old_count { _ = heap.allocate(:tenured, promotion_age) }
+  for age in @young_ages { _ = heap.allocate(:young_space, age) }
+  for _ in 0..@old_count { _ = heap.allocate(:old_space, promotion_age) }
   used = heap.addresses()
   if used.is_empty() { return heap }
   for (slot, target) in @links {
@@ -53,8 +53,9 @@ pub fn old_objects_in(heap: Heap) -> List<Text> {
 }
 
 pub fn remembered_in(heap: Heap) -> List<Link> {
-  tenured = old_objects_in(heap)
-  links_in(heap).filter(((holder, target)) => tenured.has(holder) and not tenured.has(target))
+  old_objects = old_objects_in(heap)
+  links_in(heap)
+    .filter(((holder, target)) => old_objects.has(holder) and not old_objects.has(target))
 }
 
 pub const root_names: List<Text> = ["root 1", "root 2", "root 3", "root 4"]

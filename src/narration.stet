@@ -35,7 +35,7 @@ pub fn explain(collection: Collection, step: Size) -> Explanation {
     :visited(visit) => Explanation {
       text: visiting(collection, reachable, visit),
       warning: if visit.outcome is :marked {
-        floating_warning(collection, reachable, visit.target)
+        step_warning(collection, reachable, visit.target)
       } else {
         ""
       },
@@ -44,7 +44,7 @@ pub fn explain(collection: Collection, step: Size) -> Explanation {
     :kept(from, to) => Explanation {
       text: keeping(collection.steps[step - 1].heap, collection.steps[step].heap, from, to),
       // Each object moves only once, so `from` is also where it was when it was marked.
-      warning: floating_warning(collection, reachable, from),
+      warning: step_warning(collection, reachable, from),
     }
     :ended => Explanation {
       text: ending(collection),
@@ -105,18 +105,19 @@ fn route(heap: Heap, marking: Marking, address: Address) -> Text {
   "{holders.join(" → ")} → {heap.name(address)}"
 }
 
-// Floating garbage is marked although no root can reach it.
-fn is_floating(collection: Collection, reachable: Marking, address: Address) -> Bool {
+// An object that's kept by the dead is marked although no root can reach it. This is what runs, and
+// it's kept apart from the spec function that checks it.
+fn is_found_kept_by_the_dead(collection: Collection, reachable: Marking, address: Address) -> Bool {
   proved require is_exact(reachable, collection.before, :full)
   claim result == is_kept_by_the_dead(collection, address)
 
   collection.marking.is_marked(address) and not reachable.is_marked(address)
 }
 
-fn floating_warning(collection: Collection, reachable: Marking, address: Address) -> Text {
+fn step_warning(collection: Collection, reachable: Marking, address: Address) -> Text {
   proved require is_exact(reachable, collection.before, :full)
 
-  if not is_floating(collection, reachable, address) { return "" }
+  if not is_found_kept_by_the_dead(collection, reachable, address) { return "" }
   keeper = holder_name(collection.before, trail(collection.marking, address)[0])
   name = collection.before.name(address)
   "The dead old object {keeper} keeps {name} alive: no root reaches either, but a minor collection can't tell."
@@ -216,10 +217,11 @@ fn final_warning(collection: Collection, reachable: Marking) -> Text {
   claim (result.size > 0) == any address: Address { is_kept_by_the_dead(collection, address) }
 
   heap = collection.before
-  floating = heap.addresses().filter(address => is_floating(collection, reachable, address))
-  if floating.is_empty() { return "" }
-  keepers = old_holders(heap, floating)
-  "The dead old {agreeing(keepers.size, "object", "objects")} {names(heap, keepers)} kept {names(heap, floating)} alive."
+  kept_by_the_dead =
+    heap.addresses().filter(address => is_found_kept_by_the_dead(collection, reachable, address))
+  if kept_by_the_dead.is_empty() { return "" }
+  keepers = old_holders(heap, kept_by_the_dead)
+  "The dead old {agreeing(keepers.size, "object", "objects")} {names(heap, keepers)} kept {names(heap, kept_by_the_dead)} alive."
 }
 
 // Returns the old objects that point to any of this garbage.

@@ -173,7 +173,7 @@ fn Evidence.left_dead(self) -> List<Text> {
 }
 
 // The young objects that survive, though no root reaches them.
-fn Evidence.floating(self) -> List<Text> {
+fn Evidence.kept_by_the_dead(self) -> List<Text> {
   objects_in(@start).filter(name => @survives(name) and not @is_old(name) and not @live.has(name))
 }
 
@@ -334,15 +334,15 @@ fn Evidence.bears_out_warning(self, sentence: Str) -> Bool? {
     // The keeper is the last old object on the way.
     to_young = @links.filter(link => not @is_old(link.1))
     return name == @subject
-      and @floating().has(name)
+      and @kept_by_the_dead().has(name)
       and @dead_old().has(keeper)
       and reached(to_young, [keeper]).has(name)
   }
 
   some([noun, keepers, kept]) = blanks(sentence, "The dead old _ _ kept _ alive") else return none
-  items(kept) == @floating()
+  items(kept) == @kept_by_the_dead()
     and items(keepers)
-      == @dead_old().filter(keeper => @floating().any(name => @links.has((keeper, name))))
+      == @dead_old().filter(keeper => @kept_by_the_dead().any(name => @links.has((keeper, name))))
     and noun == if items(keepers).size == 1 { "object" } else { "objects" }
 }
 

@@ -18,8 +18,8 @@ pub data Picture {
   focus: Place? = none,
   tone: Tone = :selected,
   highlighted: List<Slot> = [],
-  // The pointers that have to be drawn, even if they aren't highlighted.
-  needed: List<Slot> = [],
+  // At a survivor's turn, all the pointers into it and out of it.
+  survivor_pointers: List<Slot> = [],
   flags: Set<Name> = Set(),
   marked: List<Name> = [],
   // The pointers that have led the collector to an unmarked object.
@@ -37,6 +37,11 @@ pub fn Picture.of(app: App) -> Picture {
   }
 
   Picture { ..picture, flags: app.present().flags() }
+}
+
+// Whether a pointer has to be drawn, even if there's no room for them all.
+pub fn Picture.needs(self, slot: Slot) -> Bool {
+  @highlighted.has(slot) or @survivor_pointers.has(slot)
 }
 
 // Highlights a place, and the pointers into it and out of it.
@@ -75,7 +80,7 @@ fn of_step(collection: Collection, at: Size) -> Picture {
       // Slots are known by their addresses, so the traced ones are out of date once objects move.
       picture.traced.clear()
       picture.focus = :cell(to)
-      picture.needed = pointers_at(step.heap, :cell(to))
+      picture.survivor_pointers = pointers_at(step.heap, :cell(to))
       if from != to {
         picture.highlighted = step.heap.pointers_to(to)
         picture.ghost = Ghost { address: from, name: step.heap.name(to), fate: "moved" }

@@ -35,12 +35,12 @@ pub fn judge(collection: Collection, step: Size, prediction: Prediction?) -> Ver
     }
     :freed(address) if flags.has(heap.name(address)) => Verdict { text: "You predicted that." }
     :freed(_) => Verdict { text: "You hadn't flagged it.", is_right: false }
-    :ended => score(collection, flags)
+    :ended => final_verdict(collection, flags)
     else => Verdict {}
   }
 }
 
-fn score(collection: Collection, flags: Set<Name>) -> Verdict {
+fn final_verdict(collection: Collection, flags: Set<Name>) -> Verdict {
   claim result.text.size > 0 and result.is_right == is_foreseen(collection, flags)
 
   heap = collection.before

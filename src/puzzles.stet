@@ -55,7 +55,7 @@ pub fn numbered(number: Number) -> Puzzle {
   var rng = random.stream(heap_seed, number)
   loop {
     (heap, subject) = propose(edit rng, plan.pattern)
-    if is_well_sized(heap) and follows(heap, subject, plan) {
+    if is_well_sized(heap) and fits_plan(heap, subject, plan) {
       return Puzzle { number, kind: plan.kind, heap }
     }
   }
@@ -84,12 +84,12 @@ fn propose(edit rng: Rng, pattern: Pattern) -> (Heap, Address) {
   objects = heap.addresses()
 
   young = rng.sample(objects[..young_count], 3)
-  tenured = objects[young_count + rng.below(count - young_count)]
+  old_holder = objects[young_count + rng.below(count - young_count)]
   tail = young[..1 + rng.below(2)]
   chain = match pattern {
     :young_cycle => [young[2]] + tail + [young[2]]
-    :remembered_link | :dead_old => [tenured] + tail
-    :cycle_across => [tenured] + tail + [tenured]
+    :remembered_link | :dead_old => [old_holder] + tail
+    :cycle_across => [old_holder] + tail + [old_holder]
   }
 
   for at in 1..chain.size { link(edit heap, chain[at - 1], chain[at]) }
@@ -128,7 +128,9 @@ fn is_well_sized(heap: Heap) -> Bool {
     and objects.count(address => not heap.pointers_to(address).is_empty()) <= max_targets
 }
 
-fn follows(heap: Heap, subject: Address, plan: Plan) -> Bool {
+// Whether the other links have left the pattern's lesson intact, and the collection frees something
+// or nothing as planned.
+fn fits_plan(heap: Heap, subject: Address, plan: Plan) -> Bool {
   marking = mark(heap, plan.kind)
   frees_nothing =
     heap.addresses().all(address => marking.is_marked(address) or not plan.kind.collects(address))

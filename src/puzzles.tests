@@ -14,8 +14,8 @@ fn leads_to(links: [Link], from: Str, to: Str) -> Bool {
 
 fn lessons_in(puzzle: Puzzle) -> List<Lesson> {
   links = links_in(puzzle.heap)
-  tenured = old_objects_in(puzzle.heap)
-  young = objects_in(puzzle.heap).filter(name => not tenured.has(name))
+  old_objects = old_objects_in(puzzle.heap)
+  young = objects_in(puzzle.heap).filter(name => not old_objects.has(name))
   reachable = reached(links, root_names)
   is_minor = puzzle.kind is :minor
   kept = survivors_in(puzzle.heap, is_minor)

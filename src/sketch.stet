@@ -6,11 +6,11 @@ import ./heap { Age, Heap, Slot, promotion_age }
 pub fn sketch(young_ages: [Age], old_count: Size, links: Str) -> Heap {
   var heap = Heap.new()
   for age in young_ages {
-    _ = heap.allocate(:young, age) else panic("too many young objects")
+    _ = heap.allocate(:young_space, age) else panic("too many young objects")
   }
 
   for _ in 0..old_count {
-    _ = heap.allocate(:tenured, promotion_age) else panic("too many old objects")
+    _ = heap.allocate(:old_space, promotion_age) else panic("too many old objects")
   }
 
   for link in links.words() {
