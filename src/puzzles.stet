@@ -3,7 +3,9 @@
 // Teachers set puzzles by number, so any change to what's drawn here changes their homework. Only
 // the methods of Rng that are promised to stay the same between releases are used.
 import random { Rng }
-import ./heap { Address, Age, Heap, Slot, field_count, is_young, root_count, young_size }
+import ./heap {
+  Address, Age, Heap, Slot, field_count, is_young, promotion_age, root_count, young_size,
+}
 import ./marking { Kind, is_remembered, mark }
 import ./sketch { sketch }
 
@@ -14,9 +16,24 @@ pub type Number = Int where 1 <= it <= last_number
 // Asks what this kind of collection will free. Only `numbered` makes one.
 pub type Puzzle { pub readonly number: Number, pub readonly kind: Kind, pub readonly heap: Heap }
 
+// A puzzle's size. The longest pattern is a cycle of three young objects.
+const min_objects = 7
+const max_objects = 10
+const min_young = 3
+const min_old = 2
+const min_reachable = 2
+
+// Links between any two objects are added to disguise the pattern.
+const min_stray_links = 3
+const max_stray_links = 5
+
+// One in this many of the objects that are made reachable is linked straight from a root.
+const root_odds = 4
+
 // The arrows to one object share a row of the board, and at 80×24 there are this many rows.
 const max_targets = 7
 
+// The plans and the heaps are drawn from separate streams.
 const plan_seed = 1
 const heap_seed = 2
 
@@ -64,7 +81,7 @@ pub fn numbered(number: Number) -> Puzzle {
 fn plan_for(number: Number) -> Plan {
   (ten, place) = ((number - 1) / 10, (number - 1) % 10)
   var rng = random.stream(plan_seed, ten)
-  freeing_nothing = 1 + rng.below(2)
+  freeing_nothing = between(edit rng, 1, 2)
   var plans = essential_plans + rng.sample(plans_that_free_nothing, freeing_nothing)
   plans.append(rng.sample(essential_plans + other_plans, 10 - plans.size))
 
@@ -77,24 +94,28 @@ fn plan_for(number: Number) -> Plan {
 // Returns a heap that has the pattern's links among others, which may spoil it, and the young
 // object that the pattern is about.
 fn propose(edit rng: Rng, pattern: Pattern) -> (Heap, Address) {
-  count = 7 + rng.below(4)
-  young_count = 3 + rng.below(min(young_size, count - 2) - 2)
-  ages = List.filled_by(young_count, _ => Age(rng.below(2)))
+  count = between(edit rng, min_objects, max_objects)
+  young_count = between(edit rng, min_young, min(young_size, count - min_old))
+  ages = List.filled_by(young_count, _ => Age(rng.below(promotion_age)))
   var heap = sketch(ages, count - young_count, "")
   objects = heap.addresses()
 
-  young = rng.sample(objects[..young_count], 3)
-  old_holder = objects[young_count + rng.below(count - young_count)]
-  tail = young[..1 + rng.below(2)]
+  // A pattern is a chain from a holder through one or two young objects, and in a cycle back again.
+  // Both holders are drawn whichever is used, and the later draws depend on that.
+  young = rng.sample(objects[..young_count], min_young)
+  young_holder = young[2]
+  old_holder = objects[between(edit rng, young_count, count - 1)]
+  tail = young[..between(edit rng, 1, 2)]
   chain = match pattern {
-    :young_cycle => [young[2]] + tail + [young[2]]
+    :young_cycle => [young_holder] + tail + [young_holder]
     :remembered_link | :dead_old => [old_holder] + tail
     :cycle_across => [old_holder] + tail + [old_holder]
   }
 
   for at in 1..chain.size { link(edit heap, chain[at - 1], chain[at]) }
   link_to_roots(edit heap, edit rng)
-  for _ in 0..3 + rng.below(3) {
+  stray_links = between(edit rng, min_stray_links, max_stray_links)
+  for _ in 0..stray_links {
     ends = rng.sample(objects, 2)
     link(edit heap, ends[0], ends[1])
   }
@@ -102,12 +123,15 @@ fn propose(edit rng: Rng, pattern: Pattern) -> (Heap, Address) {
   (heap, young[0])
 }
 
+// Draws a number from `low` to `high`, including both.
+fn between(edit rng: Rng, low: Int, high: Int) -> Int { low + rng.below(high - low + 1) }
+
 // Makes some of the objects reachable, each from a root or from one that was chosen before it.
 fn link_to_roots(edit heap: Heap, edit rng: Rng) {
-  count = 2 + rng.below(max_targets - 1)
+  count = between(edit rng, min_reachable, max_targets)
   chosen = rng.sample(heap.addresses(), count)
   for at, target in chosen {
-    if at == 0 or rng.below(4) == 0 {
+    if at == 0 or rng.below(root_odds) == 0 {
       heap.point(:root(rng.below(root_count)), target)
     } else {
       link(edit heap, chosen[rng.below(at)], target)
@@ -124,7 +148,7 @@ fn link(edit heap: Heap, holder: Address, target: Address) {
 fn is_well_sized(heap: Heap) -> Bool {
   objects = heap.addresses()
   reachable = mark(heap, :full)
-  objects.count(address => reachable.is_marked(address)) >= 2
+  objects.count(address => reachable.is_marked(address)) >= min_reachable
     and objects.count(address => not heap.pointers_to(address).is_empty()) <= max_targets
 }
 
