@@ -6,8 +6,10 @@ import ./heap {
   has_object, Name, is_reachable, Path, follow, keeps_links, links_are_still_kept, is_freed,
   is_same_object, age_at,
 }
-import ./marking { Kind, Marking, Visit, mark, should_survive, is_spared }
-import ./marking { is_exact, leaves_survivors_whole, survivors_are_whole }
+import ./marking {
+  Kind, Marking, Visit, is_exact, is_spared, leaves_survivors_whole, mark, should_survive,
+  survivors_are_whole,
+}
 
 pub type Event =
   | began

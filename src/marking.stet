@@ -1,9 +1,10 @@
 // The first phase of a collection, which decides what survives.
 part survival
 
-import ./heap { Address, Field, Heap, Root, Slot, field_count, heap_size, is_young, young_size }
-import ./heap { all_slots, follow, is_reachable, Path }
-import ./heap { has_object, is_same_object, keeps_links, link_of }
+import ./heap {
+  Address, Field, Heap, Path, Root, Slot, all_slots, field_count, follow, has_object, heap_size,
+  is_reachable, is_same_object, is_young, keeps_links, link_of, young_size,
+}
 
 pub type Kind = minor | full
 

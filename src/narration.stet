@@ -1,10 +1,12 @@
 // Explains each step of a collection. The narrator knows more than the collector does: it knows
 // what's really reachable, so it can say when a minor collection keeps garbage.
 import ./collector { Collection }
-import ./heap { Address, Heap, Slot, field_count, is_young, label, promotion_age }
-import ./heap { Field, is_reachable, young_size }
-import ./marking { Marking, Visit, is_remembered, mark, remembered_links }
-import ./marking { is_exact, is_held_by_old, target_survives }
+import ./heap {
+  Address, Field, Heap, Slot, field_count, is_reachable, is_young, label, promotion_age, young_size,
+}
+import ./marking {
+  Marking, Visit, is_exact, is_held_by_old, is_remembered, mark, remembered_links, target_survives,
+}
 import ./search { shortest_walk }
 import ./words { agreeing, capitalized, holder_name, holder_names, links, names, walk_names }
 

@@ -2,8 +2,9 @@
 // not by the collector or from its plan.
 import codec
 import sha256
-import ./helpers { Link, links_in, objects_in, old_objects_in, reached, remembered_in, root_names }
-import ./helpers { survivors_in }
+import ./helpers {
+  Link, links_in, objects_in, old_objects_in, reached, remembered_in, root_names, survivors_in,
+}
 
 // The five kinds that every ten has.
 type Lesson = young_cycle | remembered_link | dead_old | cycle_across | nothing_freed

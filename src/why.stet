@@ -1,12 +1,14 @@
 // Why an object would live or die, if a collection of either kind were started now.
 import ./collector { Collection }
-import ./heap { Address, Heap, Root, is_young }
-import ./heap { Field, Path, follow, has_object, is_reachable, young_size }
+import ./heap {
+  Address, Field, Heap, Path, Root, follow, has_object, is_reachable, is_young, young_size,
+}
 import ./marking {
   Chain, Kind, follow_chain, is_held_by_old, old_survives, should_survive, target_survives,
 }
-import ./search { shortest_walk }
-import ./search { chain_starts_at_an_object, is_walk, path_is_chain, points_to, walk_survives }
+import ./search {
+  chain_starts_at_an_object, is_walk, path_is_chain, points_to, shortest_walk, walk_survives,
+}
 import ./words { agreeing, names, walk_names }
 
 // A walk ends at the object that was asked about.
