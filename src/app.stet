@@ -1,5 +1,6 @@
 // The state of the interface, and what the student can do to it. This module knows nothing about
-// the screen or the keys. This file has the state, its claims, and the simplest actions.
+// the screen or the keys. The state, its claims and the simplest actions are here, and the parts
+// have the rest.
 part app/history, app/edits, app/predicting, app/answering, app/asking_why, app/rules
 
 import ./collector { Collection, collect }

@@ -2,9 +2,9 @@
 part stepping
 
 import ./heap {
-  Address, Heap, Space, heap_size, young_size, is_young, promotion_age, looks_the_same, name_at,
-  has_object, Name, is_reachable, Path, follow, keeps_links, links_are_still_kept, is_freed,
-  is_same_object, age_at,
+  Address, Heap, Space, heap_size, young_size, promotion_age, looks_the_same, name_at, has_object,
+  Name, is_reachable, Path, follow, keeps_links, links_are_still_kept, is_freed, is_same_object,
+  age_at,
 }
 import ./marking {
   Kind, Marking, Visit, is_exact, is_spared, leaves_survivors_whole, mark, should_survive,

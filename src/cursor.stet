@@ -1,5 +1,5 @@
 // What the cursor can be on, and how the arrow keys and the collector move it.
-import ./heap { Address, Heap, Root, heap_size, is_young, old_size, root_count, young_size }
+import ./heap { Address, Heap, Root, heap_size, is_young, root_count, young_size }
 
 pub type Place = root(Root) | cell(Address)
 pub type Direction = left | right | up | down

@@ -1,5 +1,4 @@
 // Starting and quitting.
-import ./typing { terminal_bytes }
 
 with main
 

@@ -2,7 +2,7 @@
 // what's really reachable, so it can say when a minor collection keeps garbage.
 import ./collector { Collection }
 import ./heap {
-  Address, Field, Heap, Slot, field_count, is_reachable, is_young, label, promotion_age, young_size,
+  Address, Field, Heap, Slot, is_reachable, is_young, label, promotion_age, young_size,
 }
 import ./marking {
   Marking, Visit, is_exact, is_held_by_old, is_remembered, mark, remembered_links, target_survives,

@@ -3,9 +3,7 @@
 // Teachers set puzzles by number, so any change to what's drawn here changes their homework. Only
 // the methods of Rng that are promised to stay the same between releases are used.
 import random { Rng }
-import ./heap {
-  Address, Age, Heap, Slot, field_count, is_young, promotion_age, root_count, young_size,
-}
+import ./heap { Address, Age, Heap, promotion_age, root_count, young_size }
 import ./marking { Kind, is_remembered, mark }
 import ./sketch { sketch }
 

@@ -1,5 +1,5 @@
-// All that the program keeps from one key to the next. keys.stet changes it, and view.stet shows
-// it.
+// All that the program keeps from one key to the next. It's changed in keys.stet, and shown by
+// view.stet.
 import ./app { App }
 
 pub data Screen {

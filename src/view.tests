@@ -1,102 +1,13 @@
-import ./heap { Address, Name, heap_size }
+// The screen as a whole: its sizes, the status line, and that the heap and all that's said of it
+// are shown in full.
+import ./heap { Name, heap_size }
 import ./marking { Kind }
-import ./player { Player, RandomKeys, player_after, said_after, screen_after }
+import ./player { Player, player_after, screen_after }
 import ./puzzles
 import ./reader { read_board }
-import ./student { Action, Actions, Moves, picked, right_answer, right_for_7, skip_names }
+import ./student { Action, Actions, Moves, skip_names }
 
 pub const all_survive_reminder = "Prediction: all will survive."
-
-test "a small terminal is told what size it needs" {
-  expect screen_after("s8", each((79, 24), (80, 23))).contains("at least 80×24")
-}
-
-test "a screen of any size can be drawn" (columns: u8, rows: u8) {
-  _ = screen_after("s8n", (Int(columns), Int(rows)))
-}
-
-test "each step of a collection is explained" {
-  expect screen_after("s8nn1lbm").contains("A minor collection looks only at young space.")
-  expect screen_after("s8nn1lbm ").contains("Root 1 points to B, so B is marked")
-  expect screen_after("s8nn1lbf⏎").contains("The full collection freed A.")
-}
-
-test "the board shows what's marked, freed and moved, and the status line shows the phase" {
-  marking = screen_after("s8nn1lbm ")
-  expect marking.contains("╭y1─────╮ ┏y2━━━✓━┓")
-    and marking.contains("step 2 of 5")
-    and marking.contains("[mark]")
-  sweeping = screen_after("s8nn1lbm  ")
-  expect sweeping.contains("┃A freed┃ │B age 0│") and sweeping.contains("[sweep]")
-  moving = screen_after("s8nn1lbm   ")
-  expect moving.contains("┃B age 1┃ ╎B moved╎") and moving.contains("┏y1━━━✓━┓")
-  expect not screen_after("s8nn1lbm    ").contains("✓")
-}
-
-test "the screen says that a dead old object keeps a young one alive, when it happens" {
-  warned_of = List.filled_by(10, steps => {
-    text = screen_after("s4m" + " ".repeat(steps)).words().list().join(" ")
-    ["A", "B", "C", "D"]
-      .filter(name => text.contains("The dead old object F keeps {name} alive"))
-      .join("")
-  })
-
-  expect warned_of == ["", "", "", "C", "D", "", "", "C", "D", ""]
-}
-
-test "the status line counts the steps, and names the phase of each" {
-  (steps, phase) = each((0, "start"), (1, "mark"), (2, "sweep"), (3, "move & promote"), (4, "done"))
-  (key, kind) = each(("m", "Minor"), ("f", "Full"))
-  text = screen_after("s8nn1lb{key}" + " ".repeat(steps))
-  expect text.contains("{kind} collection, step {steps + 1} of 5")
-  expect text.contains("[{phase}]") and text.count("[") == 1
-}
-
-test "every scene fits the smallest terminal, at every step" {
-  var player = Player.new(App.new(each(Scene.all)))
-  for key in each("m", "f", "am", "af").char_list() + List.filled(40, ' ') {
-    text = player.text()
-    expect not text.contains("no room for") and not text.contains("…")
-    player.press("{key}")
-  }
-}
-
-// Fills every cell. Every root and object points to I, which is about to be promoted, and each old
-// object also points to another young one.
-fn keys_for_a_full_heap() -> Text {
-  var typed = "s8nnnnnn1lalblcldlelfm⏎m⏎nnFlglhm⏎m⏎n2lim⏎nnnnn1li3li4li"
-  for name in "ABCDEFGHIJKLMN".chars { typed.add("{name}li{name}d") }
-  typed + "HljIlkJllKlmLln"
-}
-
-test "a full heap's explanations are never cut short, and the step's arrows are drawn" {
-  var player = Player.new()
-  player.press(keys_for_a_full_heap())
-  expect player.app().heap().addresses().size == heap_size
-  player.press(each("m", "f", "am", "af"))
-  loop {
-    text = player.text()
-    sentences = explanation(player.app()).map(run => run.text).join("").trim()
-    expect text.words().list().join(" ").contains(sentences)
-    expect Picture.of(player.app()).highlighted.is_empty()
-      or text.contains("┳")
-      or text.contains("┻")
-    if not player.app().is_collecting() { break }
-    player.press(" ")
-  }
-}
-
-test "a survivor's turn draws the arrows into it and out of it, whether it moves or not" {
-  (typed, steps, said, arrows) = each(
-    ("p203⏎Aam", 10, "Now remembered, as old to young: A→C.", "F→A A→C"),
-    ("p61⏎am", 11, "A survives, and is now age 1. It stays at y1", "D→A A→G A→F"),
-    ("p61⏎am", 14, "D has reached age 2, so it's promoted", "G→D D→A"),
-    ("p318⏎am", 7, "A survives, and is now age 1. It stays at y1", "E→A A→I"),
-  )
-  player = player_after(typed + " ".repeat(steps))
-  expect player.said().contains(said)
-  for arrow in arrows.words() { expect read_board(player.frame).arrows().has(arrow) }
-}
 
 // Checks that the screen has the present heap, the arrows that matter now, and all that's said.
 pub fn check_screen(player: Player) {
@@ -157,6 +68,97 @@ fn watch(edit player: Player, kind: Kind) {
     act(edit player, :back)
     expect player.frame.runs() == frame
   }
+}
+
+// Fills every cell. Every root and object points to I, which is about to be promoted, and each old
+// object also points to another young one.
+fn keys_for_a_full_heap() -> Text {
+  var typed = "s8nnnnnn1lalblcldlelfm⏎m⏎nnFlglhm⏎m⏎n2lim⏎nnnnn1li3li4li"
+  for name in "ABCDEFGHIJKLMN".chars { typed.add("{name}li{name}d") }
+  typed + "HljIlkJllKlmLln"
+}
+
+test "a small terminal is told what size it needs" {
+  expect screen_after("s8", each((79, 24), (80, 23))).contains("at least 80×24")
+}
+
+test "a screen of any size can be drawn" (columns: u8, rows: u8) {
+  _ = screen_after("s8n", (Int(columns), Int(rows)))
+}
+
+test "each step of a collection is explained" {
+  expect screen_after("s8nn1lbm").contains("A minor collection looks only at young space.")
+  expect screen_after("s8nn1lbm ").contains("Root 1 points to B, so B is marked")
+  expect screen_after("s8nn1lbf⏎").contains("The full collection freed A.")
+}
+
+test "the board shows what's marked, freed and moved, and the status line shows the phase" {
+  marking = screen_after("s8nn1lbm ")
+  expect marking.contains("╭y1─────╮ ┏y2━━━✓━┓")
+    and marking.contains("step 2 of 5")
+    and marking.contains("[mark]")
+  sweeping = screen_after("s8nn1lbm  ")
+  expect sweeping.contains("┃A freed┃ │B age 0│") and sweeping.contains("[sweep]")
+  moving = screen_after("s8nn1lbm   ")
+  expect moving.contains("┃B age 1┃ ╎B moved╎") and moving.contains("┏y1━━━✓━┓")
+  expect not screen_after("s8nn1lbm    ").contains("✓")
+}
+
+test "the screen says that a dead old object keeps a young one alive, when it happens" {
+  warned_of = List.filled_by(10, steps => {
+    text = screen_after("s4m" + " ".repeat(steps)).words().list().join(" ")
+    ["A", "B", "C", "D"]
+      .filter(name => text.contains("The dead old object F keeps {name} alive"))
+      .join("")
+  })
+
+  expect warned_of == ["", "", "", "C", "D", "", "", "C", "D", ""]
+}
+
+test "the status line counts the steps, and names the phase of each" {
+  (steps, phase) = each((0, "start"), (1, "mark"), (2, "sweep"), (3, "move & promote"), (4, "done"))
+  (key, kind) = each(("m", "Minor"), ("f", "Full"))
+  text = screen_after("s8nn1lb{key}" + " ".repeat(steps))
+  expect text.contains("{kind} collection, step {steps + 1} of 5")
+  expect text.contains("[{phase}]") and text.count("[") == 1
+}
+
+test "every scene fits the smallest terminal, at every step" {
+  var player = Player.new(App.new(each(Scene.all)))
+  for key in each("m", "f", "am", "af").char_list() + List.filled(40, ' ') {
+    text = player.text()
+    expect not text.contains("no room for") and not text.contains("…")
+    player.press("{key}")
+  }
+}
+
+test "a full heap's explanations are never cut short, and the step's arrows are drawn" {
+  var player = Player.new()
+  player.press(keys_for_a_full_heap())
+  expect player.app().heap().addresses().size == heap_size
+  player.press(each("m", "f", "am", "af"))
+  loop {
+    text = player.text()
+    sentences = explanation(player.app()).map(run => run.text).join("").trim()
+    expect text.words().list().join(" ").contains(sentences)
+    expect Picture.of(player.app()).highlighted.is_empty()
+      or text.contains("┳")
+      or text.contains("┻")
+    if not player.app().is_collecting() { break }
+    player.press(" ")
+  }
+}
+
+test "a survivor's turn draws the arrows into it and out of it, whether it moves or not" {
+  (typed, steps, said, arrows) = each(
+    ("p203⏎Aam", 10, "Now remembered, as old to young: A→C.", "F→A A→C"),
+    ("p61⏎am", 11, "A survives, and is now age 1. It stays at y1", "D→A A→G A→F"),
+    ("p61⏎am", 14, "D has reached age 2, so it's promoted", "G→D D→A"),
+    ("p318⏎am", 7, "A survives, and is now age 1. It stays at y1", "E→A A→I"),
+  )
+  player = player_after(typed + " ".repeat(steps))
+  expect player.said().contains(said)
+  for arrow in arrows.words() { expect read_board(player.frame).arrows().has(arrow) }
 }
 
 test "whatever the student does, the screen shows the heap and all that's said of it" (

@@ -1,4 +1,5 @@
 // Types into the built program, PROGRAM, on a terminal of its own, and checks what it draws.
+// A script can't import the tests' helpers, so its keys are a terminal's own bytes.
 import exec
 import net
 import settings
