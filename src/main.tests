@@ -1,4 +1,4 @@
-// Starting and quitting.
+// Starting and quitting, and README.md's first lesson.
 
 with main
 
@@ -27,4 +27,16 @@ test "the terminal is put back after SIGTERM" {
 test "it says so if there's no terminal" {
   Terminal.attached = false
   expect main() == 1 and Log.lines.any(line => line.contains("can't use the terminal"))
+}
+
+const readme: [u8] = embed "../README.md"
+
+test "the first lesson in README.md goes as it says, and leads to its picture" {
+  expect terminal_after(["BdDdm b⏎"]).contains("Your prediction was exactly right.")
+  to_picture = "BdDdm b⏎s4m    "
+  picture = terminal_after([to_picture]).lines().map(line => "{line.trim_end()}\n").join("")
+  expect readme.contains("```\n{picture}```")
+  expect terminal_after([to_picture, "⏎"]).contains("F kept C and D alive.")
+  expect terminal_after([to_picture, "⏎rf⏎"]).contains("The full collection freed B, C, D and F.")
+  expect terminal_after([to_picture, "⏎rf⏎rDw"]).contains("F → C → D. A full one would free it")
 }
